@@ -1,0 +1,58 @@
+// How a charged particle moves through the gas. The numbers are chosen so that each kind shows its
+// character in a box this small, and aren't those of real air.
+import random { Rng }
+import shading { Vec2, direction, exp }
+import ./dice
+import ./kinds { Kind }
+import ./reading { Field }
+
+// A particle moves this many millimeters at a time.
+pub const stride: F32 = 0.5
+
+// `range` is how much farther it could go through the gas, which stands for its energy. A real one
+// crosses in an instant, so it keeps the `field` that it met on arrival.
+pub data Particle { kind: Kind, at: Vec2, heading: Vec2, range: F32, field: Field = 0 }
+
+// The radius of its bend with the magnet at full strength, which tightens as it slows.
+fn Particle.stiffness(self) -> F32 {
+  match @kind {
+    :electron | :positron => 1.2 + @range * 0.085
+    :muon => 4 + (@range * 230).sqrt()
+    :proton => 190 * (@range / 100 + 0.02).pow(0.28)
+    :alpha => 520 * (@range / 40 + 0.05).pow(0.25)
+  }
+}
+
+// How far collisions with the gas turn it in a typical stride, in radians.
+fn Particle.wander(self) -> F32 {
+  match @kind {
+    :electron | :positron => 0.003 + 3.2 / (@range + 14)
+    :muon => 0.5 / (@range + 20)
+    :proton => 0.05 / (@range + 3)
+    :alpha => 0.05 / (@range + 1)
+  }
+}
+
+// How many droplets it seeds in a millimeter. It seeds the most just before it stops.
+pub fn Particle.droplets_per_millimeter(self) -> F32 {
+  match @kind {
+    :electron | :positron => 2.6 + 5 * exp(-@range / 40)
+    :muon => 3 + 7 * exp(-@range / 60)
+    :proton => 9 + 9 * exp(-@range / 25)
+    :alpha => 22 + 12 * exp(-@range / 12)
+  }
+}
+
+// Moves it on by one stride.
+pub fn Particle.advance(edit self, edit rng: Rng) {
+  // Since y runs down the picture, a positive angle is clockwise.
+  charge: F32 = if @kind.is_positive { 1 } else { -1 }
+  bend = charge * F32(@field) / 100 * stride / @stiffness()
+  jolt = dice.scatter(edit rng).x * @wander()
+
+  @heading = @heading.rotate(direction(bend + jolt)).normalize_or_zero()
+  @at += @heading * stride
+  @range = max(@range - stride, 0)
+}
+
+pub fn Particle.has_stopped(self) -> Bool { @range <= 0 }
