@@ -1,0 +1,82 @@
+// The chamber as a whole, moved on a tick at a time. It knows nothing of the page or the GPU.
+import random { Rng }
+import ./alcohol { Alcohol }
+import ./arrivals
+import ./droplet { ticks_per_second }
+import ./gas
+import ./kinds { Kind }
+import ./mist
+import ./particle { Particle, stride }
+import ./reading { Field }
+
+// A trail is forgotten after this many ticks, by when its last droplet has gone.
+const trail_memory = 12 * ticks_per_second
+
+// One particle's passage. It has gone `length` millimeters since the tick when it was `born`.
+pub data Trail { id: u32, particle: Particle, born: Size, length: F32 = 0 }
+
+fn Trail.is_growing(self) -> Bool { not @particle.has_stopped() and gas.contains(@particle.at) }
+
+// Particles are slowed enough that the eye can follow a trail as it's drawn.
+table strides_per_tick(kind: Kind) -> Int {
+  :electron or :positron => 18
+  :muon                  => 36
+  :proton                => 10
+  :alpha                 => 6
+}
+
+pub type Chamber {
+  pub readonly alcohol: Alcohol = Alcohol(),
+  pub readonly trails: List<Trail> = [],
+  pub field: Field = 80,
+  ticks: Size = 0,
+  last_trail_id: u32 = droplet.no_trail,
+  rng: Rng,
+}
+
+pub fn Chamber.new(seed: Int) -> Chamber { Chamber { rng: random.new(seed) } }
+
+// A chamber that already has a trail of each kind.
+pub fn Chamber.opening(seed: Int) -> Chamber {
+  var chamber = Chamber(seed)
+  for particle in arrivals.opening { chamber.admit(particle) }
+  for _ in 0..40 { chamber.settle() }
+  chamber
+}
+
+pub fn Chamber.seconds(self) -> F32 { F32(@ticks) / ticks_per_second }
+
+pub fn Chamber.admit(edit self, particle: Particle) {
+  @last_trail_id += 1
+  @trails.push(Trail {
+    id: @last_trail_id,
+    particle: Particle { ..particle, field: @field },
+    born: @ticks,
+  })
+}
+
+pub fn Chamber.tick(edit self) {
+  for particle in arrivals.background(edit @rng) { @admit(particle) }
+  @settle()
+}
+
+// A tick in which nothing new arrives.
+pub fn Chamber.settle(edit self) {
+  @ticks += 1
+  @alcohol.age_droplets()
+  mist.replenish(edit @alcohol, @ticks)
+  mist.drizzle(edit @alcohol, edit @rng)
+  for edit trail in @trails { trail.grow(edit @alcohol, edit @rng) }
+
+  earliest = @ticks - trail_memory
+  @trails.retain(trail => trail.born >= earliest)
+}
+
+fn Trail.grow(edit self, edit alcohol: Alcohol, edit rng: Rng) {
+  for _ in 0..strides_per_tick(@particle.kind) {
+    if not @is_growing() { return }
+    mist.follow(edit alcohol, edit rng, @particle, @id, @length)
+    @particle.advance(edit rng)
+    @length += stride
+  }
+}

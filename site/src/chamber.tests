@@ -1,0 +1,65 @@
+import shading { vec2 }
+import ./droplet { Droplet }
+
+const alpha = Particle { kind: :alpha, at: vec2(100, 52), heading: vec2(1, 0), range: 40 }
+
+fn wait_ticks(edit chamber: Chamber, ticks: Int) {
+  for _ in 0..ticks { chamber.settle() }
+}
+
+// Sends a particle in, and returns the droplets that it has left a second later.
+fn shoot(edit chamber: Chamber, particle: Particle) -> List<Droplet> {
+  chamber.admit(particle)
+  id = chamber.last_trail_id
+  wait_ticks(edit chamber, 60)
+  chamber.alcohol.droplets.filter(droplet => droplet.trail == id)
+}
+
+test "an alpha's trail is short and thick, and a muon's is long and thin" {
+  var chamber = Chamber(1)
+  thick = shoot(edit chamber, alpha)
+  expect thick.size > 800 and thick.all(droplet => 96 < droplet.origin.place().x < 144)
+
+  thin = shoot(edit chamber, Particle {
+    kind: :muon,
+    at: vec2(200, 0),
+    heading: vec2(0, 1),
+    range: 5000,
+  })
+
+  expect 400 < thin.size < 600 and thin.any(droplet => droplet.origin.place().y > 170)
+}
+
+test "a patch that many trails have used shows little of the next, and then recovers" {
+  var chamber = Chamber(1)
+  fresh = shoot(edit chamber, alpha).size
+  for _ in 0..40 { chamber.admit(alpha) }
+  wait_ticks(edit chamber, 15)
+  expect shoot(edit chamber, alpha).size < fresh / 4
+
+  wait_ticks(edit chamber, 600)
+  expect shoot(edit chamber, alpha).size > fresh * 9 / 10
+}
+
+test "a trail is remembered for as long as it has droplets, and no longer than twelve seconds" {
+  var chamber = Chamber.opening(1)
+  for _ in 0..24 {
+    wait_ticks(edit chamber, 30)
+    ids = chamber.trails.map(trail => trail.id)
+    expect chamber.alcohol.droplets.all(
+      seen => seen.trail == droplet.no_trail or ids.has(seen.trail)
+    )
+  }
+
+  expect chamber.trails.is_empty()
+}
+
+test "every kind arrives by itself within half a minute" {
+  var chamber = Chamber(1), seen = Set<Kind>()
+  for _ in 0..30 * 60 {
+    chamber.tick()
+    for trail in chamber.trails { seen.add(trail.particle.kind) }
+  }
+
+  expect seen.size == 5
+}
