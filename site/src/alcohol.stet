@@ -1,7 +1,7 @@
 // The box is sealed, so its alcohol only ever goes round: from the pool to the vapor, from the
 // vapor to droplets, and from droplets back to the pool. Other modules can only move it through
 // these methods, so the rules here hold whatever they do.
-import ./droplet { Droplet }
+import ./droplet { Droplet, Tick }
 import ./gas { Patch, patch_count }
 
 pub const total = 1_000_000
@@ -51,22 +51,13 @@ pub fn Alcohol.condense(edit self, droplet: Droplet) {
   @droplets.push(droplet)
 }
 
-// Makes each droplet a tick older. Those whose time is up join the pool.
-pub fn Alcohol.age_droplets(edit self) {
+// The droplets whose time is up join the pool.
+pub fn Alcohol.rain(edit self, now: Tick) {
   claim @vapor == old @vapor
-  claim @pool == old @pool + (old @droplets).filter(d => d.age >= d.life).sum(mass_of)
+  claim identical(@droplets, (old @droplets).filter(droplet => droplet.gone > now))
 
-  var falling = List<Droplet>(), landed = 0
-  for droplet in @droplets {
-    if droplet.age >= droplet.life {
-      landed += droplet.mass
-    } else {
-      falling.push(Droplet { ..droplet, age: droplet.age + 1 })
-    }
-  }
-
-  @droplets = falling
-  @pool += landed
+  @pool += @droplets.filter(droplet => droplet.gone <= now).sum(mass_of)
+  @droplets.retain(droplet => droplet.gone > now)
 }
 
 // Moves as much of `amount` from the pool to a patch as the one has and the other can hold.

@@ -1,14 +1,14 @@
 const corner = gas.Spot { x: 0, y: 0 }
 
-fn droplet_in_corner(life: u32) -> Droplet { Droplet { origin: corner, mass: 2, life } }
+fn droplet_in_corner(gone: Tick) -> Droplet { Droplet { origin: corner, mass: 2, born: 0, gone } }
 
 test "alcohol goes from the vapor to a droplet, to the pool, and back" {
   var alcohol = Alcohol()
-  alcohol.condense(droplet_in_corner(1))
-  alcohol.age_droplets()
+  alcohol.condense(droplet_in_corner(2))
+  alcohol.rain(1)
   expect alcohol.tally() == Tally { vapor: 863_998, droplets: 2, pool: 136_000 }
 
-  alcohol.age_droplets()
+  alcohol.rain(2)
   expect alcohol.tally() == Tally { vapor: 863_998, droplets: 0, pool: 136_002 }
 
   alcohol.evaporate(0, 50)

@@ -1,11 +1,10 @@
 // The chamber as a whole, moved on a tick at a time. It knows nothing of the page or the GPU.
 import random { Rng }
-import ./alcohol { Alcohol }
 import ./arrivals
-import ./droplet { ticks_per_second }
+import ./droplet { Tick, ticks_per_second }
 import ./gas
 import ./kinds { Kind }
-import ./mist
+import ./mist { Mist }
 import ./particle { Particle, stride }
 import ./reading { Field }
 
@@ -13,7 +12,7 @@ import ./reading { Field }
 const trail_memory = 12 * ticks_per_second
 
 // One particle's passage. It has gone `length` millimeters since the tick when it was `born`.
-pub data Trail { id: u32, particle: Particle, born: Size, length: F32 = 0 }
+pub data Trail { id: u32, particle: Particle, born: Tick, length: F32 = 0 }
 
 fn Trail.is_growing(self) -> Bool { not @particle.has_stopped() and gas.contains(@particle.at) }
 
@@ -26,15 +25,16 @@ table strides_per_tick(kind: Kind) -> Int {
 }
 
 pub type Chamber {
-  pub readonly alcohol: Alcohol = Alcohol(),
+  pub readonly mist: Mist,
   pub readonly trails: List<Trail> = [],
   pub field: Field = 80,
-  ticks: Size = 0,
   last_trail_id: u32 = droplet.no_trail,
   rng: Rng,
 }
 
-pub fn Chamber.new(seed: Int) -> Chamber { Chamber { rng: random.new(seed) } }
+pub fn Chamber.new(seed: Int) -> Chamber {
+  Chamber { mist: Mist(random.stream(seed, 1)), rng: random.new(seed) }
+}
 
 // A chamber that already has a trail of each kind.
 pub fn Chamber.opening(seed: Int) -> Chamber {
@@ -44,38 +44,33 @@ pub fn Chamber.opening(seed: Int) -> Chamber {
   chamber
 }
 
-pub fn Chamber.seconds(self) -> F32 { F32(@ticks) / ticks_per_second }
-
 pub fn Chamber.admit(edit self, particle: Particle) {
   @last_trail_id += 1
   @trails.push(Trail {
     id: @last_trail_id,
     particle: Particle { ..particle, field: @field },
-    born: @ticks,
+    born: @mist.now,
   })
 }
 
 pub fn Chamber.tick(edit self) {
-  for particle in arrivals.background(edit @rng) { @admit(particle) }
+  for particle in arrivals.background(edit @rng, @field) { @admit(particle) }
   @settle()
 }
 
 // A tick in which nothing new arrives.
 pub fn Chamber.settle(edit self) {
-  @ticks += 1
-  @alcohol.age_droplets()
-  mist.replenish(edit @alcohol, @ticks)
-  mist.drizzle(edit @alcohol, edit @rng)
-  for edit trail in @trails { trail.grow(edit @alcohol, edit @rng) }
+  @mist.tick()
+  for edit trail in @trails { trail.grow(edit @mist, edit @rng) }
 
-  earliest = @ticks - trail_memory
-  @trails.retain(trail => trail.born >= earliest)
+  now = @mist.now
+  @trails.retain(trail => trail.born + trail_memory > now)
 }
 
-fn Trail.grow(edit self, edit alcohol: Alcohol, edit rng: Rng) {
+fn Trail.grow(edit self, edit mist: Mist, edit rng: Rng) {
   for _ in 0..strides_per_tick(@particle.kind) {
     if not @is_growing() { return }
-    mist.follow(edit alcohol, edit rng, @particle, @id, @length)
+    mist.follow(@particle, @id, @length)
     @particle.advance(edit rng)
     @length += stride
   }

@@ -12,7 +12,7 @@ fn shoot(edit chamber: Chamber, particle: Particle) -> List<Droplet> {
   chamber.admit(particle)
   id = chamber.last_trail_id
   wait_ticks(edit chamber, 60)
-  chamber.alcohol.droplets.filter(droplet => droplet.trail == id)
+  chamber.mist.alcohol.droplets.filter(droplet => droplet.trail == id)
 }
 
 test "an alpha's trail is short and thick, and a muon's is long and thin" {
@@ -46,7 +46,7 @@ test "a trail is remembered for as long as it has droplets, and no longer than t
   for _ in 0..24 {
     wait_ticks(edit chamber, 30)
     ids = chamber.trails.map(trail => trail.id)
-    expect chamber.alcohol.droplets.all(
+    expect chamber.mist.alcohol.droplets.all(
       seen => seen.trail == droplet.no_trail or ids.has(seen.trail)
     )
   }

@@ -1,9 +1,13 @@
-// One droplet of mist. Its age alone says where it is and how bright, so the shaders that draw it
+// One droplet of mist. The time alone says where it is and how bright, so the shaders that draw it
 // and the ruler that measures it agree.
 import shading { Vec2, cos, sin, smoothstep, vec2 }
 import ./gas { Spot }
 
+pub type Tick = u32
+
 pub const ticks_per_second = 60
+
+pub fn seconds_in(ticks: Tick) -> F32 { F32(ticks) / ticks_per_second }
 
 // How many units of alcohol a droplet holds.
 pub type Mass = u32 where 1 <= it <= 16
@@ -12,48 +16,49 @@ pub type Mass = u32 where 1 <= it <= 16
 pub const no_trail = 0
 
 // `origin` is where it formed, `along` millimeters from the start of its `trail`, and it strays
-// from its neighbors by `drift`. `age` and `life` are counted in ticks.
+// from its neighbors by `drift` each second.
 pub data Droplet {
   origin: Spot,
   mass: Mass,
-  life: u32,
-  age: u32 = 0,
+  born: Tick,
+  gone: Tick,
   drift: Vec2 = Vec2.zero(),
   trail: u32 = no_trail,
   along: F32 = 0,
 }
 
 // In millimeters a second.
-pub fn sinking_speed(mass: Mass) -> F32 { 1.8 + F32(mass * mass) * 0.1 }
+fn sinking_speed(mass: Mass) -> F32 { 1.8 + F32(mass * mass) * 0.1 }
 
 // A life of this many seconds, in ticks, or less if the droplet would reach the pool first.
-pub fn life_for(seconds: F32, origin: Spot, mass: Mass) -> u32 {
+pub fn life_for(seconds: F32, origin: Spot, mass: Mass) -> Tick {
   fall = (gas.height - origin.place().y) / sinking_speed(mass)
   u32((min(seconds, fall) * ticks_per_second).to_int_clamped(1, 3600))
 }
 
-pub fn Droplet.seconds_old(self) -> F32 { F32(@age) / ticks_per_second }
+pub fn Droplet.seconds_old(self, now: Tick) -> F32 { seconds_in(max(now, @born) - @born) }
 
 // A young trail keeps its shape. An old one is pulled into wisps.
-pub fn Droplet.place(self, time: F32) -> Vec2 {
-  (start, seconds) = (@origin.place(), @seconds_old())
-  fall = vec2(0, sinking_speed(@mass) * seconds)
-  start + fall + @drift * seconds + eddies(start, time) * (seconds * seconds * 0.1)
+pub fn Droplet.place(self, now: Tick) -> Vec2 {
+  (start, seconds) = (@origin.place(), @seconds_old(now))
+  velocity = vec2(0, sinking_speed(@mass)) + @drift
+  start + velocity * seconds + eddies(start, seconds_in(now)) * (seconds.powi(3) * 0.024)
 }
 
 fn eddies(at: Vec2, time: F32) -> Vec2 {
   broad = vec2(sin(at.y * 0.045 + time * 0.11), cos(at.x * 0.04 - time * 0.09))
   fine = vec2(sin(at.y * 0.29 + broad.y * 4), cos(at.x * 0.26 + broad.x * 4))
-  broad * 1.6 + fine * 0.6
+  broad * 1.8 + fine * 0.45
 }
 
 // From 1 while it's fresh to 0 as it sinks out of the light.
-pub fn Droplet.brightness(self) -> F32 { smoothstep(1, 0.25, F32(@age) / F32(max(@life, 1))) }
+pub fn Droplet.brightness(self, now: Tick) -> F32 {
+  smoothstep(1, 0.25, @seconds_old(now) / @seconds_old(@gone))
+}
 
 test "a droplet sinks and fades" {
-  young = Droplet { origin: Spot { x: 5000, y: 5000 }, mass: 2, life: 300 }
-  later = Droplet { ..young, age: 180 }
-  expect young.place(0) == vec2(50, 50) and young.brightness() == 1
-  expect later.place(3).y > 54 and 0.2 < later.brightness() < 0.8
-  expect Droplet { ..young, age: 300 }.brightness() == 0
+  droplet = Droplet { origin: Spot { x: 5000, y: 5000 }, mass: 2, born: 100, gone: 400 }
+  expect droplet.place(100) == vec2(50, 50) and droplet.brightness(100) == 1
+  expect droplet.place(280).y > 54 and 0.2 < droplet.brightness(280) < 0.8
+  expect droplet.brightness(400) == 0
 }

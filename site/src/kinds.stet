@@ -16,3 +16,9 @@ pub table Kind | title: Str | article: Str | is_positive: Bool | shortest: Int |
   proton   | "Proton"   | "a"  | true  | 70  | 140       | 100 | 250
   alpha    | "Alpha"    | "an" | true  | 25  | 55        | 280 | boundless
 }
+
+pub fn Kind.charge(self) -> F32 {
+  if @is_positive { 1 } else { -1 }
+}
+
+pub fn Kind.is_light(self) -> Bool { self is :electron | :positron }

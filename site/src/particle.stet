@@ -46,8 +46,7 @@ pub fn Particle.droplets_per_millimeter(self) -> F32 {
 // Moves it on by one stride.
 pub fn Particle.advance(edit self, edit rng: Rng) {
   // Since y runs down the picture, a positive angle is clockwise.
-  charge: F32 = if @kind.is_positive { 1 } else { -1 }
-  bend = charge * F32(@field) / 100 * stride / @stiffness()
+  bend = @kind.charge() * F32(@field) / 100 * stride / @stiffness()
   jolt = dice.scatter(edit rng).x * @wander()
 
   @heading = @heading.rotate(direction(bend + jolt)).normalize_or_zero()

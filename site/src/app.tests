@@ -1,0 +1,57 @@
+import test_tabs { css, open_tab, wait }
+import ./visitor { brightest, color, open_chamber, redraw, skip }
+
+with test_tabs
+
+test "the first picture has a trail of each kind, in vapor, over a pool" {
+  set_time_limit(3m)
+  tab = open_chamber()
+  redraw(tab)
+  expect brightest(tab, 50, 109, 120).g > 130                               // The electron.
+  expect brightest(tab, 260, 150, 162).g > 130                              // The positron.
+  expect brightest(tab, 139, 24, 38).g > 130                                // The muon.
+  expect brightest(tab, 200, 36, 44).g > 200                                // The proton.
+  expect color(tab, 110, 148.5).g > 200 and color(tab, 110, 150.5).g > 200  // The alpha is thick.
+
+  vapor = color(tab, 110, 168)
+  expect 35 < vapor.b < 100 and vapor.r < 40
+  pool = color(tab, 60, 185)
+  expect pool.g > 50 and pool.g > pool.r * 2 and pool.b < pool.g + 20
+}
+
+test "a trail sinks, and then fades away" {
+  set_time_limit(3m)
+  tab = open_chamber()
+  skip(tab, 2s)
+  redraw(tab)
+  expect color(tab, 110, 148).g < 130 and color(tab, 110, 154).g > 180
+  skip(tab, 6s)
+  redraw(tab)
+  expect brightest(tab, 110, 150, 175).g < 130
+}
+
+test "the three amounts that the page shows add up to a million" {
+  set_time_limit(3m)
+  tab = open_chamber()
+  for _ in 0..3 {
+    amounts = tab.texts(css(".ledger dd")).filter_map(text => text.replace(",", "").to_int())
+    [vapor, droplets, pool, total] = amounts else panic("there should be four amounts")
+    expect vapor > pool > droplets > 0
+    expect vapor + droplets + pool == 1_000_000 and total == 1_000_000
+    skip(tab, 500ms)
+  }
+}
+
+test "the chamber is drawn again after the GPU is lost" {
+  set_time_limit(3m)
+  tab = open_chamber()
+  tab.lose_gpu(missing_for: 1s)
+  skip(tab, 2100ms)
+  redraw(tab)
+  expect brightest(tab, 110, 147, 153).g > 200
+}
+
+test "a browser that has no GPU is told so" {
+  tab = open_tab("/")
+  expect tab.is_visible("This page needs a browser that has WebGPU.")
+}

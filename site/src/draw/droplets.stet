@@ -1,0 +1,54 @@
+// Each droplet is drawn twice: as a sharp glint, and as a soft puff that merges with its neighbors.
+import gpu
+import graphics { RenderPass }
+import shading { Quad, Rgb, fract, sin, smoothstep }
+import ../droplet { Droplet, no_trail }
+import ./paint { Look, bump, lamplight }
+
+pub fn draw_glints(edit pass: RenderPass, droplets: gpu.Buffer<Droplet>, look: Look) {
+  pass.draw_quads(
+    droplets,
+    :add,
+    drop => Quad.square(drop.place(look.now), glint_radius(drop, look)),
+    (pixel, drop) => {
+      // A glint that had to be widened to cover a pixel is dimmed to match.
+      dilution = (true_radius(drop) / glint_radius(drop, look)).powi(2)
+      twinkle = 1 + 0.3 * sin(look.time() * 5 + quirk(drop) * 90)
+      shape = bump((pixel.uv - 0.5).length(), 0.24)
+      light_of(drop, look).with_alpha(shape * dilution * twinkle * 0.75)
+    },
+  )
+}
+
+pub fn draw_puffs(edit pass: RenderPass, droplets: gpu.Buffer<Droplet>, look: Look) {
+  pass.draw_quads(
+    droplets,
+    :add,
+    drop => Quad.square(drop.place(look.now), 1.8 + drop.seconds_old(look.now) * 0.7),
+    (pixel, drop) => {
+      shape = smoothstep(0.5, 0, (pixel.uv - 0.5).length()).powi(2)
+      light_of(drop, look).with_alpha(shape * 0.05 / (1 + drop.seconds_old(look.now) * 0.6))
+    },
+  )
+}
+
+// A number from 0 to 1 that differs from one droplet to the next.
+fn quirk(drop: Droplet) -> F32 {
+  fract(F32(drop.origin.x % 97) * 0.618 + F32(drop.origin.y % 89) * 0.414)
+}
+
+fn true_radius(drop: Droplet) -> F32 { 0.4 + quirk(drop).powi(3) * 0.4 }
+
+fn glint_radius(drop: Droplet, look: Look) -> F32 { max(true_radius(drop), look.pixel * 1.4) }
+
+// Drizzle is dim and comes on slowly, so that trails stand out from it.
+fn light_of(drop: Droplet, look: Look) -> Rgb {
+  seconds = drop.seconds_old(look.now)
+  strength = if drop.trail == no_trail {
+    smoothstep(0, 0.6, seconds) * 0.3
+  } else {
+    1.5 + bump(seconds, 0.2) * 2
+  }
+
+  lamplight(drop.origin.place()) * (drop.brightness(look.now) * strength)
+}

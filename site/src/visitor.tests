@@ -1,0 +1,43 @@
+// Helpers for the page's tests, which take places in the chamber's millimeters.
+import test_tabs { BrowserTab, css, open_blank_tab, wait }
+
+// In this window a millimeter is two pixels, and the gas begins 28 pixels from each edge.
+pub fn open_chamber() -> BrowserTab {
+  tab = open_blank_tab()
+  tab.add_gpu()
+  tab.resize(1026, 524)
+  tab.visit("/")
+  tab.set_gpu_drawing(false)
+  wait(17ms)
+  tab
+}
+
+fn pixels(millimeters: F64) -> F64 { millimeters * 2.0 + 28.0 }
+
+// Lets time pass at a low frame rate, which is quicker.
+pub fn skip(tab: BrowserTab, time: Duration) {
+  tab.set_frame_rate(10)
+  wait(time)
+  tab.set_frame_rate(60)
+  wait(100ms)
+}
+
+// Drawing is slow in a test, so the picture is only brought up to date by this.
+pub fn redraw(tab: BrowserTab) {
+  tab.set_gpu_drawing(true)
+  wait(34ms)
+  tab.set_gpu_drawing(false)
+}
+
+pub data Color { r: Int, g: Int, b: Int }
+
+pub fn color(tab: BrowserTab, x: F64, y: F64) -> Color {
+  seen = tab.color_at(css("canvas"), pixels(x), pixels(y))
+  Color { r: seen.r, g: seen.g, b: seen.b }
+}
+
+// The brightest color on a line down the picture.
+pub fn brightest(tab: BrowserTab, x: F64, top: Int, bottom: Int) -> Color {
+  colors = List.filled_by((bottom - top) * 2, k => color(tab, x, F64(top) + F64(k) / 2.0))
+  colors.max_by(seen => seen.r + seen.g + seen.b) else panic("the line is empty")
+}
