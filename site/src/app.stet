@@ -2,9 +2,13 @@
 import browser
 import gpu
 import graphics
+import shading { Vec2, vec2 }
 import ./draw/scene
 import ./droplet { ticks_per_second }
 import ./lab
+import ./stage
+import ./views/controls { Controls }
+import ./views/labels { Labels }
 import ./views/ledger { Ledger }
 
 const tick_ms = 1000.0 / F64(ticks_per_second)
@@ -45,6 +49,12 @@ task play {
   }
 }
 
+fn place_of(event: PointerEvent) -> Vec2 {
+  picture = vec2(F32(event.width), F32(event.height)).max(vec2(1, 1))
+  camera = stage.camera(picture)
+  camera.top_left + vec2(F32(event.x), F32(event.y)) / picture * camera.size
+}
+
 view Page() {
   <main class="dark">
     <div class="stage">
@@ -52,13 +62,19 @@ view Page() {
         role="img"
         aria-label="A cloud chamber, in which passing particles leave trails of mist."
         on.mount={@screen = element}
+        on.pointerdown={if event.button == 0 { lab.press(place_of(event)) }}
+        on.pointermove={lab.move(place_of(event))}
+        on.pointerup={lab.release()}
+        on.pointercancel={lab.release()}
       ></canvas>
+      if @has_gpu == true { <Labels/> }
       if @has_gpu == false {
         <p class="alert warning">"This page needs a browser that has WebGPU."</p>
       }
     </div>
     <aside>
       <h1>"Trails in the Cloud Chamber"</h1>
+      <Controls/>
       <Ledger tally={lab.tally}/>
     </aside>
   </main>

@@ -1,5 +1,5 @@
 import test_tabs { css, open_tab, wait }
-import ./visitor { brightest, color, open_chamber, redraw, skip }
+import ./visitor { brightest, color, drag, open_chamber, redraw, skip }
 
 with test_tabs
 
@@ -40,6 +40,24 @@ test "the three amounts that the page shows add up to a million" {
     expect vapor + droplets + pool == 1_000_000 and total == 1_000_000
     skip(tab, 500ms)
   }
+}
+
+test "the knob and the slider both turn the magnet" {
+  set_time_limit(3m)
+  tab = open_chamber()
+  redraw(tab)
+  expect tab.is_visible("Magnet 80% toward you")
+  expect color(tab, 39, 221.5).r > 200 and color(tab, 8.5, 221.5).g < 70  // The knob's lights.
+  coil = color(tab, 110, 26.5)
+
+  drag(tab, [(30, 215), (24, 210), (12, 221)])
+  redraw(tab)
+  expect tab.is_visible("Magnet 70% away from you") and tab.value("Magnet") == "-70"
+  expect color(tab, 39, 221.5).r < 70 and color(tab, 8.5, 221.5).g > 200
+  expect color(tab, 110, 26.5).r < coil.r
+
+  tab.type("Magnet", "0")
+  expect tab.is_visible("Magnet off")
 }
 
 test "the chamber is drawn again after the GPU is lost" {

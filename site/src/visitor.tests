@@ -41,3 +41,17 @@ pub fn brightest(tab: BrowserTab, x: F64, top: Int, bottom: Int) -> Color {
   colors = List.filled_by((bottom - top) * 2, k => color(tab, x, F64(top) + F64(k) / 2.0))
   colors.max_by(seen => seen.r + seen.g + seen.b) else panic("the line is empty")
 }
+
+pub fn point_at(tab: BrowserTab, x: F64, y: F64) {
+  tab.point_at(css("canvas"), pixels(x), pixels(y))
+}
+
+// Presses at the first place, moves through the rest, and lets go.
+pub fn drag(tab: BrowserTab, places: [(F64, F64)]) {
+  for index, place in places {
+    point_at(tab, place.0, place.1)
+    if index == 0 { tab.pointer_down() }
+  }
+
+  tab.pointer_up()
+}

@@ -1,53 +1,79 @@
 // Puts one frame together.
 import browser
 import gpu
-import graphics { Frame, Texture }
+import graphics { Frame, RenderPass, Texture }
 import shading {
-  Camera2d, Rgb, Vec2, black, direction, gray, noise, smoothstep, sqrt, transparent, vec2,
+  Camera2d, Quad, Rgb, Vec2, black, direction, gray, noise, smoothstep, sqrt, transparent, vec2,
 }
 import ../alcohol { Alcohol, exhausted, saturated }
 import ../chamber { Chamber }
+import ../dial
 import ../gas
 import ../stage
 import ./box
 import ./droplets { draw_glints, draw_puffs }
+import ./magnet
 import ./paint { Look, expose }
 
 const gas_size = vec2(gas.width, gas.height)
+
+// `glints` covers the whole picture, and the others just the gas.
+data Layers { vapor: Texture, puffs: Texture, glow: Texture, glints: Texture }
 
 pub fn draw(canvas: HTMLCanvasElement, chamber: Chamber) {
   var frame = Frame.new(canvas)
   camera = stage.camera(vec2(F32(frame.width), F32(frame.height)))
   look = Look { now: chamber.mist.now, pixel: camera.size.y / F32(frame.height) }
-  drops = gpu.Buffer.of(chamber.mist.alcohol.droplets)
-  pool = F32(chamber.mist.alcohol.pool)
+  field = F32(chamber.field) / 100
+  layers = render_layers(edit frame, chamber.mist.alcohol, camera, look)
 
-  vapor = render_vapor(edit frame, chamber.mist.alcohol)
+  frame.render_to_screen(black, (edit pass) => {
+    pass.camera = camera
+    draw_box(edit pass, layers, F32(chamber.mist.alcohol.pool), field, look)
+    draw_knob(edit pass, field, look)
+  })
+}
+
+fn render_layers(edit frame: Frame, alcohol: Alcohol, camera: Camera2d, look: Look) -> Layers {
+  drops = gpu.Buffer.of(alcohol.droplets)
   puffs = frame.render_to_texture(450, 270, transparent, (edit pass) => {
     pass.camera = Camera2d { top_left: Vec2.zero(), size: gas_size }
     draw_puffs(edit pass, drops, look)
   })
 
-  glow = render_glow(edit frame, puffs)
   glints = frame.render_to_texture(frame.width, frame.height, transparent, (edit pass) => {
     pass.camera = camera
     draw_glints(edit pass, drops, look)
   })
 
-  frame.render_to_screen(black, (edit pass) => {
-    pass.camera = camera
-    pass.fill(pixel => {
-      at = pixel.position_2d()
-      if box.window(at) > 0 { return expose(box.outside(at, look)) }
+  glow = render_glow(edit frame, puffs)
+  Layers { vapor: render_vapor(edit frame, alcohol), puffs, glow, glints }
+}
 
-      depth = at.y - box.waterline(at.x, pool, look)
-      soft = (puffs.sample(at / gas_size) + glow.sample(at / gas_size)).rgb()
-      mist = soft * smoothstep(gas.height + 1, gas.height - 1, at.y) + glints.sample(pixel.uv).rgb()
-      air = box.haze(at, vapor.sample(billowed(at, look) / gas_size).r, look) + mist
-      reflection = glow.sample(vec2(at.x, gas.height - depth * 6) / gas_size).rgb()
-      expose(air.mix(box.liquid(at, max(depth, 0), reflection, look), look.cover(-depth)))
-    })
+fn draw_box(edit pass: RenderPass, layers: Layers, pool: F32, field: F32, look: Look) {
+  Layers { vapor, puffs, glow, glints } = layers
+  pass.fill(pixel => {
+    at = pixel.position_2d()
+    if box.window(at) > 0 { return expose(box.outside(at, look)) }
+
+    soft = (puffs.sample(at / gas_size) + glow.sample(at / gas_size)).rgb()
+    mist = soft * smoothstep(gas.height + 1, gas.height - 1, at.y) + glints.sample(pixel.uv).rgb()
+    haze = box.haze(at, vapor.sample(billowed(at, look) / gas_size).r, look)
+    air = magnet.behind_gas(at, field, look) + haze + mist
+
+    depth = at.y - box.waterline(at.x, pool, look)
+    reflection = glow.sample(vec2(at.x, gas.height - depth * 6) / gas_size).rgb()
+    expose(air.mix(box.liquid(at, max(depth, 0), reflection, look), look.cover(-depth)))
   })
+}
+
+fn draw_knob(edit pass: RenderPass, field: F32, look: Look) {
+  pass.draw_quads(
+    gpu.Buffer.of([field]),
+    :alpha,
+    _ => Quad.square(dial.center, dial.radius + 7),
+    (pixel, setting) => magnet.knob(pixel.position_2d(), setting, look),
+  )
 }
 
 // One pixel for each patch, from 0 where it's exhausted to 1 where it's saturated.
