@@ -61,6 +61,7 @@ view Page() {
       <canvas
         role="img"
         aria-label="A cloud chamber, in which passing particles leave trails of mist."
+        class.grab={lab.can_grab}
         on.mount={@screen = element}
         on.pointerdown={if event.button == 0 { lab.press(place_of(event)) }}
         on.pointermove={lab.move(place_of(event))}

@@ -60,6 +60,24 @@ test "the knob and the slider both turn the magnet" {
   expect tab.is_visible("Magnet off")
 }
 
+test "a plate is dragged into the box, turned, and put back" {
+  set_time_limit(3m)
+  tab = open_chamber()
+  drag(tab, [(112, 222), (150, 100)])
+  redraw(tab)
+  expect is_copper(color(tab, 190, 100)) and not is_copper(color(tab, 112, 222))
+
+  drag(tab, [(203, 100), (150, 170)])
+  redraw(tab)
+  expect is_copper(color(tab, 150, 60)) and not is_copper(color(tab, 190, 100))
+
+  drag(tab, [(150, 100), (250, 230)])
+  redraw(tab)
+  expect is_copper(color(tab, 112, 222)) and not is_copper(color(tab, 150, 60))
+}
+
+fn is_copper(seen: visitor.Color) -> Bool { seen.r > 130 and seen.r > seen.b * 2 }
+
 test "the chamber is drawn again after the GPU is lost" {
   set_time_limit(3m)
   tab = open_chamber()

@@ -1,6 +1,7 @@
 // The chamber as a whole, moved on a tick at a time. It knows nothing of the page or the GPU.
 import random { Rng }
 import ./arrivals
+import ./bench { Bench }
 import ./droplet { Tick, ticks_per_second }
 import ./gas
 import ./kinds { Kind }
@@ -28,6 +29,7 @@ pub type Chamber {
   pub readonly mist: Mist,
   pub readonly trails: List<Trail> = [],
   pub field: Field = 80,
+  pub bench: Bench = Bench(),
   last_trail_id: u32 = droplet.no_trail,
   rng: Rng,
 }
@@ -61,16 +63,20 @@ pub fn Chamber.tick(edit self) {
 // A tick in which nothing new arrives.
 pub fn Chamber.settle(edit self) {
   @mist.tick()
-  for edit trail in @trails { trail.grow(edit @mist, edit @rng) }
+  for edit trail in @trails { trail.grow(edit @mist, @bench, edit @rng) }
 
   now = @mist.now
   @trails.retain(trail => trail.born + trail_memory > now)
 }
 
-fn Trail.grow(edit self, edit mist: Mist, edit rng: Rng) {
+fn Trail.grow(edit self, edit mist: Mist, bench: Bench, edit rng: Rng) {
   for _ in 0..strides_per_tick(@particle.kind) {
     if not @is_growing() { return }
-    mist.follow(@particle, @id, @length)
+    match bench.metal_at(@particle.at) {
+      some(metal) => @particle.plow(metal.density, edit rng)
+      none => mist.follow(@particle, @id, @length)
+    }
+
     @particle.advance(edit rng)
     @length += stride
   }

@@ -1,4 +1,5 @@
 import shading { vec2 }
+import ./bench { Tool }
 import ./droplet { Droplet }
 
 const alpha = Particle { kind: :alpha, at: vec2(100, 52), heading: vec2(1, 0), range: 40 }
@@ -62,4 +63,22 @@ test "every kind arrives by itself within half a minute" {
   }
 
   expect seen.size == 5
+}
+
+fn chamber_with(tool: Tool) -> Chamber {
+  var chamber = Chamber(1)
+  chamber.bench.drag(tool, :middle(vec2(0, 0)), vec2(150, 90))
+  chamber
+}
+
+fn gets_through(tool: Tool, kind: Kind, range: F32) -> Bool {
+  var chamber = chamber_with(tool)
+  falling = Particle { kind, at: vec2(150, 82), heading: vec2(0, 1), range }
+  shoot(edit chamber, falling).any(droplet => droplet.origin.place().y > 96)
+}
+
+test "each plate stops what its label says, and lets the rest through" {
+  expect not gets_through(:aluminum, :alpha, 50) and gets_through(:aluminum, :proton, 100)
+  expect not gets_through(:copper, :proton, 130) and gets_through(:copper, :electron, 400)
+  expect not gets_through(:lead, :electron, 400) and gets_through(:lead, :muon, 1200)
 }

@@ -55,3 +55,10 @@ pub fn Particle.advance(edit self, edit rng: Rng) {
 }
 
 pub fn Particle.has_stopped(self) -> Bool { @range <= 0 }
+
+// A stride through metal costs it much more range, and knocks it further off course.
+pub fn Particle.plow(edit self, density: F32, edit rng: Rng) {
+  jolt = dice.scatter(edit rng).x * @wander() * 3
+  @heading = @heading.rotate(direction(jolt))
+  @range = max(@range - stride * density, 0)
+}

@@ -14,6 +14,7 @@ import ./box
 import ./droplets { draw_glints, draw_puffs }
 import ./magnet
 import ./paint { Look, expose }
+import ./tools { draw_tools }
 
 const gas_size = vec2(gas.width, gas.height)
 
@@ -31,6 +32,7 @@ pub fn draw(canvas: HTMLCanvasElement, chamber: Chamber) {
     pass.camera = camera
     draw_box(edit pass, layers, F32(chamber.mist.alcohol.pool), field, look)
     draw_knob(edit pass, field, look)
+    draw_tools(edit pass, chamber.bench, look)
   })
 }
 

@@ -1,7 +1,9 @@
 svg { position: absolute; inset: 0; width: 100%; height: 100%; pointer-events: none; }
-text { fill: #93a1b4; font-size: 4px; }
+text { fill: #b4c0d0; font-size: 4px; }
+.note { fill: #76839a; font-size: 3.4px; }
 .middle { text-anchor: middle; }
 
 @media (max-width: 640px) {
   text { font-size: 6px; }
+  .note { display: none; }
 }

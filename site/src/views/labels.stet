@@ -1,4 +1,5 @@
 // The words that lie over the canvas. The viewBox is the stage, so places are in millimeters.
+import ../bench { Tool, half_length, home_of }
 import ../dial
 import ../lab
 import ../reading { Field }
@@ -14,5 +15,12 @@ pub view Labels() {
     <text class="middle" x={dial.center.x} y={dial.center.y + 20}>
       "Magnet {describe_field(lab.field)}"
     </text>
+    for tool in Tool.all {
+      home = home_of(tool)
+      <text x={home.x + half_length + 9} y={home.y + 1.4}>
+        {tool.title}
+        <tspan class="note" dx="1.5">{tool.note}</tspan>
+      </text>
+    }
   </svg>
 }

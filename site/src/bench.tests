@@ -1,0 +1,24 @@
+fn carry(edit bench: Bench, from: Vec2, to: Vec2) {
+  (tool, hold) = bench.grab(from) else panic("there's nothing there")
+  bench.drag(tool, hold, to)
+  bench.let_go(tool)
+}
+
+test "a plate slides by its middle and turns by its end" {
+  var bench = Bench()
+  carry(edit bench, vec2(122, 236), vec2(160, 90))
+  expect bench.metal_at(vec2(100, 92)) == :lead
+  expect bench.metal_at(vec2(100, 94)) is none and bench.metal_at(vec2(97, 90)) is none
+
+  carry(edit bench, vec2(99, 90), vec2(150, 10))
+  expect bench.metal_at(vec2(150, 140)) == :lead and bench.metal_at(vec2(100, 92)) is none
+}
+
+test "a plate that's let go outside the box goes back to the bench" {
+  var bench = Bench()
+  carry(edit bench, vec2(112, 222), vec2(150, 90))
+  carry(edit bench, vec2(150, 90), vec2(900, -50))
+  expect bench == Bench()
+}
+
+test "a press far from everything holds nothing" { expect Bench().grab(vec2(150, 90)) is none }

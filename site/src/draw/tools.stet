@@ -1,0 +1,61 @@
+// The plates, and the slots that they leave in the bench.
+import gpu
+import graphics { RenderPass }
+import shading { Quad, Rgb, Rgba, Vec2, abs, black, exp, noise, rgb, vec2 }
+import ../bench { Bench, Piece, Tool, at_home, half_length }
+import ./paint { Look, bump, rounded_box }
+
+table color_of(tool: Tool) -> Rgb {
+  :aluminum => rgb(0.6, 0.65, 0.72)
+  :copper   => rgb(0.62, 0.2, 0.07)
+  :lead     => rgb(0.12, 0.135, 0.18)
+}
+
+pub fn draw_tools(edit pass: RenderPass, bench: Bench, look: Look) {
+  pass.draw_quads(
+    gpu.Buffer.of(Tool.all.map(at_home)),
+    :alpha,
+    quad_of,
+    (pixel, piece) => black.with_alpha(look.cover(outline(piece, pixel.position_2d()) - 0.9) * 0.8),
+  )
+  pass.draw_quads(
+    gpu.Buffer.of(bench.pieces),
+    :alpha,
+    quad_of,
+    (pixel, piece) => shade(piece, pixel.position_2d(), look),
+  )
+}
+
+fn quad_of(piece: Piece) -> Quad {
+  Quad {
+    center: piece.at,
+    across: piece.heading * (half_length + 14),
+    down: piece.heading.perpendicular() * 14,
+  }
+}
+
+fn shade(piece: Piece, at: Vec2, look: Look) -> Rgba {
+  edge = outline(piece, at)
+  cover = look.cover(edge)
+  shadow = exp(-max(edge, 0) / 1.5) * 0.5
+  (plate(piece, at, look) * cover).with_alpha(max(cover, shadow))
+}
+
+fn outline(piece: Piece, at: Vec2) -> F32 {
+  slab = rounded_box(piece.local(at), vec2(half_length, piece.tool.thickness / 2), 0.4)
+  min(slab, handle(piece, at))
+}
+
+// The distance to the ring at either end.
+fn handle(piece: Piece, at: Vec2) -> F32 {
+  abs((piece.local(at).abs() - vec2(half_length + 2.2, 0)).length() - 2) - 0.55
+}
+
+fn plate(piece: Piece, at: Vec2, look: Look) -> Rgb {
+  offset = piece.local(at)
+  across = offset.y / piece.tool.thickness
+  brushed = noise(offset * vec2(0.12, 4)) * 0.25
+  gleam = bump(offset.x + (piece.at.x - 130) * 0.3, 20) * 0.5 + bump(across + 0.42, 0.12) * 0.7
+  metal = color_of(piece.tool) * max(0.5 - across * 0.5 + brushed + gleam, 0)
+  metal.mix(rgb(0.45, 0.31, 0.12), look.cover(handle(piece, at) - 0.2))
+}
