@@ -78,6 +78,15 @@ test "a plate is dragged into the box, turned, and put back" {
 
 fn is_copper(seen: visitor.Color) -> Bool { seen.r > 130 and seen.r > seen.b * 2 }
 
+test "a source is dragged into the box" {
+  set_time_limit(3m)
+  tab = open_chamber()
+  drag(tab, [(243, 208), (200, 80)])
+  redraw(tab)
+  paint = color(tab, 200, 77.5)
+  expect paint.r > 200 and paint.b < 100 and color(tab, 243, 205.5).r < 40
+}
+
 test "the chamber is drawn again after the GPU is lost" {
   set_time_limit(3m)
   tab = open_chamber()

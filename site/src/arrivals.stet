@@ -2,6 +2,7 @@
 import math { pi }
 import random { Rng }
 import shading { Vec2, direction, vec2 }
+import ./bench { Bench, source_radius }
 import ./dice { any_direction, between }
 import ./droplet { ticks_per_second }
 import ./gas
@@ -64,4 +65,24 @@ fn typical_range(edit rng: Rng, kind: Kind) -> F32 {
     :proton => between(edit rng, 80, 130)
     :alpha => between(edit rng, 32, 50)
   }
+}
+
+// The particles that the sources in the box give off in one tick.
+pub fn from_sources(edit rng: Rng, bench: Bench) -> List<Particle> {
+  var particles = List<Particle>()
+  for piece in bench.pieces {
+    :source(isotope) = piece.tool else continue
+    if not piece.is_in_box() or not rng.chance(isotope.rate / ticks_per_second) { continue }
+
+    (kind, heading) = (isotope.emits, any_direction(edit rng))
+    range = if kind.is_light() {
+      between(edit rng, 100, 380)
+    } else {
+      typical_range(edit rng, kind)
+    }
+
+    particles.push(Particle { kind, at: piece.at + heading * source_radius, heading, range })
+  }
+
+  particles
 }

@@ -1,21 +1,36 @@
 // The things that the visitor can carry from the bench into the box.
-import shading { Vec2, vec2 }
+import shading { Vec2, sign, vec2 }
 import ./gas
+import ./kinds { Kind }
 
 // A millimeter of a plate slows a particle as much as `density` millimeters of gas.
-pub table Tool | title: Str | note: Str              | thickness: F32 | density: F32 {
-  aluminum     | "Aluminum" | "stops alphas"         | 1.5            | 40
-  copper       | "Copper"   | "stops protons too"    | 3              | 50
-  lead         | "Lead"     | "stops most electrons" | 6              | 75
+pub table Metal | title: Str | note: Str              | thickness: F32 | density: F32 {
+  aluminum      | "Aluminum" | "stops alphas"         | 1.5            | 40
+  copper        | "Copper"   | "stops protons too"    | 3              | 50
+  lead          | "Lead"     | "stops most electrons" | 6              | 75
 }
 
-pub const half_length = 52
+// A source gives off `rate` particles a second.
+pub table Isotope | title: Str     | emits: Kind | rate: F64 {
+  americium       | "Americium"    | :alpha      | 3.0
+  strontium       | "Strontium-90" | :electron   | 1.8
+  sodium          | "Sodium-22"    | :positron   | 1.8
+}
 
-// Where it lies on the bench.
-pub table home_of(tool: Tool) -> Vec2 {
-  :aluminum => vec2(112, 209)
-  :copper   => vec2(112, 222)
-  :lead     => vec2(112, 236)
+pub type Tool = plate(Metal) | source(Isotope)
+
+pub const tools: List<Tool> =
+  Metal.all.map(metal => Tool.plate(metal)) + Isotope.all.map(isotope => Tool.source(isotope))
+
+pub const half_length = 52
+pub const source_radius = 4.5
+
+// Where a tool lies on the bench.
+pub fn home_of(tool: Tool) -> Vec2 {
+  match tool {
+    :plate(metal) => vec2(112, 208 + F32(Int(metal)) * 14)
+    :source(isotope) => vec2(243, 208 + F32(Int(isotope)) * 14)
+  }
 }
 
 // A tool in its place. `heading` points along it.
@@ -28,13 +43,11 @@ pub fn Piece.local(self, place: Vec2) -> Vec2 {
   vec2(@heading.dot(place - @at), @heading.cross(place - @at))
 }
 
-fn Piece.holds(self, place: Vec2) -> Bool {
-  offset = @local(place)
-  offset.x.abs() <= half_length and -@tool.thickness <= offset.y * 2 < @tool.thickness
-}
+pub fn Piece.is_in_box(self) -> Bool { gas.contains(@at) }
 
 fn Piece.distance_to(self, place: Vec2) -> F32 {
   offset = @local(place)
+  if @tool is :source(_) { return offset.length() - source_radius }
   vec2(max(offset.x.abs() - half_length, 0), offset.y).length()
 }
 
@@ -43,13 +56,21 @@ pub type Hold = middle(offset: Vec2) | end(side: F32)
 
 const reach = 8
 
-pub type Bench { pub readonly pieces: List<Piece> } where pieces.size == Tool.all.size
+pub type Bench { pub readonly pieces: List<Piece> }
 
-pub fn Bench.new() -> Bench { Bench { pieces: Tool.all.map(at_home) } }
+pub fn Bench.new() -> Bench { Bench { pieces: tools.map(at_home) } }
 
 // The plate that a place is inside, if there is one.
-pub fn Bench.metal_at(self, place: Vec2) -> Tool? {
-  @pieces.last_where(piece => piece.holds(place))?.tool
+pub fn Bench.metal_at(self, place: Vec2) -> Metal? {
+  for piece in reverse @pieces {
+    :plate(metal) = piece.tool else continue
+    offset = piece.local(place)
+    if offset.x.abs() <= half_length and -metal.thickness <= offset.y * 2 < metal.thickness {
+      return metal
+    }
+  }
+
+  none
 }
 
 // What a press at this place takes hold of.
@@ -58,21 +79,23 @@ pub fn Bench.grab(self, place: Vec2) -> (Tool, Hold)? {
   if piece.distance_to(place) > reach { return none }
 
   along = piece.local(place).x
-  is_by_end = gas.contains(piece.at) and along.abs() > half_length - reach
-  (piece.tool, if is_by_end { :end(shading.sign(along)) } else { :middle(piece.at - place) })
+  is_by_end = piece.is_in_box() and along.abs() > half_length - reach
+  (piece.tool, if is_by_end { :end(sign(along)) } else { :middle(piece.at - place) })
 }
 
 pub fn Bench.drag(edit self, tool: Tool, hold: Hold, to: Vec2) {
-  edit piece = @pieces[Int(tool)]
-  match hold {
-    :middle(offset) => piece.at = to + offset
-    :end(side) => piece.heading = ((to - piece.at) * side).normalize() else piece.heading
+  for edit piece in @pieces {
+    if piece.tool != tool { continue }
+    match hold {
+      :middle(offset) => piece.at = to + offset
+      :end(side) => piece.heading = ((to - piece.at) * side).normalize() else piece.heading
+    }
   }
 }
 
-// A piece that's let go outside the box goes back to the bench.
-pub fn Bench.let_go(edit self, tool: Tool) {
-  if not @is_in_box(tool) { @pieces[Int(tool)] = at_home(tool) }
+// Puts whatever has been left outside the box back in its place on the bench.
+pub fn Bench.tidy(edit self) {
+  for edit piece in @pieces {
+    if not piece.is_in_box() { piece = at_home(piece.tool) }
+  }
 }
-
-pub fn Bench.is_in_box(self, tool: Tool) -> Bool { gas.contains(@pieces[Int(tool)].at) }

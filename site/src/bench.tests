@@ -1,7 +1,7 @@
 fn carry(edit bench: Bench, from: Vec2, to: Vec2) {
   (tool, hold) = bench.grab(from) else panic("there's nothing there")
   bench.drag(tool, hold, to)
-  bench.let_go(tool)
+  bench.tidy()
 }
 
 test "a plate slides by its middle and turns by its end" {

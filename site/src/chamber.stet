@@ -57,6 +57,7 @@ pub fn Chamber.admit(edit self, particle: Particle) {
 
 pub fn Chamber.tick(edit self) {
   for particle in arrivals.background(edit @rng, @field) { @admit(particle) }
+  for particle in arrivals.from_sources(edit @rng, @bench) { @admit(particle) }
   @settle()
 }
 

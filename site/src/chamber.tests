@@ -1,5 +1,5 @@
 import shading { vec2 }
-import ./bench { Tool }
+import ./bench { Metal, Tool }
 import ./droplet { Droplet }
 
 const alpha = Particle { kind: :alpha, at: vec2(100, 52), heading: vec2(1, 0), range: 40 }
@@ -71,8 +71,8 @@ fn chamber_with(tool: Tool) -> Chamber {
   chamber
 }
 
-fn gets_through(tool: Tool, kind: Kind, range: F32) -> Bool {
-  var chamber = chamber_with(tool)
+fn gets_through(metal: Metal, kind: Kind, range: F32) -> Bool {
+  var chamber = chamber_with(:plate(metal))
   falling = Particle { kind, at: vec2(150, 82), heading: vec2(0, 1), range }
   shoot(edit chamber, falling).any(droplet => droplet.origin.place().y > 96)
 }
@@ -81,4 +81,15 @@ test "each plate stops what its label says, and lets the rest through" {
   expect not gets_through(:aluminum, :alpha, 50) and gets_through(:aluminum, :proton, 100)
   expect not gets_through(:copper, :proton, 130) and gets_through(:copper, :electron, 400)
   expect not gets_through(:lead, :electron, 400) and gets_through(:lead, :muon, 1200)
+}
+
+test "a source gives off its own kind, but only in the box" {
+  var chamber = chamber_with(:source(:sodium)), emitted = List<Particle>()
+  for _ in 0..600 {
+    emitted.append(arrivals.from_sources(edit chamber.rng, chamber.bench))
+    expect arrivals.from_sources(edit chamber.rng, Bench()).is_empty()
+  }
+
+  expect 10 < emitted.size < 30
+  expect emitted.all(one => one.kind == :positron and (one.at - vec2(150, 90)).length() < 5)
 }

@@ -50,5 +50,6 @@ pub fn move(to: Vec2) {
 }
 
 pub fn release() {
-  if @grip.take() is some(:piece(tool, _)) { @chamber.bench.let_go(tool) }
+  @grip = none
+  @chamber.bench.tidy()
 }

@@ -1,5 +1,5 @@
 // The words that lie over the canvas. The viewBox is the stage, so places are in millimeters.
-import ../bench { Tool, half_length, home_of }
+import ../bench { Isotope, Metal, Tool, half_length, home_of }
 import ../dial
 import ../lab
 import ../reading { Field }
@@ -15,12 +15,18 @@ pub view Labels() {
     <text class="middle" x={dial.center.x} y={dial.center.y + 20}>
       "Magnet {describe_field(lab.field)}"
     </text>
-    for tool in Tool.all {
-      home = home_of(tool)
-      <text x={home.x + half_length + 9} y={home.y + 1.4}>
-        {tool.title}
-        <tspan class="note" dx="1.5">{tool.note}</tspan>
-      </text>
+    for metal in Metal.all {
+      <ToolLabel tool={:plate(metal)} title={metal.title} note={metal.note}/>
+    }
+    for isotope in Isotope.all {
+      <ToolLabel tool={:source(isotope)} title={isotope.title} note="gives off what?"/>
     }
   </svg>
+}
+
+view ToolLabel(tool: Tool, title: Str, note: Str) {
+  home = home_of(tool)
+  gap: F32 = if tool is :plate(_) { half_length + 9 } else { 8 }
+
+  <text x={home.x + gap} y={home.y + 1.4}>{title}<tspan class="note" dx="1.5">{note}</tspan></text>
 }
