@@ -3,27 +3,13 @@ import random { Rng }
 import ./arrivals
 import ./bench { Bench }
 import ./droplet { Tick, ticks_per_second }
-import ./gas
-import ./kinds { Kind }
 import ./mist { Mist }
-import ./particle { Particle, stride }
+import ./particle { Particle }
 import ./reading { Field }
+import ./trail { Trail }
 
 // A trail is forgotten after this many ticks, by when its last droplet has gone.
 const trail_memory = 12 * ticks_per_second
-
-// One particle's passage. It has gone `length` millimeters since the tick when it was `born`.
-pub data Trail { id: u32, particle: Particle, born: Tick, length: F32 = 0 }
-
-fn Trail.is_growing(self) -> Bool { not @particle.has_stopped() and gas.contains(@particle.at) }
-
-// Particles are slowed enough that the eye can follow a trail as it's drawn.
-table strides_per_tick(kind: Kind) -> Int {
-  :electron or :positron => 18
-  :muon                  => 36
-  :proton                => 10
-  :alpha                 => 6
-}
 
 pub type Chamber {
   pub readonly mist: Mist,
@@ -68,17 +54,4 @@ pub fn Chamber.settle(edit self) {
 
   now = @mist.now
   @trails.retain(trail => trail.born + trail_memory > now)
-}
-
-fn Trail.grow(edit self, edit mist: Mist, bench: Bench, edit rng: Rng) {
-  for _ in 0..strides_per_tick(@particle.kind) {
-    if not @is_growing() { return }
-    match bench.metal_at(@particle.at) {
-      some(metal) => @particle.plow(metal.density, edit rng)
-      none => mist.follow(@particle, @id, @length)
-    }
-
-    @particle.advance(edit rng)
-    @length += stride
-  }
 }

@@ -1,6 +1,7 @@
 import shading { vec2 }
 import ./bench { Metal, Tool }
 import ./droplet { Droplet }
+import ./kinds { Kind }
 
 const alpha = Particle { kind: :alpha, at: vec2(100, 52), heading: vec2(1, 0), range: 40 }
 

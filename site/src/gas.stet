@@ -35,6 +35,8 @@ pub fn Spot.patch(self) -> Patch {
 
 pub fn contains(place: Vec2) -> Bool { 0 <= place.x < width and 0 <= place.y < height }
 
+pub fn is_at_wall(place: Vec2) -> Bool { not (contains(place - 1) and contains(place + 1)) }
+
 expect spot_at(vec2(0, 0))?.patch() == 0
 expect spot_at(vec2(12, 7))?.patch() == 62
 expect spot_at(vec2(299.9, 179.9))?.patch() == 2159

@@ -1,0 +1,79 @@
+import random
+import shading { vec2 }
+import ./arrivals
+import ./kinds { Kind }
+import ./particle { Particle }
+import ./quiz
+
+const proton = Particle { kind: :proton, at: vec2(100, 52), heading: vec2(1, 0), range: 100 }
+
+// Sends a particle in, and reads all that shows of its trail some ticks later.
+fn read_after(edit chamber: Chamber, particle: Particle, ticks: Int) -> Reading? {
+  chamber.admit(particle)
+  id = chamber.trails.last()?.id
+  for _ in 0..ticks { chamber.settle() }
+  spine = try spines_in(chamber).first_where(other => other.trail.id == id)
+  spine.measure_all()?.reading
+}
+
+fn read_alone(particle: Particle, ticks: Int) -> Reading? {
+  var chamber = Chamber(1)
+  read_after(edit chamber, particle, ticks)
+}
+
+test "a fresh trail is read from end to end" {
+  reading = read_alone(proton, 40) else panic("nothing shows")
+  expect reading.is_whole and 95 <= reading.length <= 102 and reading.field == 80
+  expect reading.bend is :radius(170..=220)
+}
+
+test "a trail isn't whole while it's growing or fading, and at last can't be read" {
+  expect read_alone(proton, 10)?.is_whole == false
+  expect read_alone(proton, 360)?.is_whole == false
+  expect read_alone(proton, 420) is none
+}
+
+test "a trail that starts or ends at a wall isn't whole" {
+  expect read_alone(Particle { ..proton, at: vec2(each(0, 250), 52) }, 40)?.is_whole == false
+}
+
+test "the part of a trail that crosses an exhausted patch isn't counted" {
+  var chamber = Chamber(1)
+  chamber.field = 0
+  for k in 0..180 {
+    chamber.admit(Particle {
+      ..proton,
+      kind: :alpha,
+      at: vec2(130, 47 + F32(k % 3 * 5)),
+      range: 40,
+    })
+  }
+
+  reading = read_after(edit chamber, Particle { ..proton, at: vec2(60, 52), range: 130 }, 40)
+    else panic("nothing shows")
+  expect not reading.is_whole and reading.length < 110
+}
+
+test "a plate shows which way a particle was going" {
+  rising = Particle { kind: :positron, at: vec2(170, 179), heading: vec2(-0.3, -0.95), range: 850 }
+  var chamber = Chamber(1)
+  chamber.field = 50
+  expect read_after(edit chamber, rising, 60) is some(alone) and alone.curl is none
+
+  chamber.bench.drag(:plate(:lead), :middle(vec2(0, 0)), vec2(170, 90))
+  expect read_after(edit chamber, rising, 60) is some(slowed) and slowed.curl == :clockwise
+}
+
+test "nearly every fresh trail matches the field guide, and makes a question" {
+  set_time_limit(2m)
+  (kind, field) = (each(Kind.all), each(-100, 60))
+  var rng = random.new(7), fair = 0
+  for seed in 0..20 {
+    var chamber = Chamber(seed)
+    chamber.field = field
+    reading = read_after(edit chamber, arrivals.stray(edit rng, kind, field), 80) else continue
+    if quiz.ask(reading, kind, Kind.all) is not none { fair += 1 }
+  }
+
+  expect fair >= 18
+}

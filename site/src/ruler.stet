@@ -1,0 +1,67 @@
+// Measures a line of points as a physicist measures a photograph: lay a chord across the curve, see
+// how far the curve bulges from it, and work out the circle that bulges as much.
+import shading { Vec2 }
+import ./kinds { Millimeters, boundless }
+import ./reading { Bend, Curl }
+
+// A smaller bulge than this is lost in the width of the trail.
+const least_visible_bulge = 1.2
+
+pub fn millimeters(length: F32) -> Millimeters { length.round().to_int_clamped(0, boundless) }
+
+// Three points on a curve.
+pub data Arc { from: Vec2, apex: Vec2, to: Vec2 }
+
+// The longest arc around the middle of the points that's less than half a turn.
+pub fn arc_of(points: [Vec2]) -> Arc {
+  require points.size >= 3
+
+  middle = (points.size - 1) / 2
+  var (first, last) = (middle - 1, middle + 1)
+  while first > 0 and is_open(points[first - 1..last + 2]) { (first, last) = (first - 1, last + 1) }
+
+  Arc { from: points[first], apex: points[middle], to: points[last] }
+}
+
+// The chord of a half circle is 0.64 of its length.
+fn is_open(points: [Vec2]) -> Bool {
+  var length: F32 = 0
+  for k in 1..points.size { length += (points[k] - points[k - 1]).length() }
+  (points[points.size - 1] - points[0]).length() > length * 0.7
+}
+
+// How far the apex is from the chord. It's positive if the arc turns clockwise.
+fn Arc.bulge(self) -> F32 { (@apex - @from).cross((@to - @from).normalize_or_zero()) }
+
+fn Arc.looks_straight(self) -> Bool { @bulge().abs() < least_visible_bulge }
+
+// For an arc that looks straight, this is the least that its radius could be.
+pub fn Arc.radius(self) -> F32 {
+  (@apex - @from).length() * (@to - @apex).length() / (2 * max(@bulge().abs(), least_visible_bulge))
+}
+
+pub fn Arc.bend(self) -> Bend {
+  radius = millimeters(@radius())
+  if @looks_straight() { :wider_than(radius) } else { :radius(radius) }
+}
+
+// The center of the circle through its three points, unless it looks straight.
+pub fn Arc.center(self) -> Vec2? {
+  if @looks_straight() { return none }
+  (a, b) = (@from - @apex, @to - @apex)
+  @apex + (a * b.length_squared() - b * a.length_squared()).perpendicular() / (2 * a.cross(b))
+}
+
+// A particle's bend tightens as it slows. So if one half of a trail is clearly tighter than the
+// other, the particle was going toward that half, and that says which way it turned.
+pub fn curl_of(points: [Vec2]) -> Curl? {
+  if points.size < 8 { return none }
+  (first, second) = (arc_of(points[..points.size / 2]), arc_of(points[points.size / 2..]))
+  is_clockwise = first.bulge() > 0
+  if is_clockwise != (second.bulge() > 0) { return none }
+  if min(first.bulge().abs(), second.bulge().abs()) < least_visible_bulge * 2 { return none }
+
+  tightening = first.radius() / second.radius()
+  if 0.75 < tightening < 1 / 0.75 { return none }
+  if is_clockwise == (tightening > 1) { :clockwise } else { :counterclockwise }
+}

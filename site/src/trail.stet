@@ -1,0 +1,38 @@
+// One particle's passage through the box.
+import random { Rng }
+import ./bench { Bench }
+import ./droplet { Tick }
+import ./gas
+import ./kinds { Kind }
+import ./mist { Mist }
+import ./particle { Particle, stride }
+
+// It has gone `length` millimeters since it was `born`. It `is_cut` once it has met a wall or a plate.
+pub data Trail { id: u32, particle: Particle, born: Tick, length: F32 = 0, is_cut: Bool = false }
+
+// Particles are slowed enough that the eye can follow a trail as it's drawn.
+table strides_per_tick(kind: Kind) -> Int {
+  :electron or :positron => 18
+  :muon                  => 36
+  :proton                => 10
+  :alpha                 => 6
+}
+
+pub fn Trail.grow(edit self, edit mist: Mist, bench: Bench, edit rng: Rng) {
+  for _ in 0..strides_per_tick(@particle.kind) {
+    if @particle.has_stopped() or not gas.contains(@particle.at) { return }
+
+    plate = bench.metal_at(@particle.at)
+    if plate is not none or gas.is_at_wall(@particle.at) { @is_cut = true }
+    match plate {
+      some(metal) => @particle.plow(metal.density, edit rng)
+      none => mist.follow(@particle, @id, @length)
+    }
+
+    @particle.advance(edit rng)
+    @length += stride
+  }
+}
+
+// Whether the particle began and stopped in the gas, and met nothing else on its way.
+pub fn Trail.ran_its_course(self) -> Bool { @particle.has_stopped() and not @is_cut }
