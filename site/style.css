@@ -7,6 +7,7 @@ body { margin: 0; background: #0b0e14; }
 main { display: grid; grid-template-columns: 1fr 370px; height: 100dvh; }
 .stage { position: relative; min-width: 0; user-select: none; }
 .stage canvas { position: absolute; inset: 0; width: 100%; height: 100%; touch-action: none; }
+.stage canvas.frozen { cursor: crosshair; }
 .stage canvas.grab { cursor: grab; }
 .stage .alert { position: absolute; inset: 40% 2rem auto; }
 

@@ -2,14 +2,17 @@
 import browser
 import gpu
 import graphics
-import shading { Vec2, vec2 }
+import shading { Vec2, mix, vec2 }
+import ./draw/marks { Mark }
 import ./draw/scene
 import ./droplet { ticks_per_second }
 import ./lab
 import ./stage
+import ./study
 import ./views/controls { Controls }
 import ./views/labels { Labels }
 import ./views/ledger { Ledger }
+import ./views/notebook { Notebook }
 
 const tick_ms = 1000.0 / F64(ticks_per_second)
 
@@ -33,6 +36,7 @@ task play {
   run while @has_gpu == true and @screen is some(canvas)
 
   var last_frame = await Window.next_frame(), unspent = tick_ms / 4.0
+  var stillness: F32 = 0
   loop {
     now = await Window.next_frame()
 
@@ -41,12 +45,20 @@ task play {
     last_frame = now
     while unspent >= tick_ms {
       lab.tick()
+      stillness = mix(stillness, if study.is_frozen { 1 } else { 0 }, 0.2)
       unspent -= tick_ms
     }
 
     graphics.resize_to_display(canvas)
-    scene.draw(canvas, lab.chamber)
+    scene.draw(canvas, lab.chamber, stillness, current_marks())
   }
+}
+
+fn current_marks() -> List<Mark> {
+  var all = List<Mark>()
+  if study.pen is some(pen) { all.append(marks.of_stroke(pen.stroke)) }
+  if study.measured is some(measurement) { all.append(marks.of_measurement(measurement)) }
+  all
 }
 
 fn place_of(event: PointerEvent) -> Vec2 {
@@ -61,6 +73,7 @@ view Page() {
       <canvas
         role="img"
         aria-label="A cloud chamber, in which passing particles leave trails of mist."
+        class.frozen={study.is_frozen}
         class.grab={lab.can_grab}
         on.mount={@screen = element}
         on.pointerdown={if event.button == 0 { lab.press(place_of(event)) }}
@@ -76,6 +89,7 @@ view Page() {
     <aside>
       <h1>"Trails in the Cloud Chamber"</h1>
       <Controls/>
+      <Notebook/>
       <Ledger tally={lab.tally}/>
     </aside>
   </main>

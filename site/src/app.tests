@@ -87,6 +87,22 @@ test "a source is dragged into the box" {
   expect paint.r > 200 and paint.b < 100 and color(tab, 243, 205.5).r < 40
 }
 
+test "a frozen frame is drawn as a print, and a traced trail is inked" {
+  set_time_limit(3m)
+  tab = open_chamber()
+  tab.click("Freeze")
+  drag(tab, [(90, 150), (136, 150)])
+  skip(tab, 300ms)
+  redraw(tab)
+  paper = color(tab, 113, 168)
+  expect paper.r > paper.b
+
+  across = List.filled_by(8, k => color(tab, 100, 147.5 + F64(k) / 2.0))
+  expect across.any(seen => seen.r > 240 and seen.b < 130)
+  apex = color(tab, 112.4, 149.7)
+  expect apex.b > 240 and apex.r < 130
+}
+
 test "the chamber is drawn again after the GPU is lost" {
   set_time_limit(3m)
   tab = open_chamber()

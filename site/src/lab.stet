@@ -1,12 +1,14 @@
-// The page's state, and all that the visitor can do to it.
+// The running chamber, and all that the visitor can do to it.
 import shading { Vec2 }
 import ./bench { Hold, Tool }
 import ./chamber { Chamber }
 import ./dial
+import ./gas
 import ./reading { Field }
+import ./study
 
 // What the pointer has hold of.
-type Grip = knob | piece(Tool, Hold)
+type Grip = knob | piece(Tool, Hold) | pen
 
 pub var chamber = Chamber.opening(Random.below(1_000_000_000))
 
@@ -21,15 +23,26 @@ var grip: Grip? = none
 pub var can_grab = false
 
 pub fn tick() {
+  if study.is_frozen { return }
   @chamber.tick()
   if @chamber.mist.now % 15 == 0 { @tally = @chamber.mist.alcohol.tally() }
 }
 
-pub fn set_field(wanted: Field) { @chamber.field = wanted }
+// A frozen frame is a photograph, so changing the apparatus sets the chamber running again.
+pub fn set_field(wanted: Field) {
+  study.thaw()
+  @chamber.field = wanted
+}
+
+pub fn toggle_freeze() {
+  release()
+  if study.is_frozen { study.thaw() } else { study.freeze(@chamber) }
+}
 
 // ## The pointer
 
 fn grip_at(at: Vec2) -> Grip? {
+  if study.is_frozen and at.y < gas.height + 10 { return :pen }
   if dial.is_under(at) { return :knob }
   (tool, hold) = try @chamber.bench.grab(at)
   :piece(tool, hold)
@@ -38,18 +51,25 @@ fn grip_at(at: Vec2) -> Grip? {
 pub fn press(at: Vec2) {
   release()
   @grip = grip_at(at)
-  if @grip == :knob { set_field(dial.field_toward(at)) }
+  match @grip {
+    none => return
+    some(:knob) => set_field(dial.field_toward(at))
+    some(:piece(_, _)) => study.thaw()
+    some(:pen) => study.begin_trace(at)
+  }
 }
 
 pub fn move(to: Vec2) {
   match @grip {
-    none => @can_grab = grip_at(to) is not none
+    none => @can_grab = grip_at(to) is some(:knob | :piece(_, _))
     some(:knob) => set_field(dial.drag(@field, to))
     some(:piece(tool, hold)) => @chamber.bench.drag(tool, hold, to)
+    some(:pen) => study.trace_to(to)
   }
 }
 
 pub fn release() {
   @grip = none
   @chamber.bench.tidy()
+  study.end_trace()
 }

@@ -38,6 +38,13 @@ pub fn liquid(at: Vec2, depth: F32, reflection: Rgb, look: Look) -> Rgb {
   body + reflection * 0.6 + lamplight(at) * (bump(depth, 0.45) * (0.15 + shimmer * 0.4))
 }
 
+// A frozen frame looks like an old print, ruled in squares of ten millimeters.
+pub fn photograph(at: Vec2, light: Rgb, look: Look) -> Rgb {
+  to_lines = (at.map(coordinate => modulo(coordinate + 5, 10)) - 5).abs()
+  grid = bump(min(to_lines.x, to_lines.y), look.pixel * 0.7) * 0.007
+  rgb(1, 0.9, 0.76) * (light.r * 0.25 + light.g * 0.4 + light.b * 0.15 + grid)
+}
+
 // The frame, and the room around it.
 pub fn outside(at: Vec2, look: Look) -> Rgb {
   edge = window(at)

@@ -3,8 +3,9 @@ import shading { Rgb, Vec2, exp, rgb, saturate, smoothstep }
 import ../droplet { Tick, seconds_in }
 import ../gas
 
-// What a shader needs to know about the whole frame. `pixel` is a pixel's width in millimeters.
-pub data Look { now: Tick, pixel: F32 }
+// What a shader needs to know about the whole frame. `pixel` is a pixel's width in millimeters, and
+// `stillness` goes from 0 to 1 as the frame is frozen.
+pub data Look { now: Tick, pixel: F32, stillness: F32 }
 
 pub fn Look.time(self) -> F32 { seconds_in(@now) }
 

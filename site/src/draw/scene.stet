@@ -13,6 +13,7 @@ import ../stage
 import ./box
 import ./droplets { draw_glints, draw_puffs }
 import ./magnet
+import ./marks { Mark, draw_marks }
 import ./paint { Look, expose }
 import ./tools { draw_tools }
 
@@ -21,10 +22,10 @@ const gas_size = vec2(gas.width, gas.height)
 // `glints` covers the whole picture, and the others just the gas.
 data Layers { vapor: Texture, puffs: Texture, glow: Texture, glints: Texture }
 
-pub fn draw(canvas: HTMLCanvasElement, chamber: Chamber) {
+pub fn draw(canvas: HTMLCanvasElement, chamber: Chamber, stillness: F32, marks: [Mark]) {
   var frame = Frame.new(canvas)
   camera = stage.camera(vec2(F32(frame.width), F32(frame.height)))
-  look = Look { now: chamber.mist.now, pixel: camera.size.y / F32(frame.height) }
+  look = Look { now: chamber.mist.now, pixel: camera.size.y / F32(frame.height), stillness }
   field = F32(chamber.field) / 100
   layers = render_layers(edit frame, chamber.mist.alcohol, camera, look)
 
@@ -33,6 +34,7 @@ pub fn draw(canvas: HTMLCanvasElement, chamber: Chamber) {
     draw_box(edit pass, layers, F32(chamber.mist.alcohol.pool), field, look)
     draw_knob(edit pass, field, look)
     draw_tools(edit pass, chamber.bench, look)
+    draw_marks(edit pass, marks, look)
   })
 }
 
@@ -65,7 +67,8 @@ fn draw_box(edit pass: RenderPass, layers: Layers, pool: F32, field: F32, look: 
 
     depth = at.y - box.waterline(at.x, pool, look)
     reflection = glow.sample(vec2(at.x, gas.height - depth * 6) / gas_size).rgb()
-    expose(air.mix(box.liquid(at, max(depth, 0), reflection, look), look.cover(-depth)))
+    inside = air.mix(box.liquid(at, max(depth, 0), reflection, look), look.cover(-depth))
+    expose(inside.mix(box.photograph(at, inside, look), look.stillness))
   })
 }
 

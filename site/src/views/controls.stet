@@ -1,7 +1,18 @@
 // The buttons and the slider.
+import icons { Icon }
 import ../lab
+import ../study
 
 pub view Controls() {
+  <div class="buttons">
+    <button class="primary" on.click={lab.toggle_freeze()}>
+      if study.is_frozen {
+        <Icon name={icons.play}/>"Resume"
+      } else {
+        <Icon name={icons.snowflake}/>"Freeze"
+      }
+    </button>
+  </div>
   <label class="magnet">
     "Magnet"
     <input

@@ -2,18 +2,13 @@
 import ../bench { Isotope, Metal, Tool, half_length, home_of }
 import ../dial
 import ../lab
-import ../reading { Field }
 import ../stage { size, top_left }
-
-pub fn describe_field(field: Field) -> Text {
-  if field == 0 { return "off" }
-  "{field.abs()}% {if field > 0 { "toward you" } else { "away from you" }}"
-}
+import ./wording
 
 pub view Labels() {
   <svg viewBox="{top_left.x} {top_left.y} {size.x} {size.y}">
     <text class="middle" x={dial.center.x} y={dial.center.y + 20}>
-      "Magnet {describe_field(lab.field)}"
+      "Magnet {wording.magnet(lab.field)}"
     </text>
     for metal in Metal.all {
       <ToolLabel tool={:plate(metal)} title={metal.title} note={metal.note}/>

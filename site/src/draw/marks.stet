@@ -1,0 +1,75 @@
+// The lines that are drawn over a frozen frame.
+import gpu
+import graphics { RenderPass }
+import math { tau }
+import shading { Quad, Rgba, Vec2, direction, rgb, saturate }
+import ../gas
+import ../photo { Measurement, segments }
+import ../ruler { Arc }
+import ./paint { Look }
+
+pub data Mark { from: Vec2, to: Vec2, radius: F32, color: Rgba }
+
+const ink = rgb(1, 0.55, 0.08)
+const construction = rgb(0.15, 0.65, 1)
+
+// Where the pointer has been.
+pub fn of_stroke(stroke: [Vec2]) -> List<Mark> {
+  List.filled_by(max(stroke.size - 1, 0), k => {
+    Mark { from: stroke[k], to: stroke[k + 1], radius: 0.25, color: ink.with_alpha(0.35) }
+  })
+}
+
+// The traced trail, the three points that were measured, and the circle through them.
+pub fn of_measurement(measurement: Measurement) -> List<Mark> {
+  arc = measurement.arc
+  var marks = circle(arc)
+  marks.push(Mark { from: arc.from, to: arc.to, radius: 0.15, color: construction.with_alpha(0.4) })
+  for segment in segments(measurement.knots) {
+    marks.push(Mark { from: segment.0, to: segment.1, radius: 0.5, color: ink.opaque() })
+  }
+
+  for point in [arc.from, arc.apex, arc.to] { marks.push(dot(point, 1.2)) }
+  marks
+}
+
+fn dot(at: Vec2, radius: F32) -> Mark {
+  Mark { from: at, to: at, radius, color: construction.opaque() }
+}
+
+fn circle(arc: Arc) -> List<Mark> {
+  center = arc.center() else return []
+  (spoke, color) = (arc.apex - center, construction.with_alpha(0.8))
+  var marks: List<Mark> = [
+    dot(center, 0.8),
+    Mark { from: center, to: arc.apex, radius: 0.15, color },
+  ]
+
+  // Dashes are about 4 mm apart. Of a huge circle, only the part near the trail is drawn.
+  dashes = (spoke.length() * tau / 8).to_int_clamped(4, 9999) * 2
+  angle = tau / F32(dashes)
+  each_way = min(dashes / 2, 130)
+  for k in -each_way..each_way {
+    from = center + spoke.rotate(direction(F32(k) * angle))
+    to = center + spoke.rotate(direction((F32(k) + 0.45) * angle))
+    marks.push(Mark { from, to, radius: 0.22, color })
+  }
+
+  marks
+}
+
+pub fn draw_marks(edit pass: RenderPass, marks: [Mark], look: Look) {
+  pass.draw_quads(
+    gpu.Buffer.of(marks),
+    :alpha,
+    mark => Quad.stroke(mark.from, mark.to, mark.radius + look.pixel),
+    (pixel, mark) => {
+      at = pixel.position_2d()
+      if not gas.contains(at) { return none }
+      span = mark.to - mark.from
+      closest =
+        mark.from + span * saturate((at - mark.from).dot(span) / max(span.length_squared(), 0.0001))
+      mark.color.rgb().with_alpha(mark.color.a * look.cover((at - closest).length() - mark.radius))
+    },
+  )
+}

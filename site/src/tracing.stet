@@ -1,0 +1,59 @@
+// Works out which trail the visitor is tracing, and how much of it she has covered.
+import shading { Vec2 }
+import ./photo { Knot, Measurement, Spine }
+
+// A stroke counts as on a trail within this many millimeters.
+const tolerance = 7
+
+// A trace that stops this near to the end of a trail is taken to the end.
+const end_snap = 12
+
+// How well a stroke has followed one trail, and between which of its knots.
+data Contact { score: F32, first: Size, last: Size }
+
+// `contacts` are kept by their trail's position in the frozen frame.
+pub type Tracing { pub readonly stroke: List<Vec2> = [], contacts: Map<Size, Contact> = Map() }
+
+pub fn Tracing.new() -> Tracing { Tracing {} }
+
+// A quick pointer leaves wide gaps, so the way from its last place is filled in.
+pub fn Tracing.extend(edit self, to: Vec2, spines: [Spine]) {
+  from = @stroke.last() else to
+  steps = ((to - from).length() / 2).ceil().to_int_clamped(1, 500)
+  for step in 1..=steps { @touch(from.mix(to, F32(step) / F32(steps)), spines) }
+  @stroke.push(to)
+}
+
+fn Tracing.touch(edit self, at: Vec2, spines: [Spine]) {
+  for position, spine in spines {
+    (knot, distance) = nearest(spine.knots, at) else continue
+    edit contact = @contacts.get_or_insert(position, Contact { score: 0, first: knot, last: knot })
+    contact.score += 1 - distance / tolerance
+    (contact.first, contact.last) = (min(contact.first, knot), max(contact.last, knot))
+  }
+}
+
+fn nearest(knots: [Knot], at: Vec2) -> (Size, F32)? {
+  var best: (Size, F32)? = none
+  for index, knot in knots {
+    distance = (knot.at - at).length()
+    if distance < (best?.1 else tolerance) { best = (index, distance) }
+  }
+
+  best
+}
+
+// Measures the traced part of the trail that the stroke has followed best.
+pub fn Tracing.measure(self, spines: [Spine]) -> Measurement? {
+  (position, contact) = try @contacts.map((key, value) => (key, value)).max_by(pair => pair.1.score)
+  spine = spines[position]
+  (knots, first, last) = (spine.knots, contact.first, contact.last)
+  spine.measure(
+    if are_all_near(knots[..first], knots[first]) { 0 } else { first },
+    if are_all_near(knots[last..], knots[last]) { knots.size - 1 } else { last },
+  )
+}
+
+fn are_all_near(knots: [Knot], end: Knot) -> Bool {
+  knots.all(knot => (knot.at - end.at).length() < end_snap)
+}

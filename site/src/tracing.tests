@@ -1,0 +1,30 @@
+import shading { vec2 }
+import ./chamber { Chamber }
+
+fn trace_opening(stroke: [Vec2]) -> Measurement? {
+  spines = photo.spines_in(Chamber.opening(1))
+  var tracing = Tracing()
+  for at in stroke { tracing.extend(at, spines) }
+  tracing.measure(spines)
+}
+
+test "a rough stroke along a trail measures all of it, from either end" {
+  forward = trace_opening([vec2(97, 146), vec2(128, 153)]) else panic("nothing was traced")
+  expect forward.trail.particle.kind == :alpha and forward.reading.is_whole
+  expect trace_opening([vec2(128, 153), vec2(97, 146)]) == forward
+}
+
+test "a stroke along part of a trail measures that part" {
+  part = trace_opening([vec2(139, 31), vec2(158, 90)]) else panic("nothing was traced")
+  expect part.trail.particle.kind == :muon
+  expect 57 <= part.reading.length <= 66 and not part.reading.is_whole
+}
+
+test "a stroke that brushes another trail stays with the one that it follows" {
+  traced = trace_opening([vec2(148, 60), vec2(170, 59), vec2(200, 40), vec2(235, 26)])
+  expect traced?.trail.particle.kind == :proton
+}
+
+test "a stroke through empty vapor measures nothing" {
+  expect trace_opening([vec2(10, 170), vec2(60, 170)]) is none
+}
