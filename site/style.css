@@ -22,6 +22,14 @@ aside {
 }
 
 h1 { margin: 0; font-size: 1.3rem; font-weight: 500; }
+h2 { margin: 0; font-size: 1.1rem; font-weight: 500; }
+aside p { margin: 0; color: var(--muted-foreground); }
+
+.kind-electron { --kind: #59ceff; }
+.kind-positron { --kind: #ff7cbc; }
+.kind-muon { --kind: #95ffa0; }
+.kind-proton { --kind: #ff8950; }
+.kind-alpha { --kind: #ffd759; }
 
 @media (orientation: portrait), (max-width: 640px) {
   main { display: block; height: auto; }

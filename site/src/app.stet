@@ -3,6 +3,7 @@ import browser
 import gpu
 import graphics
 import shading { Vec2, mix, vec2 }
+import widgets/toasts
 import ./draw/marks { Mark }
 import ./draw/scene
 import ./droplet { ticks_per_second }
@@ -10,6 +11,7 @@ import ./lab
 import ./stage
 import ./study
 import ./views/controls { Controls }
+import ./views/guide { Guide }
 import ./views/labels { Labels }
 import ./views/ledger { Ledger }
 import ./views/notebook { Notebook }
@@ -50,14 +52,18 @@ task play {
     }
 
     graphics.resize_to_display(canvas)
-    scene.draw(canvas, lab.chamber, stillness, current_marks())
+    scene.draw(canvas, lab.chamber, stillness, current_marks(F32(now / 1000.0)))
   }
 }
 
-fn current_marks() -> List<Mark> {
+fn current_marks(seconds: F32) -> List<Mark> {
   var all = List<Mark>()
   if study.pen is some(pen) { all.append(marks.of_stroke(pen.stroke)) }
-  if study.measured is some(measurement) { all.append(marks.of_measurement(measurement)) }
+  if study.measured is some(measurement) {
+    is_answered = study.answer is not none
+    all.append(if is_answered { marks.of_replay(measurement, seconds) } else { marks.of_measurement(measurement) })
+  }
+
   all
 }
 
@@ -90,7 +96,9 @@ view Page() {
       <h1>"Trails in the Cloud Chamber"</h1>
       <Controls/>
       <Notebook/>
+      <Guide/>
       <Ledger tally={lab.tally}/>
     </aside>
+    <toasts.ToastList/>
   </main>
 }

@@ -1,5 +1,6 @@
 // The running chamber, and all that the visitor can do to it.
 import shading { Vec2 }
+import widgets/toasts
 import ./bench { Hold, Tool }
 import ./chamber { Chamber }
 import ./dial
@@ -37,6 +38,13 @@ pub fn set_field(wanted: Field) {
 pub fn toggle_freeze() {
   release()
   if study.is_frozen { study.thaw() } else { study.freeze(@chamber) }
+}
+
+pub fn quiz_me() {
+  if not study.is_frozen { toggle_freeze() }
+  if not study.pick_trail() {
+    toasts.show("No trail that's left in this frame makes a fair question. Resume, and catch some more.")
+  }
 }
 
 // ## The pointer

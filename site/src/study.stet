@@ -1,7 +1,10 @@
 // The page's state while the frame is frozen.
 import shading { Vec2 }
 import ./chamber { Chamber }
+import ./examiner
+import ./kinds { Kind }
 import ./photo { Measurement, Spine }
+import ./scorecard { Answer, Scorecard }
 import ./tracing { Tracing }
 
 // The trails in the frozen frame, or none while the chamber runs.
@@ -11,7 +14,12 @@ var frame: List<Spine>? = none
 pub var pen: Tracing? = none
 pub var measured: Measurement? = none
 
+pub var card = Scorecard()
+
 pub live is_frozen = @frame is not none
+pub live question = if @measured is some(found) { examiner.question_about(found) } else { none }
+pub live answer = if @measured is some(found) { @card.answers.get(found.trail.id) } else { none }
+pub live named = @card.named()
 
 pub fn freeze(chamber: Chamber) { @frame = photo.spines_in(chamber) }
 
@@ -31,3 +39,16 @@ pub fn trace_to(at: Vec2) {
 }
 
 pub fn end_trace() { @pen = none }
+
+// Traces a trail for the visitor. Returns false if none in the frame makes a new question.
+pub fn pick_trail() -> Bool {
+  spines = @frame else return false
+  @measured = examiner.pick(spines, @card)
+  @measured is not none
+}
+
+pub fn guess(kind: Kind) {
+  found = @measured else return
+  asked = @question else return
+  @card.record(found.trail.id, Answer { guess: kind, maker: asked.maker })
+}

@@ -41,3 +41,61 @@ test "turning the magnet ends a frozen frame" {
   tab.type("Magnet", "-50")
   expect tab.is_visible("Freeze") and tab.count(css(".figures")) == 0
 }
+
+test "a right answer is scored, and ticked in the guide" {
+  set_time_limit(3m)
+  tab = open_frozen()
+  drag(tab, [(90, 150), (136, 150)])
+  expect tab.texts(css(".choices button")).size == 3 and not tab.is_visible("gives off alphas")
+  tab.click("Alpha")
+  expect tab.is_visible("Yes, an alpha") and tab.is_visible("1 of 1 right")
+  expect tab.texts(css(".named strong")) == ["Alpha"] and tab.is_visible("gives off alphas")
+}
+
+test "a wrong answer is explained, and can't be taken back by tracing again" {
+  set_time_limit(3m)
+  tab = open_frozen()
+  trace_proton(tab)
+  tab.click("Alpha")
+  expect tab.is_visible("No, it was a proton")
+  expect tab.is_visible("It's too long for an alpha, which stops within 55 mm.")
+
+  trace_proton(tab)
+  expect tab.count(css(".choices button")) == 0 and tab.count(css(".named")) == 0
+  expect tab.is_visible("0 of 1 right")
+}
+
+test "a scrap of trail gets no question" {
+  set_time_limit(3m)
+  tab = open_frozen()
+  drag(tab, [(152, 72), (155, 82)])
+  expect tab.is_visible("Not enough to go on") and tab.count(css(".choices button")) == 0
+}
+
+test "Quiz me freezes the frame, and asks about its trails until none is left" {
+  set_time_limit(3m)
+  tab = open_chamber()
+  tab.click("Quiz me")
+  var asked = 0
+  while tab.texts(css(".choices button")).first() is some(choice) {
+    tab.click(choice)
+    tab.click("Quiz me")
+    asked += 1
+  }
+
+  expect asked >= 5 and tab.is_visible("Resume")
+  expect tab.has_text(css(".toasts"), "No trail that's left")
+}
+
+test "the guide gives the figures that the quiz goes by" {
+  tab = test_tabs.open_tab("/")
+  expect tab.texts(css(".guide .charge"))
+    == ["negative", "positive", "negative", "positive", "positive"]
+  expect tab.texts(css(".guide small")) == [
+    "Length 60+ mm · radius up to 80 mm",
+    "Length 60+ mm · radius up to 80 mm",
+    "Length 160+ mm · radius 300+ mm",
+    "Length 70–140 mm · radius 100–250 mm",
+    "Length 25–55 mm · radius 280+ mm",
+  ]
+}

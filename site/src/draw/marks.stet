@@ -2,9 +2,10 @@
 import gpu
 import graphics { RenderPass }
 import math { tau }
-import shading { Quad, Rgba, Vec2, direction, rgb, saturate }
+import shading { Quad, Rgba, Vec2, direction, exp, modulo, rgb, white, saturate }
 import ../gas
 import ../photo { Measurement, segments }
+import ../portraits { color_of }
 import ../ruler { Arc }
 import ./paint { Look }
 
@@ -30,6 +31,26 @@ pub fn of_measurement(measurement: Measurement) -> List<Mark> {
   }
 
   for point in [arc.from, arc.apex, arc.to] { marks.push(dot(point, 1.2)) }
+  marks
+}
+
+// Once a trail has been guessed, its particle is shown running along it, again and again.
+pub fn of_replay(measurement: Measurement, seconds: F32) -> List<Mark> {
+  (color, pieces) = (color_of(measurement.trail.particle.kind), segments(measurement.knots))
+  count = F32(pieces.size)
+  progress = modulo(seconds * (14 + count / 4), count + 12)
+
+  var marks = List<Mark>()
+  for index, piece in pieces {
+    behind = progress - F32(index) - 1
+    wake = if behind < 0 { 0 } else { exp(-behind / 5) }
+    marks.push(Mark { from: piece.0, to: piece.1, radius: 0.5 + wake * 0.8, color: color.opaque() })
+  }
+
+  (from, to) = pieces.get(progress.floor().to_int_clamped()) else return marks
+  at = from.mix(to, modulo(progress, 1))
+  marks.push(Mark { from: at, to: at, radius: 3, color: color.with_alpha(0.5) })
+  marks.push(Mark { from: at, to: at, radius: 1.7, color: white.opaque() })
   marks
 }
 

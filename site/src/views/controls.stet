@@ -12,6 +12,7 @@ pub view Controls() {
         <Icon name={icons.snowflake}/>"Freeze"
       }
     </button>
+    <button on.click={lab.quiz_me()}><Icon name={icons.search}/>"Quiz me"</button>
   </div>
   <label class="magnet">
     "Magnet"

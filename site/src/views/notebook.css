@@ -1,7 +1,5 @@
 .notebook { display: flex; flex: none; flex-direction: column; gap: 0.6rem; padding: 0.9rem; border-radius: 10px; background: #171e29; }
-h2 { margin: 0; font-size: 1.1rem; font-weight: 500; }
-p { margin: 0; color: var(--muted-foreground); }
-.figures { display: grid; grid-template-columns: auto 1fr; gap: 0.3rem 0.7rem; margin: 0; }
+.figures { display: grid; align-items: baseline; grid-template-columns: auto 1fr; gap: 0.3rem 0.7rem; margin: 0; }
 dt { color: var(--muted-foreground); }
 dd { margin: 0; color: #ffcb70; font-variant-numeric: tabular-nums; }
 small { display: block; color: var(--muted-foreground); font-size: 0.72rem; }

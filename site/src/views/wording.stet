@@ -1,5 +1,6 @@
 // Puts readings into words.
-import ../reading { Field, Reading, curl_of_positive }
+import ../kinds { Kind, boundless }
+import ../reading { Field, Objection, Reading, curl_of_positive }
 
 pub fn magnet(field: Field) -> Text {
   if field == 0 { return "off" }
@@ -37,4 +38,37 @@ pub fn turning_hint(reading: Reading) -> Text {
   if not reading.is_magnet_useful() { return "" }
   if reading.curl is none { return "Neither end is clearly tighter than the other." }
   "In this field, positive charges turn {curl_of_positive(reading.field).name}."
+}
+
+pub fn one(kind: Kind) -> Text { "{kind.article} {kind.name}" }
+
+// A range in the field guide.
+pub fn span(least: Int, most: Int) -> Text {
+  match (least, most) {
+    (0, kinds.boundless) => "varies"
+    (0, _) => "up to {most} mm"
+    (_, kinds.boundless) => "{least}+ mm"
+    else => "{least}–{most} mm"
+  }
+}
+
+pub fn objection(reason: Objection, kind: Kind) -> Text {
+  match reason {
+    :too_long => "It's too long for {one(kind)}, which stops within {kind.longest} mm."
+    :too_short => "It's too short for {one(kind)}, which goes at least {kind.shortest} mm."
+    :too_straight => "It's too straight for {one(kind)}, whose radius is at most {kind.widest} mm."
+    :too_bent => "It's too bent for {one(kind)}, whose radius is at least {kind.tightest} mm."
+    :curls_the_other_way => "It turns the wrong way for {one(kind)}."
+  }
+}
+
+// What to try when a trail makes no question.
+pub fn advice(reading: Reading) -> Str {
+  if Kind.all.any(kind => reading.objection_to(kind) is not none) {
+    "These figures could mislead you, since the trail has drifted or been knocked about. Try a fresher one."
+  } else if reading.is_magnet_useful() {
+    "Any kind could have left this much. Trace more of it, or try a longer trail."
+  } else {
+    "Any kind could have left this much. Turn up the magnet, and catch another."
+  }
 }

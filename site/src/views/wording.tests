@@ -34,3 +34,6 @@ expect lines(Reading { length: 40, is_whole: true, bend: :wider_than(160), field
 
 expect lines(Reading { ..spiral, field: 15 })
   == ["at least 300 mm", "unknown", "The magnet was too weak when it passed.", "unknown", ""]
+
+expect advice(spiral).starts_with("These figures could mislead")
+expect advice(Reading { ..spiral, length: 20, field: 0 }).contains("Turn up the magnet")

@@ -1,0 +1,34 @@
+// The visitor's answers so far.
+import ./kinds { Kind }
+
+pub data Answer { guess: Kind, maker: Kind }
+
+pub fn Answer.is_right(self) -> Bool { @guess == @maker }
+
+// Answers are kept by their trail's id.
+pub type Scorecard { pub readonly answers: Map<u32, Answer> = Map() }
+
+pub fn Scorecard.new() -> Scorecard { Scorecard {} }
+
+// Only the first guess at a trail counts.
+pub fn Scorecard.record(edit self, trail: u32, answer: Answer) {
+  claim every id, earlier in old @answers { @answers.get(id) == earlier }
+  claim if not (old @answers).has(trail) { @answers.get(trail) == answer }
+
+  if not @answers.has(trail) { @answers[trail] = answer }
+}
+
+pub fn Scorecard.right_count(self) -> Int { @answers.count((_, answer) => answer.is_right()) }
+
+// The kinds that she has named correctly at least once.
+pub fn Scorecard.named(self) -> List<Kind> {
+  Kind.all.filter(kind => @answers.any((_, answer) => answer.is_right() and answer.maker == kind))
+}
+
+test "a second guess at a trail changes nothing" {
+  var card = Scorecard()
+  card.record(1, Answer { guess: :muon, maker: :proton })
+  card.record(1, Answer { guess: :proton, maker: :proton })
+  card.record(2, Answer { guess: :alpha, maker: :alpha })
+  expect card.right_count() == 1 and card.answers.size == 2 and card.named() == [:alpha]
+}

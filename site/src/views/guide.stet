@@ -1,0 +1,32 @@
+// The field guide, with the visitor's progress through it.
+import icons { Icon }
+import ../kinds { Kind }
+import ../portraits { sketch_of }
+import ../study
+import ./wording { span }
+
+pub view Guide() {
+  <section class="guide" aria-label="Field guide">
+    <header>
+      <h2>"Field guide"</h2>
+      if study.card.answers.size > 0 {
+        <span class="score">"{study.card.right_count()} of {study.card.answers.size} right"</span>
+      }
+    </header>
+    <ul>
+      for kind in Kind.all { <Entry kind={kind} is_named={study.named.has(kind)}/> }
+    </ul>
+  </section>
+}
+
+view Entry(kind: Kind, is_named: Bool) {
+  <li class="kind-{kind.name}" class.named={is_named}>
+    <svg class="sketch" viewBox="0 0 48 32" aria-hidden="true"><path d={sketch_of(kind)}/></svg>
+    <div>
+      <strong>{kind.title}</strong>
+      <span class="charge">if kind.is_positive { " positive" } else { " negative" }</span>
+      <small>"Length {span(kind.shortest, kind.longest)} · radius {span(kind.tightest, kind.widest)}"</small>
+    </div>
+    if is_named { <Icon name={icons.check} aria-label="Named"/> }
+  </li>
+}

@@ -1,0 +1,40 @@
+// The question about a traced trail, and then its answer.
+import ../quiz { Question }
+import ../portraits { story_of }
+import ../reading { Reading }
+import ../scorecard { Answer }
+import ../study
+import ./wording
+
+pub view Quiz(reading: Reading) {
+  <div class="quiz" aria-live="polite" tabindex="-1">
+    if study.answer is some(answer) {
+      <Verdict answer={answer} reading={reading}/>
+    } else if study.question is some(question) {
+      <Choices question={question}/>
+    } else {
+      <h2>"Not enough to go on"</h2>
+      <p>{wording.advice(reading)}</p>
+    }
+  </div>
+}
+
+view Choices(question: Question) {
+  <h2>"What made it?"</h2>
+  <div class="choices">
+    for kind in question.choices() {
+      <button on.click={study.guess(kind)}>{kind.title}</button>
+    }
+  </div>
+}
+
+view Verdict(answer: Answer, reading: Reading) {
+  maker = answer.maker
+  <h2 class="verdict kind-{maker.name}">
+    "{if answer.is_right() { "Yes," } else { "No, it was" }} {wording.one(maker)}"
+  </h2>
+  if not answer.is_right() and reading.objection_to(answer.guess) is some(objection) {
+    <p class="objection">{wording.objection(objection, answer.guess)}</p>
+  }
+  <p>{story_of(maker)}</p>
+}
