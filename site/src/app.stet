@@ -61,7 +61,13 @@ fn current_marks(seconds: F32) -> List<Mark> {
   if study.pen is some(pen) { all.append(marks.of_stroke(pen.stroke)) }
   if study.measured is some(measurement) {
     is_answered = study.answer is not none
-    all.append(if is_answered { marks.of_replay(measurement, seconds) } else { marks.of_measurement(measurement) })
+    all.append(
+      if is_answered {
+        marks.of_replay(measurement, seconds)
+      } else {
+        marks.of_measurement(measurement)
+      }
+    )
   }
 
   all

@@ -103,6 +103,19 @@ test "a frozen frame is drawn as a print, and a traced trail is inked" {
   expect apex.b > 240 and apex.r < 130
 }
 
+test "a shower fills the box with droplets" {
+  set_time_limit(3m)
+  tab = open_chamber()
+  before = in_droplets(tab)
+  tab.click("Shower")
+  skip(tab, 500ms)
+  expect in_droplets(tab) > before + 15_000 and tab.is_disabled("Shower")
+}
+
+fn in_droplets(tab: test_tabs.BrowserTab) -> Int {
+  tab.texts(css(".droplets dd"))[0].replace(",", "").to_int() else panic("it isn't a number")
+}
+
 test "the chamber is drawn again after the GPU is lost" {
   set_time_limit(3m)
   tab = open_chamber()

@@ -59,8 +59,11 @@ pub fn stray(edit rng: Rng, kind: Kind, field: Field) -> Particle {
 }
 
 fn typical_range(edit rng: Rng, kind: Kind) -> F32 {
+  // A few muons arrive slowly enough to stop in the box.
+  is_nearly_spent = kind == :muon and rng.chance(0.08)
   match kind {
     :electron | :positron => between(edit rng, 110, 620)
+    :muon if is_nearly_spent => between(edit rng, 90, 150)
     :muon => between(edit rng, 1200, 9000)
     :proton => between(edit rng, 80, 130)
     :alpha => between(edit rng, 32, 50)

@@ -5,6 +5,7 @@ import ./bench { Bench }
 import ./droplet { Tick, ticks_per_second }
 import ./mist { Mist }
 import ./particle { Particle }
+import ./rays
 import ./reading { Field }
 import ./trail { Trail }
 
@@ -44,13 +45,20 @@ pub fn Chamber.admit(edit self, particle: Particle) {
 pub fn Chamber.tick(edit self) {
   for particle in arrivals.background(edit @rng, @field) { @admit(particle) }
   for particle in arrivals.from_sources(edit @rng, @bench) { @admit(particle) }
+  for particle in rays.from_sky(edit @rng, @bench) { @admit(particle) }
   @settle()
+}
+
+pub fn Chamber.call_shower(edit self) {
+  for particle in rays.shower(edit @rng, @bench) { @admit(particle) }
 }
 
 // A tick in which nothing new arrives.
 pub fn Chamber.settle(edit self) {
   @mist.tick()
-  for edit trail in @trails { trail.grow(edit @mist, @bench, edit @rng) }
+  var offspring = List<Particle>()
+  for edit trail in @trails { offspring.append(trail.grow(edit @mist, @bench, edit @rng)) }
+  for particle in offspring { @admit(particle) }
 
   now = @mist.now
   @trails.retain(trail => trail.born + trail_memory > now)

@@ -94,3 +94,20 @@ test "a source gives off its own kind, but only in the box" {
   expect 10 < emitted.size < 30
   expect emitted.all(one => one.kind == :positron and (one.at - vec2(150, 90)).length() < 5)
 }
+
+test "a muon that stops decays to one fast electron, at that place" {
+  var chamber = Chamber(1)
+  _ = shoot(edit chamber, Particle {
+    kind: :muon,
+    at: vec2(150, 0),
+    heading: vec2(0, 1),
+    range: 90,
+  })
+
+  end = chamber.trails[0].particle.at
+  [electron] = chamber.trails.filter(trail => trail.length + trail.particle.range > 300)
+    else panic("there should be one")
+  expect electron.particle.kind == :electron
+  first = chamber.mist.alcohol.droplets.first_where(droplet => droplet.trail == electron.id)
+  expect first is some(droplet) and (droplet.origin.place() - end).length() < 3
+}

@@ -43,8 +43,19 @@ pub fn toggle_freeze() {
 pub fn quiz_me() {
   if not study.is_frozen { toggle_freeze() }
   if not study.pick_trail() {
-    toasts.show("No trail that's left in this frame makes a fair question. Resume, and catch some more.")
+    toasts.show(
+      "No trail that's left in this frame makes a fair question. Resume, and catch some more."
+    )
   }
+}
+
+// The wait keeps one shower from burying the last.
+pub action call_shower() {
+  skip if running
+
+  study.thaw()
+  @chamber.call_shower()
+  await sleep(3s)
 }
 
 // ## The pointer

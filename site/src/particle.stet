@@ -62,3 +62,10 @@ pub fn Particle.plow(edit self, density: F32, edit rng: Rng) {
   @heading = @heading.rotate(direction(jolt))
   @range = max(@range - stride * density, 0)
 }
+
+// Now and then a muon knocks a slow electron out of an atom. If it stops, it decays to a fast one.
+pub fn Particle.offspring(self, edit rng: Rng) -> Particle? {
+  if @kind != :muon or not (@has_stopped() or rng.chance(0.003)) { return none }
+  range = dice.between(edit rng, 15, 70) + (if @has_stopped() { 350 } else { 0 })
+  Particle { ..self, kind: :electron, heading: dice.any_direction(edit rng), range }
+}

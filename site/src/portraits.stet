@@ -6,23 +6,23 @@ import ./kinds { Kind }
 pub table color_of(kind: Kind) -> Rgb {
   :electron => rgb(0.1, 0.62, 1)
   :positron => rgb(1, 0.2, 0.5)
-  :muon => rgb(0.3, 1, 0.35)
-  :proton => rgb(1, 0.25, 0.08)
-  :alpha => rgb(1, 0.68, 0.1)
+  :muon     => rgb(0.3, 1, 0.35)
+  :proton   => rgb(1, 0.25, 0.08)
+  :alpha    => rgb(1, 0.68, 0.1)
 }
 
 pub table sketch_of(kind: Kind) -> Literal {
   :electron => "M3 27C25 33 42 24 39 13C36 1 18 2 18 13C18 22 31 22 31 14C31 9 24 9 25 14"
   :positron => "M45 27C23 33 6 24 9 13C12 1 30 2 30 13C30 22 17 22 17 14C17 9 24 9 23 14"
-  :muon => "M2 3L46 29"
-  :proton => "M6 25Q20 9 42 9"
-  :alpha => "M16 20L32 12"
+  :muon     => "M2 3L46 29"
+  :proton   => "M6 25Q20 9 42 9"
+  :alpha    => "M16 20L32 12"
 }
 
 pub table story_of(kind: Kind) -> Str {
   :electron => "It's so light that the magnet winds it up, and every atom nudges it."
   :positron => "It's antimatter. Carl Anderson found it in 1932, with a cloud chamber and a lead plate."
-  :muon => "A cosmic ray made it high in the air, and it came straight through the roof."
-  :proton => "It's the nucleus of a hydrogen atom, knocked out of the vapor by an unseen neutron."
-  :alpha => "It's a helium nucleus, so heavy and slow that a few centimeters of air stop it."
+  :muon     => "A cosmic ray made it high in the air, and it came straight through the roof."
+  :proton   => "It's the nucleus of a hydrogen atom, knocked out of the vapor by an unseen neutron."
+  :alpha    => "It's a helium nucleus, so heavy and slow that a few centimeters of air stop it."
 }

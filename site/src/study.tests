@@ -92,8 +92,8 @@ test "the guide gives the figures that the quiz goes by" {
   expect tab.texts(css(".guide .charge"))
     == ["negative", "positive", "negative", "positive", "positive"]
   expect tab.texts(css(".guide small")) == [
-    "Length 60+ mm · radius up to 80 mm",
-    "Length 60+ mm · radius up to 80 mm",
+    "Length varies · radius up to 80 mm",
+    "Length varies · radius up to 80 mm",
     "Length 160+ mm · radius 300+ mm",
     "Length 70–140 mm · radius 100–250 mm",
     "Length 25–55 mm · radius 280+ mm",

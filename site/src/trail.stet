@@ -19,9 +19,11 @@ table strides_per_tick(kind: Kind) -> Int {
   :alpha                 => 6
 }
 
-pub fn Trail.grow(edit self, edit mist: Mist, bench: Bench, edit rng: Rng) {
+// Adds a tick's worth of trail, and returns any new particles that this one has made.
+pub fn Trail.grow(edit self, edit mist: Mist, bench: Bench, edit rng: Rng) -> List<Particle> {
+  var offspring = List<Particle>()
   for _ in 0..strides_per_tick(@particle.kind) {
-    if @particle.has_stopped() or not gas.contains(@particle.at) { return }
+    if @particle.has_stopped() or not gas.contains(@particle.at) { break }
 
     plate = bench.metal_at(@particle.at)
     if plate is not none or gas.is_at_wall(@particle.at) { @is_cut = true }
@@ -32,7 +34,10 @@ pub fn Trail.grow(edit self, edit mist: Mist, bench: Bench, edit rng: Rng) {
 
     @particle.advance(edit rng)
     @length += stride
+    if @particle.offspring(edit rng) is some(child) { offspring.push(child) }
   }
+
+  offspring
 }
 
 // Whether the particle began and stopped in the gas, and met nothing else on its way.

@@ -13,6 +13,9 @@ pub view Controls() {
       }
     </button>
     <button on.click={lab.quiz_me()}><Icon name={icons.search}/>"Quiz me"</button>
+    <button disabled={lab.call_shower.running} on.click={lab.call_shower()}>
+      <Icon name={icons.sparkles}/>"Shower"
+    </button>
   </div>
   <label class="magnet">
     "Magnet"

@@ -24,8 +24,12 @@ view Entry(kind: Kind, is_named: Bool) {
     <svg class="sketch" viewBox="0 0 48 32" aria-hidden="true"><path d={sketch_of(kind)}/></svg>
     <div>
       <strong>{kind.title}</strong>
-      <span class="charge">if kind.is_positive { " positive" } else { " negative" }</span>
-      <small>"Length {span(kind.shortest, kind.longest)} · radius {span(kind.tightest, kind.widest)}"</small>
+      <span class="charge">
+        if kind.is_positive { " positive" } else { " negative" }
+      </span>
+      <small>
+        "Length {span(kind.shortest, kind.longest)} · radius {span(kind.tightest, kind.widest)}"
+      </small>
     </div>
     if is_named { <Icon name={icons.check} aria-label="Named"/> }
   </li>

@@ -30,6 +30,7 @@ view Choices(question: Question) {
 
 view Verdict(answer: Answer, reading: Reading) {
   maker = answer.maker
+
   <h2 class="verdict kind-{maker.name}">
     "{if answer.is_right() { "Yes," } else { "No, it was" }} {wording.one(maker)}"
   </h2>

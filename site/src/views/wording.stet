@@ -65,7 +65,7 @@ pub fn objection(reason: Objection, kind: Kind) -> Text {
 // What to try when a trail makes no question.
 pub fn advice(reading: Reading) -> Str {
   if Kind.all.any(kind => reading.objection_to(kind) is not none) {
-    "These figures could mislead you, since the trail has drifted or been knocked about. Try a fresher one."
+    "These figures could mislead you, since the trail has drifted, or its particle was slowed or knocked about. Try another."
   } else if reading.is_magnet_useful() {
     "Any kind could have left this much. Trace more of it, or try a longer trail."
   } else {

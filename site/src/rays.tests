@@ -1,0 +1,22 @@
+fn pairs_from_200_gammas(bench: Bench) -> List<List<Particle>> {
+  var rng = random.new(1), pairs = List<List<Particle>>()
+  for _ in 0..200 { pairs.push(gamma(edit rng, vec2(0, 1), bench)) }
+  pairs.filter(made => not made.is_empty())
+}
+
+test "gamma rays seldom split in the gas, and often in lead" {
+  var bench = Bench()
+  expect 5 < pairs_from_200_gammas(bench).size < 25
+
+  bench.drag(:plate(:lead), :middle(vec2(0, 0)), vec2(150, 90))
+  pairs = pairs_from_200_gammas(bench)
+  expect pairs.count(made => made[0].at.y == 93) > 45
+  expect pairs.all(made => made.map(particle => particle.kind) == [:electron, :positron])
+}
+
+test "a shower's particles all come down from the same side" (seed: Int) {
+  var rng = random.new(seed)
+  particles = shower(edit rng, Bench())
+  expect particles.size >= 15
+  expect particles.all(one => gas.contains(one.at) and one.heading.dot(particles[0].heading) > 0.85)
+}
