@@ -116,6 +116,24 @@ fn in_droplets(tab: test_tabs.BrowserTab) -> Int {
   tab.texts(css(".droplets dd"))[0].replace(",", "").to_int() else panic("it isn't a number")
 }
 
+test "pressing the glass makes fog, which leaves a dark patch" {
+  set_time_limit(5m)
+  tab = open_chamber()
+  redraw(tab)
+  before = color(tab, 20, 20)
+
+  visitor.point_at(tab, 20, 20)
+  tab.pointer_down()
+  skip(tab, 1s)
+  tab.pointer_up()
+  redraw(tab)
+  expect color(tab, 20, 20).b > before.b + 40
+
+  skip(tab, 3s)
+  redraw(tab)
+  expect color(tab, 20, 20).b < before.b - 30
+}
+
 test "the chamber is drawn again after the GPU is lost" {
   set_time_limit(3m)
   tab = open_chamber()

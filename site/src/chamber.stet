@@ -13,7 +13,7 @@ import ./trail { Trail }
 const trail_memory = 12 * ticks_per_second
 
 pub type Chamber {
-  pub readonly mist: Mist,
+  pub mist: Mist,
   pub readonly trails: List<Trail> = [],
   pub field: Field = 80,
   pub bench: Bench = Bench(),

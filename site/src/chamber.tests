@@ -111,3 +111,21 @@ test "a muon that stops decays to one fast electron, at that place" {
   first = chamber.mist.alcohol.droplets.first_where(droplet => droplet.trail == electron.id)
   expect first is some(droplet) and (droplet.origin.place() - end).length() < 3
 }
+
+test "chilling exhausts a patch, and a trail has a gap there" {
+  var chamber = Chamber(1)
+  for _ in 0..90 {
+    chamber.settle()
+    chamber.mist.chill(vec2(150, 90))
+  }
+
+  heights = shoot(edit chamber, Particle {
+    kind: :muon,
+    at: vec2(150, 0),
+    heading: vec2(0, 1),
+    range: 9000,
+  }).map(droplet => droplet.origin.place().y)
+
+  expect heights.any(y => y < 60) and heights.any(y => y > 120)
+  expect not heights.any(y => 80 < y < 100)
+}

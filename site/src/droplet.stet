@@ -2,6 +2,7 @@
 // and the ruler that measures it agree.
 import shading { Vec2, cos, sin, smoothstep, vec2 }
 import ./gas { Spot }
+import ./kinds { Kind }
 
 pub type Tick = u32
 
@@ -15,6 +16,9 @@ pub type Mass = u32 where 1 <= it <= 16
 // Trails are numbered from 1. Mist that no particle made has this number.
 pub const no_trail = 0
 
+// What a droplet formed on.
+pub type Cause = dust | chill | particle(Kind)
+
 // `origin` is where it formed, `along` millimeters from the start of its `trail`, and it strays
 // from its neighbors by `drift` each second.
 pub data Droplet {
@@ -22,6 +26,7 @@ pub data Droplet {
   mass: Mass,
   born: Tick,
   gone: Tick,
+  cause: Cause = :dust,
   drift: Vec2 = Vec2.zero(),
   trail: u32 = no_trail,
   along: F32 = 0,

@@ -9,7 +9,7 @@ import ./reading { Field }
 import ./study
 
 // What the pointer has hold of.
-type Grip = knob | piece(Tool, Hold) | pen
+type Grip = knob | piece(Tool, Hold) | pen | glass(Vec2)
 
 pub var chamber = Chamber.opening(Random.below(1_000_000_000))
 
@@ -26,6 +26,7 @@ pub var can_grab = false
 pub fn tick() {
   if study.is_frozen { return }
   @chamber.tick()
+  if @grip is some(:glass(at)) { @chamber.mist.chill(at) }
   if @chamber.mist.now % 15 == 0 { @tally = @chamber.mist.alcohol.tally() }
 }
 
@@ -63,8 +64,8 @@ pub action call_shower() {
 fn grip_at(at: Vec2) -> Grip? {
   if study.is_frozen and at.y < gas.height + 10 { return :pen }
   if dial.is_under(at) { return :knob }
-  (tool, hold) = try @chamber.bench.grab(at)
-  :piece(tool, hold)
+  if @chamber.bench.grab(at) is some((tool, hold)) { return :piece(tool, hold) }
+  if gas.contains(at) { :glass(at) } else { none }
 }
 
 pub fn press(at: Vec2) {
@@ -75,6 +76,7 @@ pub fn press(at: Vec2) {
     some(:knob) => set_field(dial.field_toward(at))
     some(:piece(_, _)) => study.thaw()
     some(:pen) => study.begin_trace(at)
+    some(:glass(_)) => @chamber.mist.chill(at)
   }
 }
 
@@ -84,6 +86,7 @@ pub fn move(to: Vec2) {
     some(:knob) => set_field(dial.drag(@field, to))
     some(:piece(tool, hold)) => @chamber.bench.drag(tool, hold, to)
     some(:pen) => study.trace_to(to)
+    some(:glass(_)) => @grip = :glass(to)
   }
 }
 

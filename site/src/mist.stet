@@ -2,23 +2,23 @@
 import random { Rng }
 import shading { Vec2, smoothstep, vec2 }
 import ./alcohol { Alcohol }
-import ./dice { between, scatter }
-import ./droplet { Droplet, Mass, Tick, life_for, no_trail }
+import ./dice { any_direction, between, scatter }
+import ./droplet { Cause, Droplet, Mass, Tick, life_for, no_trail }
 import ./gas { columns, rows }
-import ./kinds { Kind }
 import ./particle { Particle, stride }
 
 // Droplets form about `spread` from the place that seeds them, and last for about `seconds`.
 data Grain { mass: Mass, spread: F32, seconds: F32 }
 
-table grain_of(kind: Kind) -> Grain {
-  :electron or :positron => Grain { mass: 3, spread: 0.2, seconds: 6 }
-  :muon                  => Grain { mass: 3, spread: 0.18, seconds: 6 }
-  :proton                => Grain { mass: 2, spread: 0.42, seconds: 6.5 }
-  :alpha                 => Grain { mass: 1, spread: 0.8, seconds: 7 }
+table grain_of(cause: Cause) -> Grain {
+  :dust => Grain { mass: 7, spread: 2, seconds: 4 }
+  :chill => Grain { mass: 5, spread: 3, seconds: 2.8 }
+  :particle(:alpha) => Grain { mass: 1, spread: 0.8, seconds: 7 }
+  :particle(:proton) => Grain { mass: 2, spread: 0.42, seconds: 6.5 }
+  :particle(_) => Grain { mass: 3, spread: 0.2, seconds: 6 }
 }
 
-const drizzle_grain = Grain { mass: 7, spread: 2, seconds: 4 }
+const chill_radius = 13
 
 pub type Mist { pub readonly alcohol: Alcohol = Alcohol(), pub readonly now: Tick = 0, rng: Rng }
 
@@ -35,27 +35,38 @@ pub fn Mist.tick(edit self) {
 pub fn Mist.follow(edit self, particle: Particle, trail: u32, along: F32) {
   expected = particle.droplets_per_millimeter() * stride
   for _ in 0..(expected + between(edit @rng, 0, 1)).floor().to_int_clamped(0, 99) {
-    @seed(particle.at, grain_of(particle.kind), trail: trail, along: along)
+    @seed(particle.at, :particle(particle.kind), trail: trail, along: along)
   }
 }
 
-// Thin vapor is less likely to condense, so a trail frays out as it nears an exhausted patch.
-fn Mist.seed(edit self, at: Vec2, grain: Grain, trail: u32 = no_trail, along: F32 = 0) {
-  origin = gas.spot_at(at + scatter(edit @rng) * grain.spread) else return
-  if not @rng.chance(smoothstep(120, 250, F32(@alcohol.vapor[origin.patch()]))) { return }
+// A tick's worth of cold on the glass, which turns the vapor behind it to fog until it's exhausted.
+pub fn Mist.chill(edit self, at: Vec2) {
+  for _ in 0..70 {
+    reach = between(edit @rng, 0, 1).sqrt() * chill_radius
+    @seed(at + any_direction(edit @rng) * reach, :chill)
+  }
+}
+
+fn Mist.seed(edit self, at: Vec2, cause: Cause, trail: u32 = no_trail, along: F32 = 0) {
+  Grain { mass, spread, seconds } = grain_of(cause)
+  origin = gas.spot_at(at + scatter(edit @rng) * spread) else return
+
+  // Thin vapor is less likely to condense, so a trail frays out as it nears an exhausted patch.
+  readiness = smoothstep(130, 260, F32(@alcohol.vapor[origin.patch()]))
+  if cause != :chill and not @rng.chance(readiness) { return }
 
   // A few droplets fall faster than the rest, and hang from the trail in a veil.
-  veil = vec2(0, between(edit @rng, 0, 1).powi(7) * grain.spread * 3)
-  drift = scatter(edit @rng) * (0.06 + grain.spread * 0.22) + veil
-  gone = @now + life_for(grain.seconds * between(edit @rng, 0.65, 1.15), origin, grain.mass)
-  @alcohol.condense(Droplet { origin, mass: grain.mass, born: @now, gone, drift, trail, along })
+  veil = vec2(0, between(edit @rng, 0, 1).powi(7) * spread * 3)
+  drift = scatter(edit @rng) * (0.06 + spread * 0.22) + veil
+  gone = @now + life_for(seconds * between(edit @rng, 0.65, 1.15), origin, mass)
+  @alcohol.condense(Droplet { origin, mass, born: @now, gone, cause, drift, trail, along })
 }
 
 // Specks of dust seed a fine rain everywhere.
 fn Mist.drizzle(edit self) {
   for _ in 0..5 {
     at = vec2(between(edit @rng, 0, gas.width), between(edit @rng, 0, gas.height))
-    @seed(at, drizzle_grain)
+    @seed(at, :dust)
   }
 }
 

@@ -24,7 +24,7 @@ pub fn draw_puffs(edit pass: RenderPass, droplets: gpu.Buffer<Droplet>, look: Lo
   pass.draw_quads(
     droplets,
     :add,
-    drop => Quad.square(drop.place(look.now), 1.8 + drop.seconds_old(look.now) * 0.7),
+    drop => Quad.square(drop.place(look.now), puff_radius(drop, look)),
     (pixel, drop) => {
       shape = smoothstep(0.5, 0, (pixel.uv - 0.5).length()).powi(2)
       light_of(drop, look).with_alpha(shape * 0.05 / (1 + drop.seconds_old(look.now) * 0.6))
@@ -41,14 +41,17 @@ fn true_radius(drop: Droplet) -> F32 { 0.4 + quirk(drop).powi(3) * 0.4 }
 
 fn glint_radius(drop: Droplet, look: Look) -> F32 { max(true_radius(drop), look.pixel * 1.4) }
 
-// Drizzle is dim and comes on slowly, so that trails stand out from it.
+fn puff_radius(drop: Droplet, look: Look) -> F32 {
+  drop.seconds_old(look.now) * 0.7 + (if drop.cause == :chill { 4 } else { 1.8 })
+}
+
+// A trail begins with a flash. Other mist is dim and comes on slowly, so that trails stand out.
 fn light_of(drop: Droplet, look: Look) -> Rgb {
-  seconds = drop.seconds_old(look.now)
-  strength = if drop.trail == no_trail {
-    smoothstep(0, 0.6, seconds) * 0.3
-  } else {
-    1.5 + bump(seconds, 0.2) * 2
+  (seconds, lamp) = (drop.seconds_old(look.now), lamplight(drop.origin.place()))
+  light = match drop.cause {
+    :dust | :chill => lamp * (smoothstep(0, 0.4, seconds) * 0.25)
+    :particle(_) => lamp * (1.5 + bump(seconds, 0.2) * 2)
   }
 
-  lamplight(drop.origin.place()) * (drop.brightness(look.now) * strength)
+  light * drop.brightness(look.now)
 }

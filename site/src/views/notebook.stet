@@ -16,7 +16,7 @@ pub view Notebook() {
       <h2>"Something just passed through"</h2>
       <p>"Each thread of mist marks the path of a particle that's far too small to see."</p>
       <p>
-        "Turn the magnet to bend them. Drag plates and sources from the bench into the box, and swing a plate by its end. Then freeze a frame, and work out what made each trail."
+        "Turn the magnet to bend them. Drag plates and sources from the bench into the box, and swing a plate by its end. Press on the glass to chill it, and use up the vapor there. Then freeze a frame, and work out what made each trail."
       </p>
     }
   </section>
