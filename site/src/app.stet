@@ -52,7 +52,7 @@ task play {
     }
 
     graphics.resize_to_display(canvas)
-    scene.draw(canvas, lab.chamber, stillness, current_marks(F32(now / 1000.0)))
+    scene.draw(canvas, lab.chamber, stillness, study.named, current_marks(F32(now / 1000.0)))
   }
 }
 

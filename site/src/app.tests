@@ -134,6 +134,24 @@ test "pressing the glass makes fog, which leaves a dark patch" {
   expect color(tab, 20, 20).b < before.b - 30
 }
 
+test "a kind that has been named is replayed in its color, and keeps it" {
+  set_time_limit(5m)
+  tab = open_chamber()
+  tab.click("Freeze")
+  drag(tab, [(131, 3), (180, 160)])
+  tab.click("Muon")
+  redraw(tab)
+  replayed = List.filled_by(12, k => color(tab, 137.0 + F64(k) / 2.0, 33))
+  expect replayed.any(seen => seen.g == 255 and seen.r < 160)
+
+  tab.click("Resume")
+  skip(tab, 200ms)
+  redraw(tab)
+  (muon, alpha) = (brightest(tab, 139, 24, 38), color(tab, 110, 150.5))
+  expect muon.g > muon.r + 30 and muon.g > muon.b + 30
+  expect alpha.b >= alpha.g >= alpha.r > 200
+}
+
 test "the chamber is drawn again after the GPU is lost" {
   set_time_limit(3m)
   tab = open_chamber()

@@ -3,7 +3,9 @@ import gpu
 import graphics { RenderPass }
 import shading { Quad, Rgb, fract, sin, smoothstep }
 import ../droplet { Droplet, no_trail }
-import ./paint { Look, bump, lamplight }
+import ../kinds { Kind }
+import ../portraits { color_of }
+import ./paint { Look, bit_of, bump, lamplight }
 
 pub fn draw_glints(edit pass: RenderPass, droplets: gpu.Buffer<Droplet>, look: Look) {
   pass.draw_quads(
@@ -50,8 +52,15 @@ fn light_of(drop: Droplet, look: Look) -> Rgb {
   (seconds, lamp) = (drop.seconds_old(look.now), lamplight(drop.origin.place()))
   light = match drop.cause {
     :dust | :chill => lamp * (smoothstep(0, 0.4, seconds) * 0.25)
-    :particle(_) => lamp * (1.5 + bump(seconds, 0.2) * 2)
+    :particle(kind) => tinted(lamp, kind, look) * (1.5 + bump(seconds, 0.2) * 2)
   }
 
   light * drop.brightness(look.now)
+}
+
+// A kind that has been named shows its color, except in a frozen frame, where that would give the
+// answer away.
+fn tinted(lamp: Rgb, kind: Kind, look: Look) -> Rgb {
+  if (look.named & bit_of(kind)) == 0 { return lamp }
+  (color_of(kind) * 1.3).mix(lamp, look.stillness)
 }

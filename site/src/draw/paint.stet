@@ -2,10 +2,13 @@
 import shading { Rgb, Vec2, exp, rgb, saturate, smoothstep }
 import ../droplet { Tick, seconds_in }
 import ../gas
+import ../kinds { Kind }
 
 // What a shader needs to know about the whole frame. `pixel` is a pixel's width in millimeters, and
-// `stillness` goes from 0 to 1 as the frame is frozen.
-pub data Look { now: Tick, pixel: F32, stillness: F32 }
+// `stillness` goes from 0 to 1 as the frame is frozen. `named` has a bit for each kind that the visitor has named.
+pub data Look { now: Tick, pixel: F32, stillness: F32, named: u32 }
+
+pub fn bit_of(kind: Kind) -> u32 { u32(1) << Int(kind) }
 
 pub fn Look.time(self) -> F32 { seconds_in(@now) }
 

@@ -9,12 +9,13 @@ import ../alcohol { Alcohol, exhausted, saturated }
 import ../chamber { Chamber }
 import ../dial
 import ../gas
+import ../kinds { Kind }
 import ../stage
 import ./box
 import ./droplets { draw_glints, draw_puffs }
 import ./magnet
 import ./marks { Mark, draw_marks }
-import ./paint { Look, expose }
+import ./paint { Look, bit_of, expose }
 import ./tools { draw_tools }
 
 const gas_size = vec2(gas.width, gas.height)
@@ -22,10 +23,10 @@ const gas_size = vec2(gas.width, gas.height)
 // `glints` covers the whole picture, and the others just the gas.
 data Layers { vapor: Texture, puffs: Texture, glow: Texture, glints: Texture }
 
-pub fn draw(canvas: HTMLCanvasElement, chamber: Chamber, stillness: F32, marks: [Mark]) {
+pub fn draw(canvas: HTMLCanvasElement, chamber: Chamber, stillness: F32, named: [Kind], marks: [Mark]) {
   var frame = Frame.new(canvas)
   camera = stage.camera(vec2(F32(frame.width), F32(frame.height)))
-  look = Look { now: chamber.mist.now, pixel: camera.size.y / F32(frame.height), stillness }
+  look = Look { now: chamber.mist.now, pixel: camera.size.y / F32(frame.height), stillness, named: u32(named.sum(bit_of)) }
   field = F32(chamber.field) / 100
   layers = render_layers(edit frame, chamber.mist.alcohol, camera, look)
 

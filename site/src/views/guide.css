@@ -8,3 +8,4 @@ small { display: block; }
 .sketch { flex: none; width: 48px; height: 32px; fill: none; stroke: currentColor; stroke-linecap: round; }
 .kind-proton .sketch { stroke-width: 2.4; }
 .kind-alpha .sketch { stroke-width: 5; }
+.guide .progress { margin-top: 0.5rem; font-size: 0.75rem; }
