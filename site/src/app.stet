@@ -4,6 +4,7 @@ import gpu
 import graphics
 import shading { Vec2, mix, vec2 }
 import widgets/toasts
+import widgets/tooltips
 import ./draw/marks { Mark }
 import ./draw/scene
 import ./droplet { ticks_per_second }
@@ -80,7 +81,7 @@ fn place_of(event: PointerEvent) -> Vec2 {
 }
 
 view Page() {
-  <main class="dark">
+  <main class="dark" on.keydown={controls.press_key(event)}>
     <div class="stage">
       <canvas
         role="img"
@@ -106,5 +107,6 @@ view Page() {
       <Ledger tally={lab.tally}/>
     </aside>
     <toasts.ToastList/>
+    <tooltips.Tooltips/>
   </main>
 }

@@ -73,6 +73,21 @@ pub fn Bench.metal_at(self, place: Vec2) -> Metal? {
   none
 }
 
+// How far something can fall from a place before it lands on a plate, or in the pool.
+pub fn Bench.drop_from(self, place: Vec2) -> F32 {
+  var drop = gas.height - place.y
+  for piece in @pieces {
+    :plate(metal) = piece.tool else continue
+    (across, heading) = (place.x - piece.at.x, piece.heading)
+    if across.abs() >= half_length * heading.x.abs() { continue }
+
+    to_middle = piece.at.y + across * heading.y / heading.x - place.y
+    if to_middle > -metal.thickness / 2 { drop = min(drop, max(to_middle, 0)) }
+  }
+
+  drop
+}
+
 // What a press at this place takes hold of.
 pub fn Bench.grab(self, place: Vec2) -> (Tool, Hold)? {
   piece = try @pieces.min_by(other => other.distance_to(place))

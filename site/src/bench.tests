@@ -22,3 +22,11 @@ test "a plate that's let go outside the box goes back to the bench" {
 }
 
 test "a press far from everything holds nothing" { expect Bench().grab(vec2(150, 90)) is none }
+
+test "things fall as far as a tilted plate, or else to the pool" {
+  var bench = Bench()
+  carry(edit bench, vec2(112, 222), vec2(150, 90))
+  carry(edit bench, vec2(200, 90), vec2(200, 140))
+  expect bench.drop_from(vec2(170, 10)).is_near(100, 0.01)
+  expect bench.drop_from(vec2(130, 80)) == 100 and bench.drop_from(vec2(190, 10)) == 170
+}

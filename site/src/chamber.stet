@@ -1,5 +1,6 @@
 // The chamber as a whole, moved on a tick at a time. It knows nothing of the page or the GPU.
 import random { Rng }
+import shading { Vec2 }
 import ./arrivals
 import ./bench { Bench }
 import ./droplet { Tick, ticks_per_second }
@@ -13,7 +14,7 @@ import ./trail { Trail }
 const trail_memory = 12 * ticks_per_second
 
 pub type Chamber {
-  pub mist: Mist,
+  pub readonly mist: Mist,
   pub readonly trails: List<Trail> = [],
   pub field: Field = 80,
   pub bench: Bench = Bench(),
@@ -53,9 +54,11 @@ pub fn Chamber.call_shower(edit self) {
   for particle in rays.shower(edit @rng, @bench) { @admit(particle) }
 }
 
+pub fn Chamber.chill(edit self, at: Vec2) { @mist.chill(@bench, at) }
+
 // A tick in which nothing new arrives.
 pub fn Chamber.settle(edit self) {
-  @mist.tick()
+  @mist.tick(@bench)
   var offspring = List<Particle>()
   for edit trail in @trails { offspring.append(trail.grow(edit @mist, @bench, edit @rng)) }
   for particle in offspring { @admit(particle) }

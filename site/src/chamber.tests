@@ -116,7 +116,7 @@ test "chilling exhausts a patch, and a trail has a gap there" {
   var chamber = Chamber(1)
   for _ in 0..90 {
     chamber.settle()
-    chamber.mist.chill(vec2(150, 90))
+    chamber.chill(vec2(150, 90))
   }
 
   heights = shoot(edit chamber, Particle {
@@ -128,4 +128,14 @@ test "chilling exhausts a patch, and a trail has a gap there" {
 
   expect heights.any(y => y < 60) and heights.any(y => y > 120)
   expect not heights.any(y => 80 < y < 100)
+}
+
+test "a trail that a plate has stopped lands on it, and doesn't sink through" {
+  var chamber = chamber_with(:plate(:aluminum))
+  droplets = shoot(edit chamber, Particle { ..alpha, at: vec2(150, 70), heading: vec2(0, 1) })
+  expect droplets.size > 300
+  for tick in 60..500 {
+    now = u32(tick)
+    expect droplets.all(droplet => droplet.brightness(now) < 0.15 or droplet.place(now).y < 94)
+  }
 }

@@ -35,12 +35,6 @@ pub data Droplet {
 // In millimeters a second.
 fn sinking_speed(mass: Mass) -> F32 { 1.8 + F32(mass * mass) * 0.1 }
 
-// A life of this many seconds, in ticks, or less if the droplet would reach the pool first.
-pub fn life_for(seconds: F32, origin: Spot, mass: Mass) -> Tick {
-  fall = (gas.height - origin.place().y) / sinking_speed(mass)
-  u32((min(seconds, fall) * ticks_per_second).to_int_clamped(1, 3600))
-}
-
 pub fn Droplet.seconds_old(self, now: Tick) -> F32 { seconds_in(max(now, @born) - @born) }
 
 // A young trail keeps its shape. An old one is pulled into wisps.
@@ -54,6 +48,14 @@ fn eddies(at: Vec2, time: F32) -> Vec2 {
   broad = vec2(sin(at.y * 0.045 + time * 0.11), cos(at.x * 0.04 - time * 0.09))
   fine = vec2(sin(at.y * 0.29 + broad.y * 4), cos(at.x * 0.26 + broad.x * 4))
   broad * 1.8 + fine * 0.45
+}
+
+// The same droplet, but gone by the time that it has fallen this far. An eddy may hurry it.
+pub fn Droplet.landing_after(self, drop: F32) -> Droplet {
+  mean_speed = (@place(@gone).y - @origin.place().y) / @seconds_old(@gone)
+  speed = max(mean_speed, sinking_speed(@mass) + max(@drift.y, 0))
+  ticks = u32((drop / speed * ticks_per_second).to_int_clamped(1, 3600))
+  Droplet { ..self, gone: min(@gone, @born + ticks) }
 }
 
 // From 1 while it's fresh to 0 as it sinks out of the light.

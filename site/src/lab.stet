@@ -26,7 +26,7 @@ pub var can_grab = false
 pub fn tick() {
   if study.is_frozen { return }
   @chamber.tick()
-  if @grip is some(:glass(at)) { @chamber.mist.chill(at) }
+  if @grip is some(:glass(at)) { @chamber.chill(at) }
   if @chamber.mist.now % 15 == 0 { @tally = @chamber.mist.alcohol.tally() }
 }
 
@@ -76,7 +76,7 @@ pub fn press(at: Vec2) {
     some(:knob) => set_field(dial.field_toward(at))
     some(:piece(_, _)) => study.thaw()
     some(:pen) => study.begin_trace(at)
-    some(:glass(_)) => @chamber.mist.chill(at)
+    some(:glass(_)) => @chamber.chill(at)
   }
 }
 

@@ -2,8 +2,9 @@
 import random { Rng }
 import shading { Vec2, smoothstep, vec2 }
 import ./alcohol { Alcohol }
+import ./bench { Bench }
 import ./dice { any_direction, between, scatter }
-import ./droplet { Cause, Droplet, Mass, Tick, life_for, no_trail }
+import ./droplet { Cause, Droplet, Mass, Tick, no_trail, ticks_per_second }
 import ./gas { columns, rows }
 import ./particle { Particle, stride }
 
@@ -11,11 +12,11 @@ import ./particle { Particle, stride }
 data Grain { mass: Mass, spread: F32, seconds: F32 }
 
 table grain_of(cause: Cause) -> Grain {
-  :dust => Grain { mass: 7, spread: 2, seconds: 4 }
-  :chill => Grain { mass: 5, spread: 3, seconds: 2.8 }
-  :particle(:alpha) => Grain { mass: 1, spread: 0.8, seconds: 7 }
+  :dust              => Grain { mass: 7, spread: 2, seconds: 4 }
+  :chill             => Grain { mass: 5, spread: 3, seconds: 2.8 }
+  :particle(:alpha)  => Grain { mass: 1, spread: 0.8, seconds: 7 }
   :particle(:proton) => Grain { mass: 2, spread: 0.42, seconds: 6.5 }
-  :particle(_) => Grain { mass: 3, spread: 0.2, seconds: 6 }
+  :particle(_)       => Grain { mass: 3, spread: 0.2, seconds: 6 }
 }
 
 const chill_radius = 13
@@ -24,30 +25,37 @@ pub type Mist { pub readonly alcohol: Alcohol = Alcohol(), pub readonly now: Tic
 
 pub fn Mist.new(take rng: Rng) -> Mist { Mist { rng } }
 
-pub fn Mist.tick(edit self) {
+pub fn Mist.tick(edit self, bench: Bench) {
   @now += 1
   @alcohol.rain(@now)
   @replenish()
-  @drizzle()
+  @drizzle(bench)
 }
 
 // Seeds the droplets of one stride of a trail.
-pub fn Mist.follow(edit self, particle: Particle, trail: u32, along: F32) {
+pub fn Mist.follow(edit self, bench: Bench, particle: Particle, trail: u32, along: F32) {
   expected = particle.droplets_per_millimeter() * stride
   for _ in 0..(expected + between(edit @rng, 0, 1)).floor().to_int_clamped(0, 99) {
-    @seed(particle.at, :particle(particle.kind), trail: trail, along: along)
+    @seed(bench, particle.at, :particle(particle.kind), trail: trail, along: along)
   }
 }
 
 // A tick's worth of cold on the glass, which turns the vapor behind it to fog until it's exhausted.
-pub fn Mist.chill(edit self, at: Vec2) {
+pub fn Mist.chill(edit self, bench: Bench, at: Vec2) {
   for _ in 0..70 {
     reach = between(edit @rng, 0, 1).sqrt() * chill_radius
-    @seed(at + any_direction(edit @rng) * reach, :chill)
+    @seed(bench, at + any_direction(edit @rng) * reach, :chill)
   }
 }
 
-fn Mist.seed(edit self, at: Vec2, cause: Cause, trail: u32 = no_trail, along: F32 = 0) {
+fn Mist.seed(
+  edit self,
+  bench: Bench,
+  at: Vec2,
+  cause: Cause,
+  trail: u32 = no_trail,
+  along: F32 = 0,
+) {
   Grain { mass, spread, seconds } = grain_of(cause)
   origin = gas.spot_at(at + scatter(edit @rng) * spread) else return
 
@@ -58,15 +66,21 @@ fn Mist.seed(edit self, at: Vec2, cause: Cause, trail: u32 = no_trail, along: F3
   // A few droplets fall faster than the rest, and hang from the trail in a veil.
   veil = vec2(0, between(edit @rng, 0, 1).powi(7) * spread * 3)
   drift = scatter(edit @rng) * (0.06 + spread * 0.22) + veil
-  gone = @now + life_for(seconds * between(edit @rng, 0.65, 1.15), origin, mass)
-  @alcohol.condense(Droplet { origin, mass, born: @now, gone, cause, drift, trail, along })
+  life = seconds * between(edit @rng, 0.65, 1.15) * ticks_per_second
+  gone = @now + u32(life.to_int_clamped(1, 3600))
+  formed = Droplet { origin, mass, born: @now, gone, cause, drift, trail, along }
+
+  // If droplets sank through a plate, a trail that it had stopped would seem to have crossed it.
+  // So would one whose droplets had scattered to the far side of a thin plate.
+  drop = min(bench.drop_from(origin.place()), bench.drop_from(at))
+  @alcohol.condense(formed.landing_after(drop))
 }
 
 // Specks of dust seed a fine rain everywhere.
-fn Mist.drizzle(edit self) {
+fn Mist.drizzle(edit self, bench: Bench) {
   for _ in 0..5 {
     at = vec2(between(edit @rng, 0, gas.width), between(edit @rng, 0, gas.height))
-    @seed(at, :dust)
+    @seed(bench, at, :dust)
   }
 }
 

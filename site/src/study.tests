@@ -99,3 +99,26 @@ test "the guide gives the figures that the quiz goes by" {
     "Length 25–55 mm · radius 280+ mm",
   ]
 }
+
+test "keys freeze, resume, ask and call a shower" {
+  tab = test_tabs.open_tab("/")
+  tab.press("f")
+  expect tab.is_visible("Trace a trail")
+  tab.press("f")
+  expect tab.is_visible("Something just passed through")
+  tab.press("q")
+  expect tab.is_visible("What made it?")
+  tab.press("s")
+  expect tab.is_visible("Freeze") and tab.is_disabled("Shower")
+}
+
+test "keys still work once the slider has the focus" {
+  tab = test_tabs.open_tab("/")
+  tab.press_in("Magnet", "f")
+  expect tab.is_visible("Trace a trail")
+}
+
+test "no order of clicks makes the page panic" {
+  set_time_limit(3m)
+  test_tabs.open_tab("/").run_random_steps(40)
+}

@@ -29,7 +29,7 @@ pub fn Trail.grow(edit self, edit mist: Mist, bench: Bench, edit rng: Rng) -> Li
     if plate is not none or gas.is_at_wall(@particle.at) { @is_cut = true }
     match plate {
       some(metal) => @particle.plow(metal.density, edit rng)
-      none => mist.follow(@particle, @id, @length)
+      none => mist.follow(bench, @particle, @id, @length)
     }
 
     @particle.advance(edit rng)

@@ -5,7 +5,8 @@ import ../gas
 import ../kinds { Kind }
 
 // What a shader needs to know about the whole frame. `pixel` is a pixel's width in millimeters, and
-// `stillness` goes from 0 to 1 as the frame is frozen. `named` has a bit for each kind that the visitor has named.
+// `stillness` goes from 0 to 1 as the frame is frozen. `named` has a bit for each kind that the
+// visitor has named.
 pub data Look { now: Tick, pixel: F32, stillness: F32, named: u32 }
 
 pub fn bit_of(kind: Kind) -> u32 { u32(1) << Int(kind) }

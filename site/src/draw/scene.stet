@@ -23,10 +23,22 @@ const gas_size = vec2(gas.width, gas.height)
 // `glints` covers the whole picture, and the others just the gas.
 data Layers { vapor: Texture, puffs: Texture, glow: Texture, glints: Texture }
 
-pub fn draw(canvas: HTMLCanvasElement, chamber: Chamber, stillness: F32, named: [Kind], marks: [Mark]) {
+pub fn draw(
+  canvas: HTMLCanvasElement,
+  chamber: Chamber,
+  stillness: F32,
+  named: [Kind],
+  marks: [Mark],
+) {
   var frame = Frame.new(canvas)
   camera = stage.camera(vec2(F32(frame.width), F32(frame.height)))
-  look = Look { now: chamber.mist.now, pixel: camera.size.y / F32(frame.height), stillness, named: u32(named.sum(bit_of)) }
+  look = Look {
+    now: chamber.mist.now,
+    pixel: camera.size.y / F32(frame.height),
+    stillness,
+    named: u32(named.sum(bit_of)),
+  }
+
   field = F32(chamber.field) / 100
   layers = render_layers(edit frame, chamber.mist.alcohol, camera, look)
 

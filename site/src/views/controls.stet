@@ -1,20 +1,51 @@
-// The buttons and the slider.
+// The buttons and the slider, and the keys that stand for them.
 import icons { Icon }
+import widgets/shortcuts { Command, Listener }
 import ../lab
 import ../study
 
+type Action = freeze | quiz | shower
+
+const commands: List<Command<Action>> = [
+  Command { id: :freeze, label: "Freeze or resume", keys: "f" },
+  Command { id: :quiz, label: "Quiz me", keys: "q" },
+  Command { id: :shower, label: "Shower", keys: "s" },
+]
+
+var listener = Listener()
+
+pub fn press_key(event: KeyEvent) {
+  chosen = @listener.press(event, commands) else return
+  match chosen {
+    :freeze => lab.toggle_freeze()
+    :quiz => lab.quiz_me()
+    :shower => lab.call_shower()
+  }
+}
+
 pub view Controls() {
   <div class="buttons">
-    <button class="primary" on.click={lab.toggle_freeze()}>
-      if study.is_frozen {
-        <Icon name={icons.play}/>"Resume"
-      } else {
-        <Icon name={icons.snowflake}/>"Freeze"
-      }
+    <button
+      class="primary"
+      data-tip="Hold the trails still, or let them go"
+      data-tip-keys="F"
+      on.click={lab.toggle_freeze()}
+    >
+      <Icon name={if study.is_frozen { icons.play } else { icons.snowflake }}/>
+      if study.is_frozen { "Resume" } else { "Freeze" }
     </button>
-    <button on.click={lab.quiz_me()}><Icon name={icons.search}/>"Quiz me"</button>
-    <button disabled={lab.call_shower.running} on.click={lab.call_shower()}>
-      <Icon name={icons.sparkles}/>"Shower"
+    <button data-tip="Have a trail traced for you" data-tip-keys="Q" on.click={lab.quiz_me()}>
+      <Icon name={icons.search}/>
+      "Quiz me"
+    </button>
+    <button
+      data-tip="Call down a burst of cosmic rays"
+      data-tip-keys="S"
+      disabled={lab.call_shower.running}
+      on.click={lab.call_shower()}
+    >
+      <Icon name={icons.sparkles}/>
+      "Shower"
     </button>
   </div>
   <label class="magnet">

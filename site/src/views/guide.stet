@@ -17,7 +17,11 @@ pub view Guide() {
       for kind in Kind.all { <Entry kind={kind} is_named={study.named.has(kind)}/> }
     </ul>
     <p class="progress">
-      if study.named.size == Kind.all.size { "You've named all five. Try a shower now." } else { "Name a kind, and its trails show in color while the chamber runs." }
+      if study.named.size == Kind.all.size {
+        "You've named all five. Try a shower now."
+      } else {
+        "Name a kind, and its trails show in color while the chamber runs."
+      }
     </p>
   </section>
 }

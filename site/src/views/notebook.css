@@ -3,3 +3,4 @@
 dt { color: var(--muted-foreground); }
 dd { margin: 0; color: #ffcb70; font-variant-numeric: tabular-nums; }
 small { display: block; color: var(--muted-foreground); font-size: 0.72rem; }
+ul { margin: 0; padding-left: 1.1rem; color: var(--muted-foreground); }

@@ -15,9 +15,12 @@ pub view Notebook() {
     } else {
       <h2>"Something just passed through"</h2>
       <p>"Each thread of mist marks the path of a particle that's far too small to see."</p>
-      <p>
-        "Turn the magnet to bend them. Drag plates and sources from the bench into the box, and swing a plate by its end. Press on the glass to chill it, and use up the vapor there. Then freeze a frame, and work out what made each trail."
-      </p>
+      <ul>
+        <li>"Turn the magnet to bend their paths."</li>
+        <li>"Drag in a plate or a source from the bench. A plate turns by its rings."</li>
+        <li>"Press on the glass to use up the vapor."</li>
+        <li>"Freeze a frame with " <kbd>"F"</kbd> ", and trace a trail."</li>
+      </ul>
     }
   </section>
 }
