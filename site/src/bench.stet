@@ -73,6 +73,11 @@ pub fn Bench.metal_at(self, place: Vec2) -> Metal? {
   none
 }
 
+// Whether a plate or a source is in front of a place.
+pub fn Bench.hides(self, place: Vec2) -> Bool {
+  @metal_at(place) is not none or @pieces.any(piece => piece.distance_to(place) < 0)
+}
+
 // How far something can fall from a place before it lands on a plate, or in the pool.
 pub fn Bench.drop_from(self, place: Vec2) -> F32 {
   var drop = gas.height - place.y

@@ -1,8 +1,10 @@
 // A frozen frame, and what can be measured in it. A trail's shape is taken from the droplets that
 // still show, where they're now drawn, and never from the path that its particle really took.
 import shading { Vec2 }
+import ./bench { Bench }
 import ./chamber { Chamber }
 import ./droplet { Droplet, Tick }
+import ./gas
 import ./reading { Reading }
 import ./ruler { Arc }
 import ./trail { Trail }
@@ -24,12 +26,12 @@ pub fn spines_in(chamber: Chamber) -> List<Spine> {
   now = chamber.mist.now
   bright =
     chamber.mist.alcohol.droplets.filter(droplet => droplet.brightness(now) >= least_brightness)
-  chamber.trails.map(trail => spine_of(trail, bright, now))
+  chamber.trails.map(trail => spine_of(trail, bright, chamber.bench, now))
 }
 
 fn stretch_at(along: F32) -> Int { (along / stretch_length).floor().to_int_clamped(0, 9999) }
 
-fn spine_of(trail: Trail, droplets: [Droplet], now: Tick) -> Spine {
+fn spine_of(trail: Trail, droplets: [Droplet], bench: Bench, now: Tick) -> Spine {
   size = stretch_at(trail.length) + 1
   var sums = List.filled(size, Vec2.zero()), counts = List.filled(size, 0)
   for droplet in droplets {
@@ -43,7 +45,7 @@ fn spine_of(trail: Trail, droplets: [Droplet], now: Tick) -> Spine {
     if count >= fewest_droplets { knots.push(Knot { stretch, at: sums[stretch] / F32(count) }) }
   }
 
-  Spine { trail, knots }
+  Spine { trail, knots: knots.filter(knot => gas.contains(knot.at) and not bench.hides(knot.at)) }
 }
 
 pub data Measurement { trail: Trail, knots: List<Knot>, arc: Arc, reading: Reading }

@@ -54,6 +54,16 @@ test "the part of a trail that crosses an exhausted patch isn't counted" {
   expect not reading.is_whole and reading.length < 110
 }
 
+test "the part of a trail that a plate has been laid over isn't counted" {
+  var chamber = Chamber(1)
+  chamber.field = 0
+  expect read_after(edit chamber, proton, 40)?.is_whole == true
+
+  chamber.bench.drag(:plate(:lead), :middle(vec2(0, 0)), vec2(202, 53))
+  reading = spines_in(chamber)[0].measure_all()?.reading else panic("nothing shows")
+  expect not reading.is_whole and 45 <= reading.length <= 50
+}
+
 test "a plate shows which way a particle was going" {
   rising = Particle { kind: :positron, at: vec2(170, 179), heading: vec2(-0.3, -0.95), range: 850 }
   var chamber = Chamber(1)
