@@ -122,3 +122,14 @@ test "no order of clicks makes the page panic" {
   set_time_limit(3m)
   test_tabs.open_tab("/").run_random_steps(40)
 }
+
+test "a finger that was already resting on the glass doesn't spoil a trace" {
+  set_time_limit(3m)
+  (tab, canvas) = (open_frozen(), css("canvas"))
+  tab.finger_down(canvas, 60, 360, finger: 1)
+  tab.finger_down(canvas, 208, 328, finger: 2)
+  tab.finger_up(finger: 1)
+  tab.finger_move(canvas, 300, 328, finger: 2)
+  tab.finger_up(finger: 2)
+  expect tab.has_text(css(".figures"), "end to end")
+}
