@@ -36,3 +36,8 @@ aside p { margin: 0; color: var(--muted-foreground); }
   .stage { aspect-ratio: 328 / 262; }
   aside { border-left: 0; }
 }
+
+@media (max-height: 740px) {
+  :root { --font-size: 13px; }
+  aside { gap: 0.65rem; padding-block: 0.7rem; }
+}

@@ -21,8 +21,8 @@ pub const opening: List<Particle> = [
 
 // How many come in a second, from the sky, the walls and the gas itself.
 table background_rate(kind: Kind) -> F64 {
-  :electron => 0.55
-  :positron => 0.35
+  :electron => 0.7
+  :positron => 0.45
   :muon     => 0.3
   :proton   => 0.2
   :alpha    => 0.3
@@ -50,9 +50,9 @@ pub fn stray(edit rng: Rng, kind: Kind, field: Field) -> Particle {
     return Particle { kind, at: vec2(x, 0), heading, range }
   }
 
-  // Most are aimed to run or curl toward the middle, which keeps more of each trail in the box.
+  // Those near a wall are aimed to run or curl away from it, which keeps their trails in the box.
   at = vec2(x, between(edit rng, 20, gas.height - 30))
-  inward = (vec2(0.5, 0.5) - at / vec2(gas.width, gas.height)) * 4
+  inward = (vec2(0.5, 0.5) - at / vec2(gas.width, gas.height)).map(offset => offset.powi(3) * 28)
   swerve = if kind.is_light() { kind.charge() * F32(field) / 70 } else { 0 }
   aim = any_direction(edit rng) + inward.rotate(direction(-swerve))
   Particle { kind, at, heading: aim.normalize() else vec2(1, 0), range }
@@ -62,7 +62,7 @@ fn typical_range(edit rng: Rng, kind: Kind) -> F32 {
   // A few muons arrive slowly enough to stop in the box.
   is_nearly_spent = kind == :muon and rng.chance(0.08)
   match kind {
-    :electron | :positron => between(edit rng, 110, 620)
+    :electron | :positron => 70 + between(edit rng, 0, 1).powi(2) * 550
     :muon if is_nearly_spent => between(edit rng, 90, 150)
     :muon => between(edit rng, 1200, 9000)
     :proton => between(edit rng, 80, 130)

@@ -12,7 +12,7 @@ pub table Metal | title: Str | note: Str              | thickness: F32 | density
 
 // A source gives off `rate` particles a second.
 pub table Isotope | title: Str     | emits: Kind | rate: F64 {
-  americium       | "Americium"    | :alpha      | 3.0
+  americium       | "Americium"    | :alpha      | 2.2
   strontium       | "Strontium-90" | :electron   | 1.8
   sodium          | "Sodium-22"    | :positron   | 1.8
 }

@@ -26,9 +26,17 @@ pub fn of_measurement(measurement: Measurement) -> List<Mark> {
   arc = measurement.arc
   var marks = circle(arc)
   marks.push(Mark { from: arc.from, to: arc.to, radius: 0.15, color: construction.with_alpha(0.4) })
-  for segment in segments(measurement.knots) {
-    marks.push(Mark { from: segment.0, to: segment.1, radius: 0.5, color: ink.opaque() })
-  }
+
+  // A dark edge lets the ink show on a thick white trail.
+  pieces = segments(measurement.knots)
+  marks.append(pieces.map(((from, to)) => Mark {
+    from,
+    to,
+    radius: 0.85,
+    color: (ink * 0.06).opaque(),
+  }))
+
+  marks.append(pieces.map(((from, to)) => Mark { from, to, radius: 0.5, color: ink.opaque() }))
 
   for point in [arc.from, arc.apex, arc.to] { marks.push(dot(point, 1.2)) }
   marks

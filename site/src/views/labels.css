@@ -5,5 +5,6 @@ text { fill: #b4c0d0; font-size: 4px; }
 
 @media (max-width: 640px) {
   text { font-size: 6px; }
+  .middle { font-size: 4.6px; }
   .note { display: none; }
 }

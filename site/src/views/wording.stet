@@ -37,7 +37,7 @@ pub fn turning(reading: Reading) -> Text {
 pub fn turning_hint(reading: Reading) -> Text {
   if not reading.is_magnet_useful() { return "" }
   if reading.curl is none { return "Neither end is clearly tighter than the other." }
-  "In this field, positive charges turn {curl_of_positive(reading.field).name}."
+  "In the field it met, positive charges turn {curl_of_positive(reading.field).name}."
 }
 
 pub fn one(kind: Kind) -> Text { "{kind.article} {kind.name}" }

@@ -21,7 +21,7 @@ expect lines(spiral) == [
   "30 mm at full magnet",
   "It measures 50 mm with the magnet at 60%.",
   "clockwise as it slows",
-  "In this field, positive charges turn counterclockwise.",
+  "In the field it met, positive charges turn counterclockwise.",
 ]
 
 expect lines(Reading { length: 40, is_whole: true, bend: :wider_than(160), field: 50 }) == [
