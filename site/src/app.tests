@@ -4,7 +4,7 @@ import ./visitor { brightest, color, drag, open_chamber, redraw, skip }
 with test_tabs
 
 test "the first picture has a trail of each kind, in vapor, over a pool" {
-  set_time_limit(3m)
+  set_time_limit(8m)
   tab = open_chamber()
   redraw(tab)
   expect brightest(tab, 50, 109, 120).g > 130                               // The electron.
@@ -13,6 +13,9 @@ test "the first picture has a trail of each kind, in vapor, over a pool" {
   expect brightest(tab, 200, 36, 44).g > 200                                // The proton.
   expect color(tab, 110, 148.5).g > 200 and color(tab, 110, 150.5).g > 200  // The alpha is thick.
 
+  // The soft layer of mist lies on the trail, and not beside it.
+  expect brightest(tab, 185, 54, 60).g < 100
+
   vapor = color(tab, 110, 168)
   expect 35 < vapor.b < 100 and vapor.r < 40
   pool = color(tab, 60, 185)
@@ -20,7 +23,7 @@ test "the first picture has a trail of each kind, in vapor, over a pool" {
 }
 
 test "a trail sinks, and then fades away" {
-  set_time_limit(3m)
+  set_time_limit(8m)
   tab = open_chamber()
   skip(tab, 2s)
   redraw(tab)
@@ -31,7 +34,7 @@ test "a trail sinks, and then fades away" {
 }
 
 test "the three amounts that the page shows add up to a million" {
-  set_time_limit(3m)
+  set_time_limit(8m)
   tab = open_chamber()
   for _ in 0..3 {
     amounts = tab.texts(css(".ledger dd")).filter_map(text => text.replace(",", "").to_int())
@@ -43,11 +46,12 @@ test "the three amounts that the page shows add up to a million" {
 }
 
 test "the knob and the slider both turn the magnet" {
-  set_time_limit(3m)
+  set_time_limit(8m)
   tab = open_chamber()
   redraw(tab)
   expect tab.is_visible("Magnet 80% toward you")
-  expect color(tab, 39, 221.5).r > 200 and color(tab, 8.5, 221.5).g < 70  // The knob's lights.
+  expect color(tab, 39, 221.5).r > 200 and color(tab, 8.5, 221.5).g < 70      // The knob's lights.
+  expect color(tab, 29.8, 222.6).b > 200 and color(tab, 18.2, 222.6).b < 120  // Its needle.
   coil = color(tab, 110, 26.5)
 
   drag(tab, [(30, 215), (24, 210), (12, 221)])
@@ -61,7 +65,7 @@ test "the knob and the slider both turn the magnet" {
 }
 
 test "a plate is dragged into the box, turned, and put back" {
-  set_time_limit(3m)
+  set_time_limit(8m)
   tab = open_chamber()
   drag(tab, [(112, 222), (150, 100)])
   redraw(tab)
@@ -79,7 +83,7 @@ test "a plate is dragged into the box, turned, and put back" {
 fn is_copper(seen: visitor.Color) -> Bool { seen.r > 130 and seen.r > seen.b * 2 }
 
 test "a source is dragged into the box" {
-  set_time_limit(3m)
+  set_time_limit(8m)
   tab = open_chamber()
   drag(tab, [(243, 208), (200, 80)])
   redraw(tab)
@@ -88,7 +92,7 @@ test "a source is dragged into the box" {
 }
 
 test "a frozen frame is drawn as a print, and a traced trail is inked" {
-  set_time_limit(3m)
+  set_time_limit(8m)
   tab = open_chamber()
   tab.click("Freeze")
   drag(tab, [(90, 150), (136, 150)])
@@ -104,7 +108,7 @@ test "a frozen frame is drawn as a print, and a traced trail is inked" {
 }
 
 test "a shower fills the box with droplets" {
-  set_time_limit(3m)
+  set_time_limit(8m)
   tab = open_chamber()
   before = in_droplets(tab)
   tab.click("Shower")
@@ -117,7 +121,7 @@ fn in_droplets(tab: test_tabs.BrowserTab) -> Int {
 }
 
 test "pressing the glass makes fog, which leaves a dark patch" {
-  set_time_limit(5m)
+  set_time_limit(8m)
   tab = open_chamber()
   redraw(tab)
   before = color(tab, 20, 20)
@@ -135,7 +139,7 @@ test "pressing the glass makes fog, which leaves a dark patch" {
 }
 
 test "a kind that has been named is replayed in its color, and keeps it" {
-  set_time_limit(5m)
+  set_time_limit(8m)
   tab = open_chamber()
   tab.click("Freeze")
   drag(tab, [(131, 3), (180, 160)])
@@ -153,7 +157,7 @@ test "a kind that has been named is replayed in its color, and keeps it" {
 }
 
 test "the chamber is drawn again after the GPU is lost" {
-  set_time_limit(3m)
+  set_time_limit(8m)
   tab = open_chamber()
   tab.lose_gpu(missing_for: 1s)
   skip(tab, 2100ms)

@@ -139,3 +139,9 @@ test "a trail that a plate has stopped lands on it, and doesn't sink through" {
     expect droplets.all(droplet => droplet.brightness(now) < 0.15 or droplet.place(now).y < 94)
   }
 }
+
+test "a source in a running chamber leaves trails" {
+  var chamber = chamber_with(:source(:americium))
+  for _ in 0..600 { chamber.tick() }
+  expect chamber.trails.count(trail => trail.particle.kind == :alpha) > 14
+}
