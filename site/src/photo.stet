@@ -1,5 +1,6 @@
 // A frozen frame, and what can be measured in it. A trail's shape is taken from the droplets that
 // still show, where they're now drawn, and never from the path that its particle really took.
+import math { pi }
 import shading { Vec2 }
 import ./bench { Bench }
 import ./chamber { Chamber }
@@ -48,13 +49,22 @@ fn spine_of(trail: Trail, droplets: [Droplet], bench: Bench, now: Tick) -> Spine
   Spine { trail, knots: knots.filter(knot => gas.contains(knot.at) and not bench.hides(knot.at)) }
 }
 
-pub data Measurement { trail: Trail, knots: List<Knot>, arc: Arc, reading: Reading }
+fn places_of(knots: [Knot]) -> List<Vec2> { knots.map(knot => knot.at) }
+
+pub type Measurement {
+  pub readonly trail: Trail,
+  pub readonly knots: List<Knot>,
+  pub readonly arc: Arc,
+  pub readonly reading: Reading,
+}
+  // What winds through half a circle is never called straight.
+  claim if ruler.winding(places_of(@knots)) >= pi { @reading.bend is not :wider_than(_) }
 
 // Measures from one knot to another. It takes three to show a bend.
 pub fn Spine.measure(self, first: Size, last: Int) -> Measurement? {
   if last - first < 2 { return none }
   knots = @knots[first..last + 1]
-  points = knots.map(knot => knot.at)
+  points = places_of(knots)
   arc = ruler.arc_of(points)
   reading = Reading {
     length: ruler.millimeters(segments(knots).sum(((from, to)) => (to - from).length())),

@@ -1,9 +1,10 @@
 import random
-import shading { vec2 }
+import shading { direction, vec2 }
 import ./arrivals
 import ./kinds { Kind }
 import ./particle { Particle }
 import ./quiz
+import ./reading { Field }
 
 const proton = Particle { kind: :proton, at: vec2(100, 52), heading: vec2(1, 0), range: 100 }
 
@@ -86,4 +87,72 @@ test "nearly every fresh trail matches the field guide, and makes a question" {
   }
 
   expect fair >= 18
+}
+
+// An unbroken spine with knots 3 mm apart, which turns by each of these angles and takes a step.
+fn spine_turning(turns: [F32]) -> Spine {
+  var knots: List<Knot> = [Knot { stretch: 0, at: proton.at }], heading: F32 = 0
+  for k, turn in turns {
+    heading += turn
+    knots.push(Knot { stretch: k + 1, at: knots[k].at + direction(heading) * 3 })
+  }
+
+  Spine { trail: Trail { id: 1, particle: proton, born: 0 }, knots }
+}
+
+type Steps = Int where 0 <= it <= 40
+type Degrees = Int where 3 <= it <= 170
+
+test "half a turn has a measured radius, however tight it is and wherever it comes in a trail" (
+  lead_in: Steps,
+  sharpness: Degrees,
+  further: Steps,
+  lead_out: Steps,
+) {
+  (side, winds_back) = (each(1, -1), each(false, true))
+  turn = F32(sharpness * side) * pi / 180
+  var coil = List.filled(Int(180).ceil_div(sharpness) + further, turn)
+  if winds_back { coil.grow_by(coil.size, -turn) }
+
+  spine = spine_turning(List.filled(lead_in + 3, F32(0)) + coil + List.filled(lead_out, F32(0)))
+  expect spine.measure_all()?.reading.bend is some(:radius(_))
+}
+
+type SlowRange = Int where 15 <= it <= 150
+type Age = Int where 20 <= it <= 330
+
+// Whether a line ever heads back the way that it came, to within 30 degrees.
+fn doubles_back(knots: [Knot]) -> Bool {
+  headings = segments(knots).map(((from, to)) => (to - from).normalize_or_zero())
+  headings.any(one => headings.any(other => one.dot(other) < -0.866))
+}
+
+test "no part of a slow electron's trail that doubles back looks straight, fresh or fading" (
+  seed: u16,
+  range: SlowRange,
+  field: Field,
+  ticks: Age,
+) {
+  set_time_limit(2m)
+  var chamber = Chamber(seed)
+  chamber.field = field
+  chamber.admit(Particle { ..proton, kind: :electron, range: F32(range) })
+  for _ in 0..ticks { chamber.settle() }
+
+  spine = spines_in(chamber)[0]
+  for last in 0..spine.knots.size {
+    for first in 0..last {
+      part = spine.measure(first, last) else continue
+      expect not (part.reading.bend is :wider_than(_) and doubles_back(part.knots))
+    }
+  }
+}
+
+test "a line that strays by under a millimeter looks straight, however long it is" (
+  seed: u16,
+  extra: Steps,
+) {
+  var spine = spine_turning(List.filled(5 + extra * 2, F32(0))), rng = random.new(seed)
+  for edit knot in spine.knots { knot.at.y += F32(rng.float()) }
+  expect spine.measure_all()?.reading.bend is some(:wider_than(_))
 }

@@ -30,6 +30,19 @@ fn is_open(points: [Vec2]) -> Bool {
   (points[points.size - 1] - points[0]).length() > length * 0.7
 }
 
+// The greatest angle that any part of a line turns through. Turns to the left and right cancel, so
+// a wiggle doesn't add up.
+pub fn winding(points: [Vec2]) -> F32 {
+  var heading: F32 = 0, least: F32 = 0, most: F32 = 0
+  for k in 2..points.size {
+    (before, after) = (points[k - 1] - points[k - 2], points[k] - points[k - 1])
+    heading += before.cross(after).atan2(before.dot(after))
+    (least, most) = (min(least, heading), max(most, heading))
+  }
+
+  most - least
+}
+
 // How far the apex is from the chord. It's positive if the arc turns clockwise.
 fn Arc.bulge(self) -> F32 { (@apex - @from).cross((@to - @from).normalize_or_zero()) }
 

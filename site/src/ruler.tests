@@ -17,6 +17,14 @@ test "a gentle bend isn't seen in a short trail" {
   expect arc.bend() == :wider_than(135) and arc.center() is none
 }
 
+test "winding counts every turn of a coil, either way round, but just one swing of a zigzag" {
+  coil = circle(6, 22)
+  expect (winding(coil) - 10).abs() < 0.01 and (winding(coil.reversed()) - 10).abs() < 0.01
+
+  zigzag = List.filled_by(20, k => vec2(F32(k), F32(k % 2)))
+  expect (winding(zigzag) - 1.57).abs() < 0.01
+}
+
 test "a spiral shows its direction, from whichever end it's read" {
   spiral = List.filled_by(60, k => direction(F32(k) * 0.15) * (40 - F32(k) * 0.5))
   expect curl_of(spiral) == :clockwise and curl_of(spiral.reversed()) == :clockwise
