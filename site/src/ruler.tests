@@ -6,7 +6,7 @@ fn circle(radius: F32, count: Size) -> List<Vec2> {
 }
 
 test "an arc's radius and center are found, even if it goes round several times" {
-  radius = each(8, 40, 150, 600)
+  radius = each(1, 2, 3, 4, 8, 40, 150, 600)
   arc = arc_of(circle(F32(radius), each(40, 41)))
   expect arc.bend() == :radius(radius)
   expect arc.center() is some(center) and (center - vec2(100, 50)).length() < 0.5
@@ -15,6 +15,12 @@ test "an arc's radius and center are found, even if it goes round several times"
 test "a gentle bend isn't seen in a short trail" {
   arc = arc_of(circle(600, 13))
   expect arc.bend() == :wider_than(135) and arc.center() is none
+}
+
+test "a line that ends in a small half circle doesn't look straight" {
+  line = List.filled_by(20, k => vec2(103, F32(k) * 3 - 10))
+  hooked = line + circle(3, 4)
+  expect arc_of(each(hooked, hooked[1..], hooked.reversed())).bend() is :radius(_)
 }
 
 test "winding counts every turn of a coil, either way round, but just one swing of a zigzag" {
