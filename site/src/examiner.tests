@@ -1,8 +1,11 @@
 import shading { vec2 }
 import ./chamber { Chamber }
 import ./particle { Particle }
+import ./photo { Knot }
 import ./reading { Field }
 import ./scorecard { Answer }
+import ./tracing { Tracing }
+import ./views/wording
 
 test "each of the opening's trails is offered once" {
   spines = photo.spines_in(Chamber.opening(1))
@@ -49,4 +52,71 @@ test "an alpha looks straight, and makes a question" {
     expect alpha.reading.is_whole and 43 <= alpha.reading.length <= 45
     expect alpha.reading.bend is :wider_than(_) and question_about(alpha) is not none
   }
+}
+
+fn expect_too_little(found: Measurement) {
+  expect question_about(found) is none
+  expect wording.radius(found.reading) == "unknown" and wording.turning(found.reading) == "unknown"
+  expect wording.advice(found.reading).starts_with("Too little of the trail shows in one piece.")
+}
+
+test "a trail that has all but faded makes no question" {
+  set_time_limit(2m)
+  for seed in 0..10 {
+    var chamber = Chamber.opening(seed)
+    for _ in 0..330 { chamber.settle() }
+    for found in photo.spines_in(chamber).filter_map(spine => spine.measure_all()) {
+      if found.reading.length < 15 { expect_too_little(found) }
+    }
+  }
+}
+
+test "three specks of a spiral make no question" {
+  spiral = photo.spines_in(Chamber.opening(1))[1]
+  specks = Spine { ..spiral, knots: spiral.knots.filter(knot => knot.stretch is 20 | 30 | 40) }
+  expect_too_little(specks.measure_all() else panic("they don't show"))
+  expect pick([specks], Scorecard()) is none
+}
+
+// Pieces of an electron's trail, each 9 mm long, on the four sides of a square.
+fn four_scraps() -> Spine {
+  var knots = List<Knot>(), heading = vec2(1, 0), at = vec2(100, 50)
+  for side in 0..4 {
+    for k in 0..4 {
+      knots.push(Knot { stretch: side * 6 + k, at: at + heading * F32(k * 3) })
+    }
+
+    (at, heading) = (at + heading * 18, heading.perpendicular())
+  }
+
+  Spine { ..photo.spines_in(Chamber.opening(1))[0], knots }
+}
+
+test "separate scraps add up to a length, but not to a question" {
+  scraps = four_scraps()
+  found = scraps.measure_all() else panic("they don't show")
+  expect wording.length(found.reading) == "at least 36 mm"
+  expect_too_little(found)
+  expect pick([scraps], Scorecard()) is none
+}
+
+// Traces this many millimeters in the middle of the opening electron's outer turn.
+fn trace_outer_turn(seed: Int, length: Int) -> Measurement {
+  spines = photo.spines_in(Chamber.opening(seed))
+  var tracing = Tracing()
+  for along in 120..=120 + length {
+    (from, to) = (spines[0].knots[along / 3], spines[0].knots[along / 3 + 1])
+    tracing.extend(from.at.mix(to.at, F32(along % 3) / 3), spines)
+  }
+
+  tracing.measure(spines) else panic("nothing was traced")
+}
+
+test "only the traced part of a long trail counts toward a question" {
+  seed = each(0..10)
+  expect_too_little(trace_outer_turn(seed, 10))
+
+  enough = trace_outer_turn(seed, 40)
+  expect enough.reading.bend is :radius(_)
+  expect question_about(enough) is some(question) and question.choices().has(:electron)
 }
