@@ -18,6 +18,7 @@ table lookalike_of(kind: Kind) -> Kind {
 pub fn question_about(measurement: Measurement) -> Question? {
   claim if result is some(question) { question.reading == measurement.reading }
   claim if result is some(question) { question.maker == measurement.trail.particle.kind }
+  claim if result is not none { photo.show_15_mm_in_one_piece(measurement.knots) }
 
   maker = measurement.trail.particle.kind
   var candidates = Kind.all.filter(kind => kind != maker), rng = random.new(measurement.trail.id)
@@ -31,6 +32,8 @@ const shortest_worth_asking = 25
 // Picks the newest trail that makes a question and hasn't been answered, favoring kinds that the
 // visitor has yet to name.
 pub fn pick(spines: [Spine], card: Scorecard) -> Measurement? {
+  claim if result is some(picked) { photo.show_15_mm_in_one_piece(picked.knots) }
+
   named = card.named()
   spines
     .filter_map(spine => spine.measure_all())

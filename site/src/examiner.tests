@@ -1,10 +1,11 @@
-import shading { vec2 }
+import shading { direction, vec2 }
 import ./chamber { Chamber }
 import ./particle { Particle }
 import ./photo { Knot }
 import ./reading { Field }
 import ./scorecard { Answer }
 import ./tracing { Tracing }
+import ./trail { Trail }
 import ./views/wording
 
 test "each of the opening's trails is offered once" {
@@ -119,4 +120,73 @@ test "only the traced part of a long trail counts toward a question" {
   enough = trace_outer_turn(seed, 40)
   expect enough.reading.bend is :radius(_)
   expect question_about(enough) is some(question) and question.choices().has(:electron)
+}
+
+// An electron's coil, with knots `step` millimeters apart in those stretches that show.
+fn coil_showing(stretches: [Bool], step: F32) -> Spine {
+  particle = Particle {
+    kind: :electron,
+    at: vec2(150, 60),
+    heading: vec2(1, 0),
+    range: 9,
+    field: 80,
+  }
+
+  var knots = List<Knot>(), at = particle.at
+  for stretch, shows in stretches {
+    if shows { knots.push(Knot { stretch, at }) }
+    at += direction(F32(stretch) * -0.5) * step
+  }
+
+  Spine { trail: Trail { id: 1, particle, born: 0 }, knots }
+}
+
+type Run = Int where 1 <= it <= 8
+type Runs = List<(Run, Run)> where it.size <= 5
+
+test "however a trail is broken and traced, it takes 15 mm in one piece" (runs: Runs) {
+  stretches = runs.flat_map(((piece, gap)) => List.filled(piece, true) + List.filled(gap, false))
+  spine = coil_showing(stretches, 3)
+  for last, end in spine.knots {
+    for first, start in spine.knots[..last] {
+      found = spine.measure(first, last) else continue
+
+      // Six knots in a row are 15 mm from first to last.
+      traced = stretches[start.stretch..end.stretch + 1].map(shows => if shows { "#" } else { " " })
+      if traced.join("").contains("######") {
+        expect wording.radius(found.reading) != "unknown"
+      } else {
+        expect_too_little(found)
+      }
+    }
+  }
+}
+
+test "exactly 15 mm is enough, by hand or by Quiz me, and 14.9 mm isn't" {
+  exact = coil_showing([true; 6], 3)
+  expect exact.measure_all() is some(found) and question_about(found) is not none
+  expect pick([exact], Scorecard()) is not none
+
+  short = coil_showing([true; 6], 2.98)
+  expect_too_little(short.measure_all() else panic("it doesn't show"))
+  expect pick([short], Scorecard()) is none
+}
+
+test "neighboring specks that have drifted far apart aren't a long piece" {
+  specks = coil_showing([true; 4], 6).measure_all() else panic("they don't show")
+  expect specks.reading.length == 18
+  expect_too_little(specks)
+}
+
+test "even the thinnest plate is a break in a trail" {
+  var chamber = Chamber(1)
+  chamber.admit(Particle { kind: :muon, at: vec2(150, 0), heading: vec2(0, 1), range: 9000 })
+  chamber.bench.drag(:plate(:aluminum), :middle(vec2(0, 0)), vec2(150, each(59, 60, 61)))
+  for _ in 0..12 { chamber.settle() }
+
+  spine = photo.spines_in(chamber)[0]
+  across = spine.measure(16, 23) else panic("it doesn't show")
+  expect across.reading.length >= 15
+  expect_too_little(across)
+  expect spine.measure(16, 28) is some(beyond) and wording.radius(beyond.reading) != "unknown"
 }

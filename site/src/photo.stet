@@ -67,7 +67,7 @@ pub fn Spine.measure(self, first: Size, last: Int) -> Measurement? {
   points = places_of(knots)
   arc = ruler.arc_of(points)
   reading = Reading {
-    length: ruler.millimeters(segments(knots).sum(((from, to)) => (to - from).length())),
+    length: ruler.millimeters(visible_length(knots)),
     is_whole: @is_covered_by(knots),
     bend: arc.bend(),
     field: @trail.particle.field,
@@ -93,4 +93,16 @@ pub fn segments(knots: [Knot]) -> List<(Vec2, Vec2)> {
   }
 
   found
+}
+
+fn visible_length(knots: [Knot]) -> F32 { segments(knots).sum(((from, to)) => (to - from).length()) }
+
+// Whether some run of these knots has no gap, and is 15 mm long to the nearest hundredth.
+pub spec fn show_15_mm_in_one_piece(knots: [Knot]) -> Bool {
+  any last in 0..knots.size {
+    any first in 0..=last {
+      visible_length(knots[first..last + 1]) >= 14.995
+        and every k in first..last { knots[k + 1].stretch == knots[k].stretch + 1 }
+    }
+  }
 }
