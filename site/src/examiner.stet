@@ -27,8 +27,6 @@ pub fn question_about(measurement: Measurement) -> Question? {
   quiz.ask(measurement.reading, maker, candidates)
 }
 
-const shortest_worth_asking = 25
-
 // Picks the newest trail that makes a question and hasn't been answered, favoring kinds that the
 // visitor has yet to name.
 pub fn pick(spines: [Spine], card: Scorecard) -> Measurement? {
@@ -37,7 +35,6 @@ pub fn pick(spines: [Spine], card: Scorecard) -> Measurement? {
   named = card.named()
   spines
     .filter_map(spine => spine.measure_all())
-    .filter(found => found.reading.length >= shortest_worth_asking)
     .filter(found => not card.answers.has(found.trail.id) and question_about(found) is not none)
     .max_by(found => (not named.has(found.trail.particle.kind), found.trail.id))
 }

@@ -17,8 +17,12 @@ const stretch_length = 3
 const fewest_droplets = 2
 const least_brightness = 0.15
 
-// The middle of the droplets in one stretch. Stretches are numbered from the trail's start.
-pub data Knot { stretch: Int, at: Vec2 }
+// It takes this many millimeters of trail, all in one piece, to show how it bends.
+const shortest_piece = 15
+
+// The middle of the droplets in one stretch. Stretches are numbered from the trail's start. A knot
+// `is_past_cover` if a plate or a source hides some of the way from the knot before it.
+pub data Knot { stretch: Int, at: Vec2, is_past_cover: Bool = false }
 
 // The line down the middle of a trail, with a knot for each stretch that shows.
 pub data Spine { trail: Trail, knots: List<Knot> }
@@ -46,32 +50,49 @@ fn spine_of(trail: Trail, droplets: [Droplet], bench: Bench, now: Tick) -> Spine
     if count >= fewest_droplets { knots.push(Knot { stretch, at: sums[stretch] / F32(count) }) }
   }
 
-  Spine { trail, knots: knots.filter(knot => gas.contains(knot.at) and not bench.hides(knot.at)) }
+  knots.retain(knot => gas.contains(knot.at) and not bench.hides(knot.at))
+  for k in 1..knots.size {
+    knots[k].is_past_cover = is_hidden_between(knots[k - 1].at, knots[k].at, bench)
+  }
+
+  Spine { trail, knots }
+}
+
+// A thin plate fits between one knot and the next, so this looks at several places on the way.
+fn is_hidden_between(from: Vec2, to: Vec2, bench: Bench) -> Bool {
+  for eighth in 1..8 {
+    if bench.hides(from.mix(to, F32(eighth) / 8)) { return true }
+  }
+
+  false
 }
 
 fn places_of(knots: [Knot]) -> List<Vec2> { knots.map(knot => knot.at) }
 
+// It has no `arc` if the bend is unknown.
 pub type Measurement {
   pub readonly trail: Trail,
   pub readonly knots: List<Knot>,
-  pub readonly arc: Arc,
+  pub readonly arc: Arc?,
   pub readonly reading: Reading,
 }
   // What winds through half a circle is never called straight.
   claim if ruler.winding(places_of(@knots)) >= pi { @reading.bend is not :wider_than(_) }
+  // Specks and scraps have no radius, and no turning.
+  claim show_15_mm_in_one_piece(@knots) or (@reading.bend == :unknown and @reading.curl is none)
 
 // Measures from one knot to another. It takes three to show a bend.
 pub fn Spine.measure(self, first: Size, last: Int) -> Measurement? {
   if last - first < 2 { return none }
   knots = @knots[first..last + 1]
   points = places_of(knots)
-  arc = ruler.arc_of(points)
+  arc = if has_long_piece(knots) { ruler.arc_of(points) } else { none }
   reading = Reading {
     length: ruler.millimeters(visible_length(knots)),
     is_whole: @is_covered_by(knots),
-    bend: arc.bend(),
+    bend: arc?.bend() else :unknown,
     field: @trail.particle.field,
-    curl: ruler.curl_of(points),
+    curl: if arc is none { none } else { ruler.curl_of(points) },
   }
 
   Measurement { trail: @trail, knots, arc, reading }
@@ -95,14 +116,43 @@ pub fn segments(knots: [Knot]) -> List<(Vec2, Vec2)> {
   found
 }
 
-fn visible_length(knots: [Knot]) -> F32 { segments(knots).sum(((from, to)) => (to - from).length()) }
+fn visible_length(knots: [Knot]) -> F32 {
+  segments(knots).sum(((from, to)) => (to - from).length())
+}
 
-// Whether some run of these knots has no gap, and is 15 mm long to the nearest hundredth.
+fn has_long_piece(knots: [Knot]) -> Bool {
+  claim if result { show_15_mm_in_one_piece(knots) }
+
+  var first = 0
+  for last in 1..knots.size {
+    invariant 0 <= first < last
+    invariant every k in first..last - 1 {
+      knots[k + 1].stretch == knots[k].stretch + 1 and not knots[k + 1].is_past_cover
+    }
+
+    if knots[last].stretch != knots[last - 1].stretch + 1 or knots[last].is_past_cover {
+      first = last
+    }
+
+    if is_long_enough(knots[first..last + 1]) { return true }
+  }
+
+  false
+}
+
+// Old knots stray apart, so a piece counts for no more than its stretches. Droplets are placed to a
+// hundredth of a millimeter, and its length is judged no more finely.
+fn is_long_enough(piece: [Knot]) -> Bool {
+  piece.size * stretch_length >= shortest_piece and visible_length(piece) >= shortest_piece - 0.005
+}
+
+// Whether some run of these knots has no break, and is 15 mm long to the nearest hundredth.
 pub spec fn show_15_mm_in_one_piece(knots: [Knot]) -> Bool {
   any last in 0..knots.size {
     any first in 0..=last {
-      visible_length(knots[first..last + 1]) >= 14.995
-        and every k in first..last { knots[k + 1].stretch == knots[k].stretch + 1 }
+      visible_length(knots[first..last + 1]) >= 14.995 and every k in first..last {
+        knots[k + 1].stretch == knots[k].stretch + 1 and not knots[k + 1].is_past_cover
+      }
     }
   }
 }

@@ -5,17 +5,19 @@ import ./reading { Reading }
 pub const most_choices = 3
 
 pub type Question { pub readonly reading: Reading, pub readonly maker: Kind, decoys: List<Kind> }
-  claim @reading.fits(@maker)
+  claim @reading.bend != :unknown and @reading.fits(@maker)
   claim 1 <= @decoys.size < most_choices
   claim every decoy in @decoys { @reading.objection_to(decoy) is not none }
 
 // Sets a question about a trail. Its wrong answers are the first of `candidates` that the reading
-// rules out. There's no question if it rules out none, or if it would mislead about the maker.
+// rules out. There's no question if it rules out none, if it would mislead about the maker, or if
+// too little showed to tell the bend.
 pub fn ask(reading: Reading, maker: Kind, candidates: [Kind]) -> Question? {
   spec has_decoy = any kind in candidates { reading.objection_to(kind) is not none }
-  claim (result is not none) == (reading.fits(maker) and has_decoy)
+  claim (result is not none) == (reading.bend != :unknown and reading.fits(maker) and has_decoy)
   claim if result is some(question) { question.maker == maker and question.reading == reading }
 
+  if reading.bend == :unknown { return none }
   var decoys = candidates.filter(kind => reading.objection_to(kind) is not none)
   if decoys.is_empty() or not reading.fits(maker) { return none }
   decoys.truncate(most_choices - 1)

@@ -9,8 +9,9 @@ pub const weakest_useful_field = 20
 
 pub type Curl = clockwise | counterclockwise
 
-// A trail that looks straight may still have a bend too gentle to see over its length.
-pub type Bend = radius(Millimeters) | wider_than(Millimeters)
+// A trail that looks straight may still have a bend too gentle to see over its length. The bend is
+// `unknown` if too little of the trail shows in one piece.
+pub type Bend = radius(Millimeters) | wider_than(Millimeters) | unknown
 
 // A trail `is_whole` if all of it was seen, from where the particle began to where it stopped.
 // `curl` is the way that the particle turned, which is known only if the trail shows which way it
@@ -26,6 +27,7 @@ pub data Reading {
 pub fn Bend.least_radius(self) -> Millimeters {
   match self {
     :radius(radius) | :wider_than(radius) => radius
+    :unknown => 0
   }
 }
 
@@ -64,7 +66,7 @@ fn is_clearly_under(measured: Int, limit: Int) -> Bool { measured * 11 < limit *
 pub fn Reading.fits(self, kind: Kind) -> Bool {
   radius = @full_field_radius()
   length_fits = @length <= kind.longest and (@length >= kind.shortest or not @is_whole)
-  bend_fits = radius <= kind.widest and (radius >= kind.tightest or @bend is :wider_than(_))
+  bend_fits = radius <= kind.widest and (radius >= kind.tightest or @bend is not :radius(_))
   curl_fits = @curl is none or (@curl == curl_of_positive(@field)) == kind.is_positive
   length_fits and (not @is_magnet_useful() or (bend_fits and curl_fits))
 }

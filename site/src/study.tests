@@ -72,6 +72,23 @@ test "a scrap of trail gets no question" {
   expect tab.is_visible("Not enough to go on") and tab.count(css(".choices button")) == 0
 }
 
+test "a short trace has only a length, and says why, but a trail that was answered stays answered" {
+  set_time_limit(3m)
+  tab = open_frozen()
+  drag(tab, [(200, 40), (209, 36)])
+  [length, radius, turning] = tab.texts(css(".figures dd")) else panic("there should be three")
+  expect length.words().list() is ["at", "least", number, "mm"] and number.to_int() is some(8..=13)
+  expect radius.starts_with("unknown") and turning == "unknown"
+  expect tab.is_visible("Not enough to go on")
+  expect tab.has_text(css(".quiz"), "Too little of the trail shows in one piece.")
+
+  trace_proton(tab)
+  tab.click("Proton")
+  drag(tab, [(200, 40), (209, 36)])
+  expect tab.texts(css(".figures dd")) == [length, radius, turning]
+  expect tab.is_visible("Yes, a proton") and not tab.is_visible("Not enough to go on")
+}
+
 test "Quiz me freezes the frame, and asks about its trails until none is left" {
   set_time_limit(3m)
   tab = open_chamber()

@@ -21,11 +21,18 @@ pub fn of_stroke(stroke: [Vec2]) -> List<Mark> {
   })
 }
 
-// The traced trail, the three points that were measured, and the circle through them.
+// The traced trail, and if its bend was measured, the three points and the circle through them.
 pub fn of_measurement(measurement: Measurement) -> List<Mark> {
-  arc = measurement.arc
-  var marks = circle(arc)
-  marks.push(Mark { from: arc.from, to: arc.to, radius: 0.15, color: construction.with_alpha(0.4) })
+  var marks = List<Mark>()
+  if measurement.arc is some(arc) {
+    marks.append(circle(arc))
+    marks.push(Mark {
+      from: arc.from,
+      to: arc.to,
+      radius: 0.15,
+      color: construction.with_alpha(0.4),
+    })
+  }
 
   // A dark edge lets the ink show on a thick white trail.
   pieces = segments(measurement.knots)
@@ -38,6 +45,7 @@ pub fn of_measurement(measurement: Measurement) -> List<Mark> {
 
   marks.append(pieces.map(((from, to)) => Mark { from, to, radius: 0.5, color: ink.opaque() }))
 
+  arc = measurement.arc else return marks
   for point in [arc.from, arc.apex, arc.to] { marks.push(dot(point, 1.2)) }
   marks
 }

@@ -8,8 +8,15 @@ fn opening_proton() -> Measurement {
 
 test "the dashed circle lies along the trail that it measures" {
   proton = opening_proton()
-  dashes = circle(proton.arc)
+  dashes = circle(proton.arc else panic("its bend is unknown"))
   expect proton.knots.all(knot => dashes.any(dash => (dash.from - knot.at).length() < 3))
+}
+
+test "a scrap is inked, but has no circle or points to suggest a radius" {
+  scrap = photo.spines_in(Chamber.opening(1))[0].measure(40, 43) else panic("it doesn't show")
+  marks = of_measurement(scrap)
+  expect marks.count(mark => mark.color == ink.opaque()) == 3
+  expect marks.all(mark => mark.color.rgb() != construction)
 }
 
 test "a replayed particle runs the way that it really went" {

@@ -2,6 +2,8 @@
 import ../kinds { Kind, boundless }
 import ../reading { Field, Objection, Reading, curl_of_positive }
 
+const too_little = "Too little of the trail shows in one piece."
+
 pub fn magnet(field: Field) -> Text {
   if field == 0 { return "off" }
   "{field.abs()}% {if field > 0 { "toward you" } else { "away from you" }}"
@@ -16,11 +18,12 @@ fn over(reading: Reading) -> Str {
 }
 
 pub fn radius(reading: Reading) -> Text {
-  if not reading.is_magnet_useful() { return "unknown" }
+  if reading.bend == :unknown or not reading.is_magnet_useful() { return "unknown" }
   "{over(reading)}{reading.full_field_radius()} mm at full magnet"
 }
 
 pub fn radius_as_seen(reading: Reading) -> Text {
+  if reading.bend == :unknown { return too_little }
   if not reading.is_magnet_useful() { return "The magnet was too weak when it passed." }
   seen = if reading.bend is :radius(size) { "It measures {size} mm" } else { "It looks straight" }
   "{seen} with the magnet at {reading.field.abs()}%."
@@ -35,7 +38,7 @@ pub fn turning(reading: Reading) -> Text {
 }
 
 pub fn turning_hint(reading: Reading) -> Text {
-  if not reading.is_magnet_useful() { return "" }
+  if reading.bend == :unknown or not reading.is_magnet_useful() { return "" }
   if reading.curl is none { return "Neither end is clearly tighter than the other." }
   "In the field it met, positive charges turn {curl_of_positive(reading.field).name}."
 }
@@ -63,8 +66,10 @@ pub fn objection(reason: Objection, kind: Kind) -> Text {
 }
 
 // What to try when a trail makes no question.
-pub fn advice(reading: Reading) -> Str {
-  if Kind.all.any(kind => reading.objection_to(kind) is not none) {
+pub fn advice(reading: Reading) -> Text {
+  if reading.bend == :unknown {
+    "{too_little} Trace more of it, or try a longer or fresher trail."
+  } else if Kind.all.any(kind => reading.objection_to(kind) is not none) {
     "These figures could mislead you, since the trail has drifted, or its particle was slowed or knocked about. Try another."
   } else if reading.is_magnet_useful() {
     "Any kind could have left this much. Trace more of it, or try a longer trail."

@@ -35,5 +35,12 @@ expect lines(Reading { length: 40, is_whole: true, bend: :wider_than(160), field
 expect lines(Reading { ..spiral, field: 15 })
   == ["at least 300 mm", "unknown", "The magnet was too weak when it passed.", "unknown", ""]
 
+test "a scrap is blamed on how little shows, whatever the magnet was doing" {
+  scrap = Reading { length: 9, is_whole: false, bend: :unknown, field: each(0, 80) }
+  reason = "Too little of the trail shows in one piece."
+  expect lines(scrap) == ["at least 9 mm", "unknown", reason, "unknown", ""]
+  expect advice(scrap).starts_with(reason)
+}
+
 expect advice(spiral).starts_with("These figures could mislead")
 expect advice(Reading { ..spiral, length: 20, field: 0 }).contains("Turn up the magnet")
