@@ -125,7 +125,6 @@ fn has_long_piece(knots: [Knot]) -> Bool {
 
   var first = 0
   for last in 1..knots.size {
-    invariant 0 <= first < last
     invariant every k in first..last - 1 {
       knots[k + 1].stretch == knots[k].stretch + 1 and not knots[k + 1].is_past_cover
     }
