@@ -9,7 +9,7 @@ import ./trail { Trail }
 import ./views/wording
 
 test "each of the opening's trails is offered once" {
-  spines = photo.spines_in(Chamber.opening(1))
+  spines = photo.spines_in(Chamber.opening(each(0..20)))
   var card = Scorecard()
   while pick(spines, card) is some(found) {
     maker = found.trail.particle.kind
@@ -18,6 +18,7 @@ test "each of the opening's trails is offered once" {
   }
 
   expect card.named() == Kind.all
+  expect spines[..5].all(spine => card.answers.has(spine.trail.id))
 }
 
 test "a spiral is asked about with both of the light particles" {
