@@ -1,0 +1,138 @@
+// Holds the readings of real trails, in drawn set-ups, up to what really made them. Trails wander
+// and drift, so some readings mislead. Each limit here is a little beyond today's rate, so that a
+// change that makes it worse is noticed.
+import random
+import ./arrivals
+import ./chamber { Chamber }
+import ./droplet { seconds_in }
+import ./examiner
+import ./kinds { Kind }
+import ./particle { Particle }
+import ./photo
+import ./reading { Reading }
+import ./setups { drawn_chamber }
+
+data Sighting { kind: Kind, seconds_old: F32, reading: Reading, makes_question: Bool }
+
+// Every trail that shows enough for a radius, with the magnet at 20% or more.
+fn survey() -> List<Sighting> {
+  var sightings = List<Sighting>()
+  for seed in 0..400 {
+    chamber = drawn_chamber(seed)
+    for found in photo.spines_in(chamber).filter_map(spine => spine.measure_all()) {
+      if chamber.field.abs() < 20 or found.reading.bend == :unknown { continue }
+      sightings.push(Sighting {
+        kind: found.trail.particle.kind,
+        seconds_old: seconds_in(chamber.mist.now - found.trail.born),
+        reading: found.reading,
+        makes_question: examiner.question_about(found) is not none,
+      })
+    }
+  }
+
+  sightings
+}
+
+// A rate means little unless there are plenty of trails to take it from.
+fn percent_of(sightings: [Sighting], holds: fn(Sighting) -> Bool) -> F64 {
+  expect sightings.size >= 50
+  100.0 * F64(sightings.count(holds)) / F64(sightings.size)
+}
+
+// A positive charge turns clockwise in a field that points out of the picture.
+fn turns_backwards(seen: Sighting) -> Bool {
+  is_clockwise = seen.kind.is_positive == (seen.reading.field > 0)
+  seen.reading.curl == if is_clockwise { :counterclockwise } else { :clockwise }
+}
+
+test "many light trails give their turning, which is seldom backwards, and then makes no question" {
+  set_time_limit(2m)
+  all = survey()
+  light = all.filter(seen => seen.kind.is_light())
+  expect percent_of(light, seen => seen.reading.curl is not none) >= 52
+
+  turning = all.filter(seen => seen.reading.curl is not none)
+  expect percent_of(turning, turns_backwards) <= 2.5
+  expect percent_of(turning.filter(seen => seen.seconds_old < 2), turns_backwards) <= 1.5
+  expect percent_of(turning.filter(seen => seen.reading.field.abs() < 40), turns_backwards) <= 6
+  expect not turning.any(seen => turns_backwards(seen) and seen.makes_question)
+}
+
+fn reads_as_tight_as_an_electron(seen: Sighting) -> Bool {
+  seen.reading.bend is :radius(radius) and radius * seen.reading.field.abs() / 100 <= 80
+}
+
+test "a heavy trail seldom reads as tight as an electron's until it's old, and then makes no question" {
+  set_time_limit(2m)
+  heavy = survey().filter(seen => not seen.kind.is_light())
+  for (from, to, most_percent) in [(0, 3, 0.3), (3, 4, 3.0), (4, 5, 22.0), (4, 12, 42.0)] {
+    of_age = heavy.filter(seen => F32(from) <= seen.seconds_old < F32(to))
+    expect percent_of(of_age, reads_as_tight_as_an_electron) <= most_percent
+  }
+
+  expect not heavy.any(seen => reads_as_tight_as_an_electron(seen) and seen.makes_question)
+}
+
+table Age | from: F32 | to: F32 {
+  fresh   | 0         | 2
+  sinking | 2         | 4
+  fading  | 4         | 12
+}
+
+// The least percentages that fit their own entry in the field guide, and that make a question. An
+// alpha that's cut short often fits every entry.
+table least_percents(kind: Kind, age: Age) -> (F64, F64) {
+  :electron or :positron | :fresh or :sinking => (97, 93)
+  :electron or :positron | :fading            => (94, 91)
+  :muon                  | :fresh             => (91, 89)
+  :muon                  | :sinking           => (85, 83)
+  :muon                  | :fading            => (36, 35)
+  :proton                | :fresh             => (96, 76)
+  :proton                | :sinking           => (80, 74)
+  :proton                | :fading            => (31, 28)
+  :alpha                 | :fresh or :sinking => (96, 69)
+  :alpha                 | :fading            => (41, 31)
+}
+
+test "the field guide describes real trails of every kind and age, among plates and sources" {
+  set_time_limit(2m)
+  all = survey()
+  for kind in Kind.all {
+    for age in Age.all {
+      group = all.filter(seen => seen.kind == kind and age.from <= seen.seconds_old < age.to)
+      (fitting, asked) = least_percents(kind, age)
+      expect percent_of(group, seen => seen.reading.fits(kind)) >= fitting
+      expect percent_of(group, seen => seen.makes_question) >= asked
+    }
+  }
+}
+
+test "with the box empty, 19 in 20 fresh trails make a question, however the magnet is set" {
+  set_time_limit(2m)
+  (kind, field) = (each(Kind.all), each(-100, -40, -20, 0, 15, 20, 60))
+  var rng = random.new(7), sent = 0, asked = 0
+  while sent < 60 {
+    particle = arrivals.stray(edit rng, kind, field)
+    if is_spent_muon(particle) { continue }
+
+    var chamber = Chamber(sent)
+    chamber.field = field
+    chamber.admit(particle)
+    for _ in 0..80 { chamber.settle() }
+    sent += 1
+
+    found = photo.spines_in(chamber)[0].measure_all() else continue
+    if examiner.question_about(found) is not none { asked += 1 }
+  }
+
+  expect asked >= 57
+}
+
+// These stop in the box, and are shorter and more bent than the guide says a muon is.
+fn is_spent_muon(particle: Particle) -> Bool { particle.kind == :muon and particle.range < 160 }
+
+test "under one muon in eleven is too slow for the guide to describe" {
+  var rng = random.new(7)
+  muons = List.filled_by(11_000, _ => arrivals.stray(edit rng, :muon, 80))
+  expect muons.count(is_spent_muon) < 1000
+}
