@@ -13,7 +13,7 @@ import ./trail { Trail }
 // A trail is measured in stretches of this many millimeters.
 const stretch_length = 3
 
-// A stretch shows if it has this many droplets that are at least this bright.
+// A stretch shows if it has this many droplets in view that are at least this bright.
 const fewest_droplets = 2
 const least_brightness = 0.15
 
@@ -41,7 +41,9 @@ fn spine_of(trail: Trail, droplets: [Droplet], bench: Bench, now: Tick) -> Spine
   var sums = List.filled(size, Vec2.zero()), counts = List.filled(size, 0)
   for droplet in droplets {
     if droplet.trail != trail.id { continue }
-    sums[stretch_at(droplet.along)] += droplet.place(now)
+    place = droplet.place(now)
+    if not is_in_view(place, bench) { continue }
+    sums[stretch_at(droplet.along)] += place
     counts[stretch_at(droplet.along)] += 1
   }
 
@@ -50,13 +52,15 @@ fn spine_of(trail: Trail, droplets: [Droplet], bench: Bench, now: Tick) -> Spine
     if count >= fewest_droplets { knots.push(Knot { stretch, at: sums[stretch] / F32(count) }) }
   }
 
-  knots.retain(knot => gas.contains(knot.at) and not bench.hides(knot.at))
+  knots.retain(knot => is_in_view(knot.at, bench))
   for k in 1..knots.size {
     knots[k].is_past_cover = is_hidden_between(knots[k - 1].at, knots[k].at, bench)
   }
 
   Spine { trail, knots }
 }
+
+fn is_in_view(place: Vec2, bench: Bench) -> Bool { gas.contains(place) and not bench.hides(place) }
 
 // A thin plate fits between one knot and the next, so this looks at several places on the way.
 fn is_hidden_between(from: Vec2, to: Vec2, bench: Bench) -> Bool {
@@ -103,14 +107,19 @@ pub fn Spine.measure_all(self) -> Measurement? { @measure(0, @knots.size - 1) }
 // The last stretch is left out, since it may be too short to have droplets.
 fn Spine.is_covered_by(self, knots: [Knot]) -> Bool {
   last = stretch_at(@trail.length)
+  if knots.any(knot => knot.is_past_cover) { return false }
   @trail.ran_its_course() and knots.count(knot => knot.stretch < last) == last
+}
+
+fn are_joined(knot: Knot, next: Knot) -> Bool {
+  next.stretch == knot.stretch + 1 and not next.is_past_cover
 }
 
 // The lines from each knot to the next, leaving out the gaps where nothing shows.
 pub fn segments(knots: [Knot]) -> List<(Vec2, Vec2)> {
   var found = List<(Vec2, Vec2)>()
   for k in 1..knots.size {
-    if knots[k].stretch == knots[k - 1].stretch + 1 { found.push((knots[k - 1].at, knots[k].at)) }
+    if are_joined(knots[k - 1], knots[k]) { found.push((knots[k - 1].at, knots[k].at)) }
   }
 
   found
@@ -129,10 +138,7 @@ fn has_long_piece(knots: [Knot]) -> Bool {
       knots[k + 1].stretch == knots[k].stretch + 1 and not knots[k + 1].is_past_cover
     }
 
-    if knots[last].stretch != knots[last - 1].stretch + 1 or knots[last].is_past_cover {
-      first = last
-    }
-
+    if not are_joined(knots[last - 1], knots[last]) { first = last }
     if is_long_enough(knots[first..last + 1]) { return true }
   }
 
