@@ -28,19 +28,42 @@ pub data Knot { stretch: Int, at: Vec2, is_past_cover: Bool = false }
 pub data Spine { trail: Trail, knots: List<Knot> }
 
 pub fn spines_in(chamber: Chamber) -> List<Spine> {
+  claim result.size == chamber.trails.size
+  claim every k, spine in result {
+    identical(spine.trail, chamber.trails[k]) and spine.is_true_to(chamber)
+  }
+
   now = chamber.mist.now
-  bright =
-    chamber.mist.alcohol.droplets.filter(droplet => droplet.brightness(now) >= least_brightness)
-  chamber.trails.map(trail => spine_of(trail, bright, chamber.bench, now))
+  bright = chamber.mist.alcohol.droplets
+    .filter(droplet => droplet.brightness(now) >= least_brightness)
+    .group_by(droplet => droplet.trail)
+  chamber.trails.map(trail => Spine {
+    trail,
+    knots: knots_of(bright.get(trail.id) else [], trail.length, chamber.bench, now),
+  })
 }
 
 fn stretch_at(along: F32) -> Int { (along / stretch_length).floor().to_int_clamped(0, 9999) }
 
-fn spine_of(trail: Trail, droplets: [Droplet], bench: Bench, now: Tick) -> Spine {
-  size = stretch_at(trail.length) + 1
+// Takes the bright droplets of one trail, which is `length` long.
+fn knots_of(droplets: [Droplet], length: F32, bench: Bench, now: Tick) -> List<Knot> {
+  claim mark_what_shows(result, droplets, bench, now)
+
+  size = stretch_at(length) + 1
   var sums = List.filled(size, Vec2.zero()), counts = List.filled(size, 0)
-  for droplet in droplets {
-    if droplet.trail != trail.id { continue }
+  for done, droplet in droplets {
+    invariant every stretch in 0..size {
+      counts[stretch] == seen_in(stretch, droplets[..done], bench, now).size
+        and identical(
+          sums[stretch],
+          sum_of_places(seen_in(stretch, droplets[..done], bench, now), now),
+        )
+    }
+
+    invariant every stretch: Int {
+      0 <= stretch < size or seen_in(stretch, droplets[..done], bench, now).size == 0
+    }
+
     place = droplet.place(now)
     if not is_in_view(place, bench) { continue }
     sums[stretch_at(droplet.along)] += place
@@ -49,15 +72,29 @@ fn spine_of(trail: Trail, droplets: [Droplet], bench: Bench, now: Tick) -> Spine
 
   var knots = List<Knot>()
   for stretch, count in counts {
-    if count >= fewest_droplets { knots.push(Knot { stretch, at: sums[stretch] / F32(count) }) }
+    invariant every knot in knots { 0 <= knot.stretch < stretch }
+    invariant every knot in knots {
+      identical(middle_of(knot.stretch, droplets, bench, now), some(knot.at))
+    }
+
+    invariant every earlier in 0..stretch {
+      middle_of(earlier, droplets, bench, now) is none
+        or any knot in knots { knot.stretch == earlier }
+    }
+
+    invariant every k in 1..knots.size {
+      knots[k - 1].stretch < knots[k].stretch
+        and knots[k].is_past_cover == is_hidden_between(knots[k - 1].at, knots[k].at, bench)
+    }
+
+    if count < fewest_droplets { continue }
+    at = sums[stretch] / F32(count)
+    if not is_in_view(at, bench) { continue }
+    is_past_cover = knots.last() is some(before) and is_hidden_between(before.at, at, bench)
+    knots.push(Knot { stretch, at, is_past_cover })
   }
 
-  knots.retain(knot => is_in_view(knot.at, bench))
-  for k in 1..knots.size {
-    knots[k].is_past_cover = is_hidden_between(knots[k - 1].at, knots[k].at, bench)
-  }
-
-  Spine { trail, knots }
+  knots
 }
 
 fn is_in_view(place: Vec2, bench: Bench) -> Bool { gas.contains(place) and not bench.hides(place) }
@@ -149,6 +186,56 @@ fn has_long_piece(knots: [Knot]) -> Bool {
 // hundredth of a millimeter, and its length is judged no more finely.
 fn is_long_enough(piece: [Knot]) -> Bool {
   piece.size * stretch_length >= shortest_piece and visible_length(piece) >= shortest_piece - 0.005
+}
+
+// ## What the claims mean
+// These spell out their own limits, so that a slip in the code above can't change them too.
+
+// Whether this is the line of just what shows of its trail.
+pub spec fn Spine.is_true_to(self, chamber: Chamber) -> Bool {
+  now = chamber.mist.now
+  bright = chamber.mist.alcohol.droplets.filter(droplet => droplet.brightness(now) >= 0.15)
+  mark_what_shows(@knots, bright.filter(droplet => droplet.trail == @trail.id), chamber.bench, now)
+}
+
+spec fn mark_what_shows(knots: [Knot], droplets: [Droplet], bench: Bench, now: Tick) -> Bool {
+  none_is_made_up = every knot in knots {
+    identical(middle_of(knot.stretch, droplets, bench, now), some(knot.at))
+  }
+
+  none_is_missing = every stretch: Int {
+    middle_of(stretch, droplets, bench, now) is none
+      or any knot in knots { knot.stretch == stretch }
+  }
+
+  none_is_made_up and none_is_missing and are_strung_in_order(knots, bench)
+}
+
+spec fn are_strung_in_order(knots: [Knot], bench: Bench) -> Bool {
+  every k in 1..knots.size {
+    knots[k - 1].stretch < knots[k].stretch
+      and knots[k].is_past_cover == is_hidden_between(knots[k - 1].at, knots[k].at, bench)
+  }
+}
+
+// This is none unless the stretch shows.
+spec fn middle_of(stretch: Int, droplets: [Droplet], bench: Bench, now: Tick) -> Vec2? {
+  seen = seen_in(stretch, droplets, bench, now)
+  if seen.size < 2 { return none }
+  middle = sum_of_places(seen, now) / F32(seen.size)
+  if gas.contains(middle) and not bench.hides(middle) { middle } else { none }
+}
+
+spec fn seen_in(stretch: Int, droplets: [Droplet], bench: Bench, now: Tick) -> [Droplet] {
+  droplets.filter(droplet => {
+    place = droplet.place(now)
+    stretch_at(droplet.along) == stretch and gas.contains(place) and not bench.hides(place)
+  })
+}
+
+spec fn sum_of_places(droplets: [Droplet], now: Tick) -> Vec2 {
+  last = droplets.last() else return Vec2.zero()
+  sum_of_places(droplets[..droplets.size - 1], now) + last.place(now)
 }
 
 // Whether some run of these knots has no break, and is 15 mm long to the nearest hundredth.
