@@ -121,9 +121,26 @@ pub type Measurement {
   claim if ruler.winding(places_of(@knots)) >= pi { @reading.bend is not :wider_than(_) }
   // Specks and scraps have no radius, and no turning.
   claim show_15_mm_in_one_piece(@knots) or (@reading.bend == :unknown and @reading.curl is none)
+  // But 15 mm in one piece is enough, and then a coil has a measured radius.
+  claim (@reading.bend != :unknown) == show_a_bend(@knots)
+  claim if show_a_bend(@knots) and ruler.winding(places_of(@knots)) >= pi {
+    @reading.bend is :radius(_)
+  }
+  // The circle that's drawn is the one that's read.
+  claim @reading.bend == (@arc?.bend() else :unknown)
+  // The length is that of the lines that are inked, and no gap or plate counts toward it.
+  claim @reading.length == ruler.millimeters(unbroken_length(@knots))
+  // A trail is called whole just if it was traced from its start to its stop, with no break.
+  claim @reading.is_whole == run_end_to_end(@knots, @trail)
+  claim @reading.field == @trail.particle.field
 
 // Measures from one knot to another. It takes three to show a bend.
 pub fn Spine.measure(self, first: Size, last: Int) -> Measurement? {
+  claim (result is none) == (last - first < 2)
+  claim if result is some(found) {
+    identical(found.trail, @trail) and identical(found.knots, @knots[first..last + 1])
+  }
+
   if last - first < 2 { return none }
   knots = @knots[first..last + 1]
   points = places_of(knots)
@@ -143,9 +160,14 @@ pub fn Spine.measure_all(self) -> Measurement? { @measure(0, @knots.size - 1) }
 
 // The last stretch is left out, since it may be too short to have droplets.
 fn Spine.is_covered_by(self, knots: [Knot]) -> Bool {
-  last = stretch_at(@trail.length)
-  if knots.any(knot => knot.is_past_cover) { return false }
-  @trail.ran_its_course() and knots.count(knot => knot.stretch < last) == last
+  claim result == run_end_to_end(knots, @trail)
+
+  for stretch in 0..stretch_at(@trail.length) {
+    knot = knots.get(stretch) else return false
+    if knot.stretch != stretch or knot.is_past_cover { return false }
+  }
+
+  @trail.ran_its_course()
 }
 
 fn are_joined(knot: Knot, next: Knot) -> Bool {
@@ -154,6 +176,8 @@ fn are_joined(knot: Knot, next: Knot) -> Bool {
 
 // The lines from each knot to the next, leaving out the gaps where nothing shows.
 pub fn segments(knots: [Knot]) -> List<(Vec2, Vec2)> {
+  claim identical(result, unbroken_lines(knots))
+
   var found = List<(Vec2, Vec2)>()
   for k in 1..knots.size {
     if are_joined(knots[k - 1], knots[k]) { found.push((knots[k - 1].at, knots[k].at)) }
@@ -163,14 +187,20 @@ pub fn segments(knots: [Knot]) -> List<(Vec2, Vec2)> {
 }
 
 fn visible_length(knots: [Knot]) -> F32 {
+  claim identical(result, unbroken_length(knots))
+
   segments(knots).sum(((from, to)) => (to - from).length())
 }
 
 fn has_long_piece(knots: [Knot]) -> Bool {
   claim if result { show_15_mm_in_one_piece(knots) }
+  claim result == show_a_bend(knots)
 
+  if knots.is_empty() { return false }
   var first = 0
   for last in 1..knots.size {
+    invariant first == start_of_piece(knots, last - 1)
+    invariant every earlier in 0..last { not ends_long_piece(knots, earlier) }
     invariant every k in first..last - 1 {
       knots[k + 1].stretch == knots[k].stretch + 1 and not knots[k + 1].is_past_cover
     }
@@ -242,9 +272,50 @@ spec fn sum_of_places(droplets: [Droplet], now: Tick) -> Vec2 {
 pub spec fn show_15_mm_in_one_piece(knots: [Knot]) -> Bool {
   any last in 0..knots.size {
     any first in 0..=last {
-      visible_length(knots[first..last + 1]) >= 14.995 and every k in first..last {
+      unbroken_length(knots[first..last + 1]) >= 14.995 and every k in first..last {
         knots[k + 1].stretch == knots[k].stretch + 1 and not knots[k + 1].is_past_cover
       }
     }
+  }
+}
+
+// The same, for a run that goes back to a break and has at least five knots.
+pub spec fn show_a_bend(knots: [Knot]) -> Bool {
+  any last in 0..knots.size { ends_long_piece(knots, last) }
+}
+
+spec fn ends_long_piece(knots: [Knot], last: Int) -> Bool {
+  require 0 <= last < knots.size
+
+  first = start_of_piece(knots, last)
+  last - first >= 4 and unbroken_length(knots[first..last + 1]) >= 14.995
+}
+
+spec fn start_of_piece(knots: [Knot], last: Int) -> Int {
+  require 0 <= last < knots.size
+  claim 0 <= result <= last
+
+  if last == 0 or is_broken(knots[last - 1], knots[last]) { return last }
+  start_of_piece(knots, last - 1)
+}
+
+spec fn is_broken(from: Knot, to: Knot) -> Bool {
+  to.stretch != from.stretch + 1 or to.is_past_cover
+}
+
+spec fn unbroken_lines(knots: [Knot]) -> [(Vec2, Vec2)] {
+  if knots.size < 2 { return [] }
+  (from, to) = (knots[knots.size - 2], knots[knots.size - 1])
+  earlier = unbroken_lines(knots[..knots.size - 1])
+  if is_broken(from, to) { earlier } else { earlier + [(from.at, to.at)] }
+}
+
+spec fn unbroken_length(knots: [Knot]) -> F32 {
+  unbroken_lines(knots).sum(((from, to)) => (to - from).length())
+}
+
+spec fn run_end_to_end(knots: [Knot], trail: Trail) -> Bool {
+  trail.particle.range <= 0 and not trail.is_cut and every stretch in 0..stretch_at(trail.length) {
+    stretch < knots.size and knots[stretch].stretch == stretch and not knots[stretch].is_past_cover
   }
 }
