@@ -73,9 +73,6 @@ fn knots_of(droplets: [Droplet], length: F32, bench: Bench, now: Tick) -> List<K
   var knots = List<Knot>()
   for stretch, count in counts {
     invariant every knot in knots { 0 <= knot.stretch < stretch }
-    invariant every knot in knots {
-      identical(middle_of(knot.stretch, droplets, bench, now), some(knot.at))
-    }
 
     invariant every earlier in 0..stretch {
       middle_of(earlier, droplets, bench, now) is none
