@@ -10,7 +10,6 @@ import ./draw/scene
 import ./droplet { ticks_per_second }
 import ./lab
 import ./stage
-import ./study
 import ./views/controls { Controls }
 import ./views/guide { Guide }
 import ./views/labels { Labels }
@@ -51,20 +50,20 @@ task play {
     last_frame = now
     while unspent >= tick_ms {
       lab.tick()
-      stillness = mix(stillness, if study.is_frozen { 1 } else { 0 }, 0.2)
+      stillness = mix(stillness, if lab.is_frozen { 1 } else { 0 }, 0.2)
       unspent -= tick_ms
     }
 
     graphics.resize_to_display(canvas)
-    scene.draw(canvas, lab.chamber, stillness, study.named, current_marks(F32(now / 1000.0)))
+    scene.draw(canvas, lab.chamber, stillness, lab.named, current_marks(F32(now / 1000.0)))
   }
 }
 
 fn current_marks(seconds: F32) -> List<Mark> {
   var all = List<Mark>()
-  if study.pen is some(pen) { all.append(marks.of_stroke(pen.stroke)) }
-  if study.measured is some(measurement) {
-    is_answered = study.answer is not none
+  if lab.pen is some(pen) { all.append(marks.of_stroke(pen.stroke)) }
+  if lab.measured is some(measurement) {
+    is_answered = lab.answer is not none
     all.append(
       if is_answered {
         marks.of_replay(measurement, seconds)
@@ -103,7 +102,7 @@ view Page() {
       <canvas
         role="img"
         aria-label="A cloud chamber, in which passing particles leave trails of mist."
-        class.frozen={study.is_frozen}
+        class.frozen={lab.is_frozen}
         class.grab={lab.can_grab}
         on.mount={@screen = element}
         on.pointerdown={press(event)}

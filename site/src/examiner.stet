@@ -39,6 +39,7 @@ fn wrong_answers(maker: Kind, trail: u32) -> List<Kind> {
 // visitor has yet to name.
 pub fn pick(spines: [Spine], card: Scorecard) -> Measurement? {
   claim if result is some(picked) { photo.show_15_mm_in_one_piece(picked.knots) }
+  claim if result is some(picked) { picked.is_from(spines) }
   claim if result is some(picked) {
     makes_question(picked) and not card.answers.has(picked.trail.id)
   }

@@ -5,8 +5,9 @@ import ./bench { Hold, Tool }
 import ./chamber { Chamber }
 import ./dial
 import ./gas
+import ./kinds { Kind }
 import ./reading { Field }
-import ./study
+import ./study { Study }
 
 // What the pointer has hold of.
 type Grip = knob | piece(Tool, Hold) | pen | glass(Vec2)
@@ -18,13 +19,23 @@ pub var tally = @chamber.mist.alcohol.tally()
 
 pub live field = @chamber.field
 
+var study = Study()
+
+pub live is_frozen = @study.is_frozen()
+pub live pen = @study.pen
+pub live measured = @study.measured
+pub live question = @study.question()
+pub live answer = @study.answer()
+pub live card = @study.card
+pub live named = @card.named()
+
 var grip: Grip? = none
 
 // Whether the pointer is over something that it could take hold of.
 pub var can_grab = false
 
 pub fn tick() {
-  if study.is_frozen { return }
+  if @is_frozen { return }
   @chamber.tick()
   if @grip is some(:glass(at)) { @chamber.chill(at) }
   if @chamber.mist.now % 15 == 0 { @tally = @chamber.mist.alcohol.tally() }
@@ -32,29 +43,31 @@ pub fn tick() {
 
 // A frozen frame is a photograph, so changing the apparatus sets the chamber running again.
 pub fn set_field(wanted: Field) {
-  study.thaw()
+  @study.thaw()
   @chamber.field = wanted
 }
 
 pub fn toggle_freeze() {
   release()
-  if study.is_frozen { study.thaw() } else { study.freeze(@chamber) }
+  if @is_frozen { @study.thaw() } else { @study.freeze(@chamber) }
 }
 
 pub fn quiz_me() {
-  if not study.is_frozen { toggle_freeze() }
-  if not study.pick_trail() {
+  if not @is_frozen { toggle_freeze() }
+  if not @study.pick_trail() {
     toasts.show(
       "No trail that's left in this frame makes a fair question. Resume, and catch some more."
     )
   }
 }
 
+pub fn guess(kind: Kind) { @study.guess(kind) }
+
 // The wait keeps one shower from burying the last.
 pub action call_shower() {
   skip if running
 
-  study.thaw()
+  @study.thaw()
   @chamber.call_shower()
   await sleep(3s)
 }
@@ -62,7 +75,7 @@ pub action call_shower() {
 // ## The pointer
 
 fn grip_at(at: Vec2) -> Grip? {
-  if study.is_frozen and at.y < gas.height + 10 { return :pen }
+  if @is_frozen and at.y < gas.height + 10 { return :pen }
   if dial.is_under(at) { return :knob }
   if @chamber.bench.grab(at) is some((tool, hold)) { return :piece(tool, hold) }
   if gas.contains(at) { :glass(at) } else { none }
@@ -74,8 +87,8 @@ pub fn press(at: Vec2) {
   match @grip {
     none => return
     some(:knob) => set_field(dial.field_toward(at))
-    some(:piece(_, _)) => study.thaw()
-    some(:pen) => study.begin_trace(at)
+    some(:piece(_, _)) => @study.thaw()
+    some(:pen) => @study.begin_trace(at)
     some(:glass(_)) => @chamber.chill(at)
   }
 }
@@ -85,7 +98,7 @@ pub fn move(to: Vec2) {
     none => @can_grab = grip_at(to) is some(:knob | :piece(_, _))
     some(:knob) => set_field(dial.drag(@field, to))
     some(:piece(tool, hold)) => @chamber.bench.drag(tool, hold, to)
-    some(:pen) => study.trace_to(to)
+    some(:pen) => @study.trace_to(to)
     some(:glass(_)) => @grip = :glass(to)
   }
 }
@@ -93,5 +106,5 @@ pub fn move(to: Vec2) {
 pub fn release() {
   @grip = none
   @chamber.bench.tidy()
-  study.end_trace()
+  @study.end_trace()
 }

@@ -28,10 +28,7 @@ pub data Knot { stretch: Int, at: Vec2, is_past_cover: Bool = false }
 pub data Spine { trail: Trail, knots: List<Knot> }
 
 pub fn spines_in(chamber: Chamber) -> List<Spine> {
-  claim result.size == chamber.trails.size
-  claim every k, spine in result {
-    identical(spine.trail, chamber.trails[k]) and spine.is_true_to(chamber)
-  }
+  claim are_all_that_shows(result, chamber)
 
   now = chamber.mist.now
   bright = chamber.mist.alcohol.droplets
@@ -134,6 +131,7 @@ pub type Measurement {
 // Measures from one knot to another. It takes three to show a bend.
 pub fn Spine.measure(self, first: Size, last: Int) -> Measurement? {
   claim (result is none) == (last - first < 2)
+  claim if result is some(found) { found.is_part_of(self) }
   claim if result is some(found) {
     identical(found.trail, @trail) and identical(found.knots, @knots[first..last + 1])
   }
@@ -218,8 +216,25 @@ fn is_long_enough(piece: [Knot]) -> Bool {
 // ## What the claims mean
 // These spell out their own limits, so that a slip in the code above can't change them too.
 
+pub spec fn are_all_that_shows(spines: [Spine], chamber: Chamber) -> Bool {
+  spines.size == chamber.trails.size and every k, spine in spines {
+    identical(spine.trail, chamber.trails[k]) and spine.is_true_to(chamber)
+  }
+}
+
+// Whether it's of a run of knots from one of these spines, with none left out.
+pub spec fn Measurement.is_from(self, spines: [Spine]) -> Bool {
+  any spine in spines { @is_part_of(spine) }
+}
+
+spec fn Measurement.is_part_of(self, spine: Spine) -> Bool {
+  identical(@trail, spine.trail) and any first in 0..=spine.knots.size - @knots.size {
+    identical(@knots, spine.knots[first..first + @knots.size])
+  }
+}
+
 // Whether this is the line of just what shows of its trail.
-pub spec fn Spine.is_true_to(self, chamber: Chamber) -> Bool {
+spec fn Spine.is_true_to(self, chamber: Chamber) -> Bool {
   now = chamber.mist.now
   bright = chamber.mist.alcohol.droplets.filter(droplet => droplet.brightness(now) >= 0.15)
   mark_what_shows(@knots, bright.filter(droplet => droplet.trail == @trail.id), chamber.bench, now)

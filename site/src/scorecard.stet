@@ -14,6 +14,7 @@ pub fn Scorecard.new() -> Scorecard { Scorecard {} }
 pub fn Scorecard.record(edit self, trail: u32, answer: Answer) {
   claim every id, earlier in old @answers { @answers.get(id) == earlier }
   claim if not (old @answers).has(trail) { @answers.get(trail) == answer }
+  claim @answers.size == old @answers.size + if (old @answers).has(trail) { 0 } else { 1 }
 
   if not @answers.has(trail) { @answers[trail] = answer }
 }

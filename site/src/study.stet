@@ -1,36 +1,45 @@
-// The page's state while the frame is frozen.
+// What the visitor makes of a frozen frame: what she traces, what she's asked, and her score.
 import shading { Vec2 }
 import ./chamber { Chamber }
 import ./examiner
 import ./kinds { Kind }
 import ./photo { Measurement, Spine }
+import ./quiz { Question }
 import ./scorecard { Answer, Scorecard }
 import ./tracing { Tracing }
 
-// The trails in the frozen frame, or none while the chamber runs.
-var frame: List<Spine>? = none
+// `frame` has the frozen trails, or none while the chamber runs. `pen` is the stroke that's under
+// way.
+pub type Study {
+  pub readonly frame: List<Spine>? = none,
+  pub readonly pen: Tracing? = none,
+  pub readonly measured: Measurement? = none,
+  pub readonly card: Scorecard = Scorecard(),
+}
+  // What's measured is always part of a trail in this frame, and never of an earlier one.
+  claim if @measured is some(found) { @frame is some(spines) and found.is_from(spines) }
+  claim every pub method except [freeze, thaw] { identical(@frame, old @frame) }
+  claim every pub method except [guess] { identical(@card, old @card) }
 
-// The stroke that's under way.
-pub var pen: Tracing? = none
-pub var measured: Measurement? = none
+pub fn Study.new() -> Study { Study {} }
 
-pub var card = Scorecard()
+pub fn Study.is_frozen(self) -> Bool { @frame is not none }
 
-pub live is_frozen = @frame is not none
-pub live question = if @measured is some(found) { examiner.question_about(found) } else { none }
-pub live answer = if @measured is some(found) { @card.answers.get(found.trail.id) } else { none }
-pub live named = @card.named()
+pub fn Study.freeze(edit self, chamber: Chamber) {
+  claim @frame is some(spines) and photo.are_all_that_shows(spines, chamber)
 
-pub fn freeze(chamber: Chamber) { @frame = photo.spines_in(chamber) }
-
-pub fn thaw() { (@frame, @pen, @measured) = (none, none, none) }
-
-pub fn begin_trace(at: Vec2) {
-  @pen = Tracing()
-  trace_to(at)
+  @thaw()
+  @frame = photo.spines_in(chamber)
 }
 
-pub fn trace_to(at: Vec2) {
+pub fn Study.thaw(edit self) { (@frame, @pen, @measured) = (none, none, none) }
+
+pub fn Study.begin_trace(edit self, at: Vec2) {
+  @pen = Tracing()
+  @trace_to(at)
+}
+
+pub fn Study.trace_to(edit self, at: Vec2) {
   spines = @frame else return
   if edit @pen is some(stroke) {
     stroke.extend(at, spines)
@@ -38,17 +47,54 @@ pub fn trace_to(at: Vec2) {
   }
 }
 
-pub fn end_trace() { @pen = none }
+pub fn Study.end_trace(edit self) { @pen = none }
 
 // Traces a trail for the visitor. Returns false if none in the frame makes a new question.
-pub fn pick_trail() -> Bool {
+pub fn Study.pick_trail(edit self) -> Bool {
+  claim result == (@question() is not none)
+  claim if @frame is some(spines) { identical(@measured, examiner.pick(spines, @card)) }
+
+  @end_trace()
   spines = @frame else return false
   @measured = examiner.pick(spines, @card)
   @measured is not none
 }
 
-pub fn guess(kind: Kind) {
+pub fn Study.answer(self) -> Answer? { @card.answers.get((try @measured).trail.id) }
+
+// The question that's being put to her. It waits until she has lifted the pen.
+pub fn Study.question(self) -> Question? {
+  claim (result is not none)
+    == (@pen is none
+      and @measured is some(found)
+      and examiner.makes_question(found)
+      and not @card.answers.has(found.trail.id))
+  claim if result is some(asked) {
+    @measured is some(found)
+      and photo.show_15_mm_in_one_piece(found.knots)
+      and asked.reading == found.reading
+      and asked.maker == found.trail.particle.kind
+  }
+
+  if @pen is not none or @answer() is not none { return none }
+  examiner.question_about(try @measured)
+}
+
+pub fn Study.guess(edit self, kind: Kind) {
+  // A listed answer is scored, against what really made the traced trail, and nothing else is.
+  claim if old @measured is some(found)
+      and old @question() is some(asked)
+      and asked.choices().has(kind) {
+    @card.answers.get(found.trail.id) == Answer { guess: kind, maker: found.trail.particle.kind }
+      and @card.answers.size == old @card.answers.size + 1
+  } else {
+    identical(self, old self)
+  }
+
+  claim every id, earlier in old @card.answers { @card.answers.get(id) == earlier }
+
   found = @measured else return
-  asked = @question else return
+  asked = @question() else return
+  if not asked.choices().has(kind) { return }
   @card.record(found.trail.id, Answer { guess: kind, maker: asked.maker })
 }

@@ -150,3 +150,14 @@ test "a finger that was already resting on the glass doesn't spoil a trace" {
   tab.finger_up(finger: 2)
   expect tab.has_text(css(".figures"), "end to end")
 }
+
+test "Quiz me takes over from a stroke that's under way" {
+  set_time_limit(3m)
+  tab = open_frozen()
+  visitor.point_at(tab, 10, 170)
+  tab.pointer_down()
+  tab.press("q")
+  visitor.point_at(tab, 12, 170)
+  tab.pointer_up()
+  expect tab.is_visible("What made it?")
+}

@@ -45,6 +45,8 @@ fn nearest(knots: [Knot], at: Vec2) -> (Size, F32)? {
 
 // Measures the traced part of the trail that the stroke has followed best.
 pub fn Tracing.measure(self, spines: [Spine]) -> Measurement? {
+  claim if result is some(found) { found.is_from(spines) }
+
   (position, contact) = try @contacts.map((key, value) => (key, value)).max_by(pair => pair.1.score)
   spine = spines[position]
   (knots, first, last) = (spine.knots, contact.first, contact.last)

@@ -2,7 +2,6 @@
 import icons { Icon }
 import widgets/shortcuts { Command, Listener }
 import ../lab
-import ../study
 
 type Action = freeze | quiz | shower
 
@@ -31,8 +30,8 @@ pub view Controls() {
       data-tip-keys="F"
       on.click={lab.toggle_freeze()}
     >
-      <Icon name={if study.is_frozen { icons.play } else { icons.snowflake }}/>
-      if study.is_frozen { "Resume" } else { "Freeze" }
+      <Icon name={if lab.is_frozen { icons.play } else { icons.snowflake }}/>
+      if lab.is_frozen { "Resume" } else { "Freeze" }
     </button>
     <button data-tip="Have a trail traced for you" data-tip-keys="Q" on.click={lab.quiz_me()}>
       <Icon name={icons.search}/>

@@ -1,23 +1,23 @@
 // The field guide, with the visitor's progress through it.
 import icons { Icon }
 import ../kinds { Kind }
+import ../lab
 import ../portraits { sketch_of }
-import ../study
 import ./wording { span }
 
 pub view Guide() {
   <section class="guide" aria-label="Field guide">
     <header>
       <h2>"Field guide"</h2>
-      if study.card.answers.size > 0 {
-        <span class="score">"{study.card.right_count()} of {study.card.answers.size} right"</span>
+      if lab.card.answers.size > 0 {
+        <span class="score">"{lab.card.right_count()} of {lab.card.answers.size} right"</span>
       }
     </header>
     <ul>
-      for kind in Kind.all { <Entry kind={kind} is_named={study.named.has(kind)}/> }
+      for kind in Kind.all { <Entry kind={kind} is_named={lab.named.has(kind)}/> }
     </ul>
     <p class="progress">
-      if study.named.size == Kind.all.size {
+      if lab.named.size == Kind.all.size {
         "You've named all five. Try a shower now."
       } else {
         "Name a kind, and its trails show in color while the chamber runs."

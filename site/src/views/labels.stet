@@ -3,7 +3,6 @@ import ../bench { Isotope, Metal, Tool, half_length, home_of }
 import ../dial
 import ../lab
 import ../stage { size, top_left }
-import ../study
 import ./wording
 
 pub view Labels() {
@@ -15,7 +14,7 @@ pub view Labels() {
       <ToolLabel tool={:plate(metal)} title={metal.title} note={metal.note}/>
     }
     for isotope in Isotope.all {
-      emission = if study.named.has(isotope.emits) { "{isotope.emits.name}s" } else { "what?" }
+      emission = if lab.named.has(isotope.emits) { "{isotope.emits.name}s" } else { "what?" }
       <ToolLabel tool={:source(isotope)} title={isotope.title} note="gives off {emission}"/>
     }
   </svg>

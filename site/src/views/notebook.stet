@@ -1,15 +1,15 @@
 // What to do next, and what has been measured.
+import ../lab
 import ../reading { Reading }
-import ../study
 import ./question { Quiz }
 import ./wording
 
 pub view Notebook() {
   <section class="notebook" aria-label="Notebook">
-    if study.measured is some(measurement) {
+    if lab.measured is some(measurement) {
       <Figures reading={measurement.reading}/>
-      if study.pen is none { <Quiz reading={measurement.reading}/> }
-    } else if study.is_frozen {
+      if lab.pen is none { <Quiz reading={measurement.reading}/> }
+    } else if lab.is_frozen {
       <h2>"Trace a trail"</h2>
       <p>"Drag along one from end to end, to measure its length and its bend."</p>
     } else {

@@ -1,16 +1,16 @@
 // The question about a traced trail, and then its answer.
-import ../quiz { Question }
+import ../lab
 import ../portraits { story_of }
+import ../quiz { Question }
 import ../reading { Reading }
 import ../scorecard { Answer }
-import ../study
 import ./wording
 
 pub view Quiz(reading: Reading) {
   <div class="quiz" aria-live="polite" tabindex="-1">
-    if study.answer is some(answer) {
+    if lab.answer is some(answer) {
       <Verdict answer={answer} reading={reading}/>
-    } else if study.question is some(question) {
+    } else if lab.question is some(question) {
       <Choices question={question}/>
     } else {
       <h2>"Not enough to go on"</h2>
@@ -23,7 +23,7 @@ view Choices(question: Question) {
   <h2>"What made it?"</h2>
   <div class="choices">
     for kind in question.choices() {
-      <button on.click={study.guess(kind)}>{kind.title}</button>
+      <button on.click={lab.guess(kind)}>{kind.title}</button>
     }
   </div>
 }
