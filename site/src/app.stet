@@ -9,12 +9,20 @@ import ./draw/marks { Mark }
 import ./draw/scene
 import ./droplet { ticks_per_second }
 import ./lab
+import ./quiz
+import ./scorecard { Scorecard }
 import ./stage
+import ./study { Study }
 import ./views/controls { Controls }
 import ./views/guide { Guide }
 import ./views/labels { Labels }
 import ./views/ledger { Ledger }
 import ./views/notebook { Notebook }
+import ./visit { Visit }
+
+// No part of the page sets a question or keeps a score of its own.
+claim never uses quiz.ask except [Study.question, Study.pick_trail]
+claim never uses Scorecard.record except [Visit.guess]
 
 const tick_ms = 1000.0 / F64(ticks_per_second)
 
@@ -55,7 +63,7 @@ task play {
     }
 
     graphics.resize_to_display(canvas)
-    scene.draw(canvas, lab.chamber, stillness, lab.named, current_marks(F32(now / 1000.0)))
+    scene.draw(canvas, lab.visit.chamber, stillness, lab.named, current_marks(F32(now / 1000.0)))
   }
 }
 

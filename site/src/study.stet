@@ -81,20 +81,24 @@ pub fn Study.question(self) -> Question? {
 }
 
 pub fn Study.guess(edit self, kind: Kind) {
-  // A listed answer is scored, against what really made the traced trail, and nothing else is.
-  claim if old @measured is some(found)
-      and old @question() is some(asked)
-      and asked.choices().has(kind) {
-    @card.answers.get(found.trail.id) == Answer { guess: kind, maker: found.trail.particle.kind }
-      and @card.answers.size == old @card.answers.size + 1
-  } else {
-    identical(self, old self)
-  }
-
-  claim every id, earlier in old @card.answers { @card.answers.get(id) == earlier }
+  claim @has_scored(kind, old self)
 
   found = @measured else return
   asked = @question() else return
   if not asked.choices().has(kind) { return }
   @card.record(found.trail.id, Answer { guess: kind, maker: asked.maker })
+}
+
+// A listed answer is scored, against what really made the traced trail, and earlier ones stand.
+// Any other guess changes nothing.
+pub spec fn Study.has_scored(self, guess: Kind, earlier: Study) -> Bool {
+  if earlier.measured is some(found)
+      and earlier.question() is some(asked)
+      and asked.choices().has(guess) {
+    @card.answers.get(found.trail.id) == Answer { guess, maker: found.trail.particle.kind }
+      and @card.answers.size == earlier.card.answers.size + 1
+      and every id, answer in earlier.card.answers { @card.answers.get(id) == answer }
+  } else {
+    identical(self, earlier)
+  }
 }

@@ -1,0 +1,123 @@
+// The chamber, and all that the visitor can do to it. The page can only change it through these
+// methods, so the claims here hold whatever its handlers do.
+import shading { Vec2 }
+import ./bench { Hold, Tool }
+import ./chamber { Chamber }
+import ./dial
+import ./examiner
+import ./gas
+import ./kinds { Kind }
+import ./photo
+import ./reading { Field }
+import ./study { Study }
+
+// What the pointer has hold of.
+type Grip = knob | piece(Tool, Hold) | pen | glass(Vec2)
+
+pub type Visit {
+  pub readonly chamber: Chamber,
+  pub readonly study: Study = Study(),
+  grip: Grip? = none,
+}
+  // The frame that she measures is the chamber that she sees, and she can hold only the pen over
+  // it.
+  claim if @study.frame is some(spines) { photo.are_all_that_shows(spines, @chamber) }
+  claim if @study.is_frozen() { @grip is none | some(:pen) }
+  // A frozen frame doesn't change.
+  claim every pub method {
+    if old @study.is_frozen() and @study.is_frozen() {
+      identical(@chamber, old @chamber) and identical(@study.frame, old @study.frame)
+    }
+  }
+  claim every pub method except [toggle_freeze, set_field, call_shower, press] {
+    if old @study.is_frozen() { @study.is_frozen() }
+  }
+  // Only a guess changes the score.
+  claim every pub method except [guess] { identical(@study.card, old @study.card) }
+
+pub fn Visit.new(seed: Int) -> Visit { Visit { chamber: Chamber.opening(seed) } }
+
+pub fn Visit.tick(edit self) {
+  if @study.is_frozen() { return }
+  @chamber.tick()
+  if @grip is some(:glass(at)) { @chamber.chill(at) }
+}
+
+// A frozen frame is a photograph, so changing the apparatus sets the chamber running again.
+pub fn Visit.set_field(edit self, wanted: Field) {
+  @study.thaw()
+  @chamber.field = wanted
+}
+
+pub fn Visit.call_shower(edit self) {
+  @study.thaw()
+  @chamber.call_shower()
+}
+
+pub fn Visit.toggle_freeze(edit self) {
+  claim @study.is_frozen() != old @study.is_frozen()
+
+  @release()
+  if @study.is_frozen() { @study.thaw() } else { @study.freeze(@chamber) }
+}
+
+// Returns false if no trail makes a new question.
+pub fn Visit.quiz_me(edit self) -> Bool {
+  claim result == (@study.question() is not none)
+  claim @study.frame is some(spines)
+    and identical(@study.measured, examiner.pick(spines, @study.card))
+
+  if not @study.is_frozen() { @toggle_freeze() }
+  @study.pick_trail()
+}
+
+pub fn Visit.guess(edit self, kind: Kind) {
+  claim @study.has_scored(kind, old @study)
+
+  @study.guess(kind)
+}
+
+// ## The pointer
+
+fn Visit.grip_at(self, at: Vec2) -> Grip? {
+  if @study.is_frozen() and at.y < gas.height + 10 { return :pen }
+  if dial.is_under(at) { return :knob }
+  if @chamber.bench.grab(at) is some((tool, hold)) { return :piece(tool, hold) }
+  if gas.contains(at) { :glass(at) } else { none }
+}
+
+pub fn Visit.is_holding(self) -> Bool { @grip is not none }
+
+pub fn Visit.can_grab_at(self, at: Vec2) -> Bool { @grip_at(at) is some(:knob | :piece(_, _)) }
+
+pub fn Visit.press(edit self, at: Vec2) {
+  claim if old @study.is_frozen() and gas.contains(at) { @study.is_frozen() }
+
+  @release()
+  grip = @grip_at(at) else return
+  match grip {
+    :knob => @set_field(dial.field_toward(at))
+    :piece(_, _) => @study.thaw()
+    :pen => @study.begin_trace(at)
+    :glass(_) => @chamber.chill(at)
+  }
+
+  @grip = grip
+}
+
+pub fn Visit.move(edit self, to: Vec2) {
+  match @grip {
+    none => return
+    some(:knob) => @set_field(dial.drag(@chamber.field, to))
+    some(:piece(tool, hold)) => @chamber.bench.drag(tool, hold, to)
+    some(:pen) => @study.trace_to(to)
+    some(:glass(_)) => @grip = :glass(to)
+  }
+}
+
+// The bench was tidied as the frame was frozen.
+pub fn Visit.release(edit self) {
+  @grip = none
+  if not @study.is_frozen() { @chamber.bench.tidy() }
+  @study.end_trace()
+}
