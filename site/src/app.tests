@@ -156,6 +156,55 @@ test "a kind that has been named is replayed in its color, and keeps it" {
   expect alpha.b >= alpha.g >= alpha.r > 200
 }
 
+// The colors on a line down through each of the opening's muon, proton and alpha.
+fn across_heavy_trails(tab: test_tabs.BrowserTab) -> List<visitor.Color> {
+  redraw(tab)
+  [(139.0, 28.0), (200.0, 36.0), (110.0, 145.0)].flat_map(((x, top)) => {
+    List.filled_by(9, k => color(tab, x, top + F64(k)))
+  })
+}
+
+test "a frozen frame doesn't show which kinds have been named, by their color or their brightness" {
+  set_time_limit(8m)
+  tab = open_chamber()
+  tab.click("Freeze")
+  skip(tab, 1s)
+  unnamed = across_heavy_trails(tab)
+  expect unnamed.chunks(9).all(line => line.any(seen => seen.g > 130))
+  expect unnamed.all(seen => seen.r >= seen.g >= seen.b)
+
+  drag(tab, [(131, 3), (180, 160)])
+  tab.click("Muon")
+  drag(tab, [(170, 60), (200, 40), (235, 26), (270, 20)])
+  tab.click("Proton")
+  drag(tab, [(90, 150), (136, 150)])
+  tab.click("Alpha")
+  expect tab.is_visible("3 of 3 right")
+
+  // A tap on empty vapor clears the ink.
+  drag(tab, [(10, 170)])
+  expect across_heavy_trails(tab) == unnamed
+}
+
+test "a named kind's color is gone within half a second of freezing" {
+  set_time_limit(8m)
+  tab = open_chamber()
+  tab.click("Freeze")
+  drag(tab, [(131, 3), (180, 160)])
+  tab.click("Muon")
+  tab.click("Resume")
+  skip(tab, 200ms)
+  redraw(tab)
+  running = brightest(tab, 139, 24, 38)
+  expect running.g > running.r + 30
+
+  tab.click("Freeze")
+  skip(tab, 300ms)
+  redraw(tab)
+  frozen = brightest(tab, 139, 24, 38)
+  expect frozen.r >= frozen.g >= frozen.b > 100
+}
+
 test "the chamber is drawn again after the GPU is lost" {
   set_time_limit(8m)
   tab = open_chamber()

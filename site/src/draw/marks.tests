@@ -1,5 +1,6 @@
 import shading { vec2 }
 import ../chamber { Chamber }
+import ../kinds { Kind }
 import ../photo
 
 fn opening_proton() -> Measurement {
@@ -23,4 +24,11 @@ test "a replayed particle runs the way that it really went" {
   (early, late) = (of_replay(opening_proton(), 0), of_replay(opening_proton(), 1))
   expect early.last() is some(start) and (start.from - vec2(170, 58)).length() < 4
   expect late.last() is some(further) and further.from.x > 220
+}
+
+test "the ink on a trail doesn't depend on what made it" {
+  var spine = copy photo.spines_in(Chamber.opening(1))[3]
+  spine.trail.particle.kind = each(Kind.all)
+  disguised = spine.measure_all() else panic("it doesn't show")
+  expect of_measurement(disguised) == of_measurement(opening_proton())
 }
