@@ -57,3 +57,20 @@ pub proof fn never_asks_to_tell_twins_apart_blindly(question: Question) {
 
   claim question.reading.field.abs() >= 20 and question.reading.curl is not none
 }
+
+// Trails wander and drift, so a reading can mislead. These two say that nobody is asked about such
+// a one, in words that don't depend on `fits`.
+pub proof fn never_asks_about_a_backward_turning(question: Question) {
+  require question.reading.field.abs() >= 20 and question.reading.curl is not none
+
+  spec is_positive = question.maker is :positron | :proton | :alpha
+  claim (question.reading.curl == :clockwise) == (is_positive == (question.reading.field > 0))
+}
+
+pub proof fn never_asks_about_a_heavy_trail_that_reads_as_light(question: Question) {
+  require question.reading.field.abs() >= 20 and question.maker is :muon | :proton | :alpha
+
+  claim if question.reading.bend is :radius(radius) {
+    radius * question.reading.field.abs() > Kind.electron.widest * 100
+  }
+}

@@ -44,6 +44,16 @@ pub fn curl_of_positive(field: Field) -> Curl {
 pub type Objection = too_long | too_short | too_straight | too_bent | curls_the_other_way
 
 pub fn Reading.objection_to(self, kind: Kind) -> Objection? {
+  // The reason that's given for a wrong answer is true.
+  claim match result {
+    none => true
+    some(:too_long) => @length > kind.longest
+    some(:too_short) => @is_whole and @length < kind.shortest
+    some(:too_straight) => @field.abs() >= 20 and @full_field_radius() > kind.widest
+    some(:too_bent) => @field.abs() >= 20 and @bend is :radius(_) and @full_field_radius() < kind.tightest
+    some(:curls_the_other_way) => @field.abs() >= 20 and @curl is some(curl) and (curl == :clockwise) != (kind.is_positive == (@field > 0))
+  }
+
   if is_clearly_over(@length, kind.longest) { return :too_long }
   if @is_whole and is_clearly_under(@length, kind.shortest) { return :too_short }
   if not @is_magnet_useful() { return none }

@@ -23,6 +23,10 @@ pub fn Scorecard.right_count(self) -> Int { @answers.count((_, answer) => answer
 
 // The kinds that she has named correctly at least once.
 pub fn Scorecard.named(self) -> List<Kind> {
+  claim every kind: Kind {
+    result.has(kind) == any _, answer in @answers { answer.guess == kind and answer.maker == kind }
+  }
+
   Kind.all.filter(kind => @answers.any((_, answer) => answer.is_right() and answer.maker == kind))
 }
 
