@@ -145,3 +145,17 @@ test "a source in a running chamber leaves trails" {
   for _ in 0..600 { chamber.tick() }
   expect chamber.trails.count(trail => trail.particle.kind == :alpha) > 14
 }
+
+test "each tick takes away just the droplets whose time is up" {
+  var chamber = Chamber.opening(1), fallen = 0
+  for _ in 0..480 {
+    earlier = copy chamber.mist.alcohol.droplets
+    chamber.tick()
+    now = chamber.mist.now
+    kept = chamber.mist.alcohol.droplets.filter(droplet => droplet.born < now)
+    expect kept == earlier.filter(droplet => droplet.gone > now)
+    fallen += earlier.size - kept.size
+  }
+
+  expect fallen > 5000
+}

@@ -30,6 +30,14 @@ test "a fresh trail is read from end to end" {
   expect reading.bend is :radius(170..=220)
 }
 
+test "a reading has the field that its particle met, however the magnet is turned afterward" {
+  var chamber = Chamber(1)
+  _ = read_after(edit chamber, proton, 5)
+  chamber.field = -30
+  for _ in 0..35 { chamber.settle() }
+  expect spines_in(chamber)[0].measure_all()?.reading == read_alone(proton, 40)
+}
+
 test "a trail isn't whole while it's growing or fading, and at last can't be read" {
   expect read_alone(proton, 10)?.is_whole == false
   expect read_alone(proton, 360)?.is_whole == false

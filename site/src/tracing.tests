@@ -28,3 +28,25 @@ test "a stroke that brushes another trail stays with the one that it follows" {
 test "a stroke through empty vapor measures nothing" {
   expect trace_opening([vec2(10, 170), vec2(60, 170)]) is none
 }
+
+// Traces beside a trail that runs from x = 30 to x = 150, and returns where the ink begins and
+// ends.
+fn inked(from: F32, to: F32, beside: F32 = 0) -> (F32, F32)? {
+  knots = List.filled_by(41, stretch => Knot { stretch, at: vec2(F32(30 + stretch * 3), 90) })
+  spines = [Spine { ..photo.spines_in(Chamber.opening(1))[0], knots }]
+  var tracing = Tracing()
+  for x in [from, to] { tracing.extend(vec2(x, 90 + beside), spines) }
+  found = try tracing.measure(spines)
+  ((try found.knots.first()).at.x, (try found.knots.last()).at.x)
+}
+
+test "a trace runs on to an end that's under 12 mm away, and to no other" {
+  expect inked(39, 141) == (30, 150)
+  expect inked(42, 141) == (42, 150)
+  expect inked(138, 39) == (30, 138)
+}
+
+test "a stroke has to come within 7 mm of a trail" {
+  expect inked(60, 120, beside: 6.9) == (60, 120)
+  expect inked(60, 120, beside: 7.1) is none
+}
