@@ -93,10 +93,12 @@ fn knots_of(droplets: [Droplet], length: F32, bench: Bench, now: Tick) -> List<K
 
 fn is_in_view(place: Vec2, bench: Bench) -> Bool { gas.contains(place) and not bench.hides(place) }
 
-// A thin plate fits between one knot and the next, so this looks at several places on the way.
+// A thin plate fits between one knot and the next, so this looks at several places on the way. Old
+// knots stray apart, so those places are kept within a millimeter of each other.
 fn is_hidden_between(from: Vec2, to: Vec2, bench: Bench) -> Bool {
-  for eighth in 1..8 {
-    if bench.hides(from.mix(to, F32(eighth) / 8)) { return true }
+  steps = (to - from).length().ceil().to_int_clamped(8, 999)
+  for step in 1..steps {
+    if bench.hides(from.mix(to, F32(step) / F32(steps))) { return true }
   }
 
   false

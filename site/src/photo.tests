@@ -215,13 +215,26 @@ test "each point of a trail's line is the middle of the droplets that can be see
   }
 }
 
-test "nothing that's inked and counted crosses a plate" (seed: u16) {
-  set_time_limit(2m)
-  chamber = cluttered_chamber(seed)
+fn expect_no_ink_across_plates(chamber: Chamber) {
   for (from, to) in spines_in(chamber).flat_map(spine => segments(spine.knots)) {
     for plate in chamber.bench.pieces.filter(piece => piece.tool is :plate(_)) {
       expect (across(plate, from) else 0) * (across(plate, to) else 0) >= 0
     }
+  }
+}
+
+test "nothing that's inked and counted crosses a plate" (seed: u16) {
+  set_time_limit(2m)
+  expect_no_ink_across_plates(cluttered_chamber(seed))
+}
+
+test "the thinnest plate is found between knots that have drifted far apart" {
+  expect_no_ink_across_plates(cluttered_chamber(17754))
+
+  var chamber = Chamber(1)
+  for tenths in 810..1000 {
+    setups.lay(edit chamber, :plate(:aluminum), vec2(150, F32(tenths) / 10))
+    expect is_hidden_between(vec2(150, 80), vec2(150, 101), chamber.bench)
   }
 }
 
