@@ -65,6 +65,11 @@ pub fn pick(spines: [Spine], card: Scorecard) -> Measurement? {
     }
   }
 
+  // Without this step, the proof that it picks one of the spines takes a long search.
+  prove every found in measured {
+    any spine in spines { identical(spine.measure_all(), some(found)) }
+  }
+
   open = measured.filter(
     found => not card.answers.has(found.trail.id) and question_about(found) is not none
   )

@@ -50,8 +50,11 @@ pub fn Reading.objection_to(self, kind: Kind) -> Objection? {
     some(:too_long) => @length > kind.longest
     some(:too_short) => @is_whole and @length < kind.shortest
     some(:too_straight) => @field.abs() >= 20 and @full_field_radius() > kind.widest
-    some(:too_bent) => @field.abs() >= 20 and @bend is :radius(_) and @full_field_radius() < kind.tightest
-    some(:curls_the_other_way) => @field.abs() >= 20 and @curl is some(curl) and (curl == :clockwise) != (kind.is_positive == (@field > 0))
+    some(:too_bent) =>
+      @field.abs() >= 20 and @bend is :radius(_) and @full_field_radius() < kind.tightest
+    some(:curls_the_other_way) => @field.abs() >= 20
+      and @curl is some(curl)
+      and (curl == :clockwise) != (kind.is_positive == (@field > 0))
   }
 
   if is_clearly_over(@length, kind.longest) { return :too_long }
