@@ -50,3 +50,18 @@ test "a stroke has to come within 7 mm of a trail" {
   expect inked(60, 120, beside: 6.9) == (60, 120)
   expect inked(60, 120, beside: 7.1) is none
 }
+
+test "a finger that comes to rest on another trail keeps the one that it followed" {
+  spines = photo.spines_in(Chamber.opening(1))
+  along = List.filled_by(20, stretch => Knot { stretch, at: vec2(F32(30 + stretch * 3), 90) })
+  across = List.filled_by(20, stretch => Knot { stretch, at: vec2(70, F32(62 + stretch * 3)) })
+  crossed = [Spine { ..spines[0], knots: along }, Spine { ..spines[1], knots: across }]
+
+  var tracing = Tracing()
+  for x in [30, 70] { tracing.extend(vec2(F32(x), 92), crossed) }
+  expect tracing.measure(crossed)?.trail.id == spines[0].trail.id
+
+  // It trembles by a tenth of a millimeter for a second.
+  for k in 0..60 { tracing.extend(vec2(70 + F32(k % 2) / 10, 92), crossed) }
+  expect tracing.measure(crossed)?.trail.id == spines[0].trail.id
+}
