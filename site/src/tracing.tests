@@ -1,5 +1,8 @@
+import random { Rng }
 import shading { vec2 }
 import ./chamber { Chamber }
+import ./dice { any_direction, between }
+import ./setups
 
 fn trace_opening(stroke: [Vec2]) -> Measurement? {
   spines = photo.spines_in(Chamber.opening(1))
@@ -64,4 +67,56 @@ test "a finger that comes to rest on another trail keeps the one that it followe
   // It trembles by a tenth of a millimeter for a second.
   for k in 0..60 { tracing.extend(vec2(70 + F32(k % 2) / 10, 92), crossed) }
   expect tracing.measure(crossed)?.trail.id == spines[0].trail.id
+}
+
+// Places along a path, no more than `step` millimeters apart.
+fn walk(path: [Vec2], step: F32) -> List<Vec2> {
+  var places: List<Vec2> = [path[0]]
+  for k in 1..path.size {
+    count = ((path[k] - path[k - 1]).length() / step).ceil().to_int_clamped(1, 9999)
+    for done in 1..=count {
+      places.push(path[k - 1].mix(path[k], F32(done) / F32(count)))
+    }
+  }
+
+  places
+}
+
+// How near a path keeps to a trail over its whole length, from 0 to 1.
+fn closeness(path: [Vec2], spine: Spine) -> F32 {
+  places = walk(path, 0.25)
+  distances = places.map(at => spine.knots.map(knot => (knot.at - at).length()).min() else 7)
+  distances.sum(distance => max(1 - distance / 7, 0)) / F32(places.size)
+}
+
+// What a pointer reports as a hand hurries along some of a path, creeps along the rest, and
+// sometimes stops and trembles.
+fn by_hand(path: [Vec2], edit rng: Rng) -> List<Vec2> {
+  var reports = List<Vec2>()
+  for k in 1..path.size {
+    reports.append(walk(path[k - 1..k + 1], if rng.chance(0.3) { 0.05 } else { 99 }))
+    if not rng.chance(0.2) { continue }
+    for _ in 0..120 {
+      reports.push(path[k] + any_direction(edit rng) * between(edit rng, 0, 0.9))
+    }
+  }
+
+  reports
+}
+
+test "a stroke picks the trail that it clearly keeps nearest to, at any pace" (seed: u16) {
+  set_time_limit(2m)
+  spines = photo.spines_in(setups.drawn_chamber(seed))
+  var rng = random.new(seed)
+  for spine in spines.filter(one => one.knots.size >= 12) {
+    (first, beside) = (rng.below(spine.knots.size - 11), any_direction(edit rng) * 2)
+    path = spine.knots[first..first + 12].map(knot => knot.at + beside)
+    ranked = spines.map(one => (closeness(path, one), one.trail.id)).sorted_by(pair => -pair.0)
+    [best, second, ..] = ranked else continue
+    if best.1 != spine.trail.id or best.0 - second.0 < 0.2 { continue }
+
+    var tracing = Tracing()
+    for at in by_hand(path, edit rng) { tracing.extend(at, spines) }
+    expect tracing.measure(spines)?.trail.id == spine.trail.id
+  }
 }
