@@ -8,27 +8,44 @@ const tolerance = 7
 // A trace that stops this near to the end of a trail is taken to the end.
 const end_snap = 12
 
+// A stroke is judged at places that are at least this far apart. So it makes no difference how long
+// the pointer lingers, or how often it reports.
+const station_gap = 2
+
 // How well a stroke has followed one trail, and between which of its knots.
 data Contact { score: F32, first: Size, last: Size }
 
-// `contacts` are kept by their trail's position in the frozen frame.
-pub type Tracing { pub readonly stroke: List<Vec2> = [], contacts: Map<Size, Contact> = Map() }
+// `stations` are where it has been judged. `contacts` are kept by their trail's position in the
+// frozen frame.
+pub type Tracing {
+  pub readonly stroke: List<Vec2> = [],
+  stations: List<Vec2> = [],
+  contacts: Map<Size, Contact> = Map(),
+}
 
 pub fn Tracing.new() -> Tracing { Tracing {} }
 
 // A quick pointer leaves wide gaps, so the way from its last place is filled in.
 pub fn Tracing.extend(edit self, to: Vec2, spines: [Spine]) {
   from = @stroke.last() else to
-  steps = ((to - from).length() / 2).ceil().to_int_clamped(1, 500)
-  for step in 1..=steps { @touch(from.mix(to, F32(step) / F32(steps)), spines) }
+  steps = ((to - from).length() * 2).ceil().to_int_clamped(1, 2000)
+  for step in 1..=steps {
+    at = from.mix(to, F32(step) / F32(steps))
+    if @stations.any(station => (station - at).length() < station_gap) { continue }
+    @stations.push(at)
+    @touch(at, spines, weight: 1)
+  }
+
+  // The ink keeps up with the pointer between stations too.
+  @touch(to, spines, weight: 0)
   @stroke.push(to)
 }
 
-fn Tracing.touch(edit self, at: Vec2, spines: [Spine]) {
+fn Tracing.touch(edit self, at: Vec2, spines: [Spine], weight: F32) {
   for position, spine in spines {
     (knot, distance) = nearest(spine.knots, at) else continue
     edit contact = @contacts.get_or_insert(position, Contact { score: 0, first: knot, last: knot })
-    contact.score += 1 - distance / tolerance
+    contact.score += (1 - distance / tolerance) * weight
     (contact.first, contact.last) = (min(contact.first, knot), max(contact.last, knot))
   }
 }
