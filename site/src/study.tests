@@ -161,3 +161,11 @@ test "Quiz me takes over from a stroke that's under way" {
   tab.pointer_up()
   expect tab.is_visible("What made it?")
 }
+
+test "holding F down freezes the frame, and leaves it frozen" {
+  tab = test_tabs.open_tab("/")
+  tab.key_down("f")
+  tab.key_repeat("f")
+  tab.key_up("f")
+  expect tab.is_visible("Trace a trail")
+}
