@@ -14,6 +14,7 @@ const commands: List<Command<Action>> = [
 var listener = Listener()
 
 pub fn press_key(event: KeyEvent) {
+  if event.repeat { return }
   chosen = @listener.press(event, commands) else return
   match chosen {
     :freeze => lab.toggle_freeze()
