@@ -52,3 +52,16 @@ test "in a frozen frame a plate in the box is traced over, and one on the bench 
   visit.press(vec2(112, 236))
   expect not visit.study.is_frozen() and visit.study.measured is none
 }
+
+// This proton has drifted, so all of it would mislead, but its first half doesn't.
+test "Quiz me doesn't take away a question about part of a trail, when it has none of its own" {
+  var visit = Visit(0)
+  for _ in 0..270 { visit.tick() }
+  while visit.quiz_me() {
+    visit.guess(visit.study.question()?.maker else panic("it didn't ask"))
+  }
+
+  stroke(edit visit, vec2(202, 87), vec2(208, 51))
+  asked = visit.study.question() else panic("the stroke made no question")
+  expect visit.quiz_me() and visit.study.question() == asked
+}
