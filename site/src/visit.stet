@@ -64,6 +64,8 @@ pub fn Visit.toggle_freeze(edit self) {
 // Returns false if no trail makes a new question.
 pub fn Visit.quiz_me(edit self) -> Bool {
   claim result == (@study.question() is not none)
+  // Asking for a question never costs her the one that she had.
+  claim if old @study.question() is not none { result }
   claim @study.frame is some(spines)
     and identical(@study.measured, examiner.pick(spines, @study.card))
 
