@@ -35,7 +35,7 @@ pub fn toggle_freeze() { @visit.toggle_freeze() }
 pub fn quiz_me() {
   if not @visit.quiz_me() {
     toasts.show(
-      "No trail that's left in this frame makes a fair question. Resume, and catch some more."
+      "No trail that's left in this frame makes a fair question as a whole. Trace part of one, or resume and catch some more."
     )
   }
 }

@@ -49,15 +49,26 @@ pub fn Study.trace_to(edit self, at: Vec2) {
 
 pub fn Study.end_trace(edit self) { @pen = none }
 
-// Traces a trail for the visitor. Returns false if none in the frame makes a new question.
+// Traces a trail for the visitor. If no whole trail makes a new question, she keeps what she had
+// traced. Returns whether she now has a question.
 pub fn Study.pick_trail(edit self) -> Bool {
   claim result == (@question() is not none)
-  claim if @frame is some(spines) { identical(@measured, examiner.pick(spines, @card)) }
+  claim @has_picked(old self)
+  claim if old @question() is not none { result }
 
   @end_trace()
   spines = @frame else return false
-  @measured = examiner.pick(spines, @card)
-  @measured is not none
+  if examiner.pick(spines, @card) is some(picked) { @measured = picked }
+  @question() is not none
+}
+
+// If the examiner has a trail to ask about, that's the question. If not, the ink stays as it was.
+pub spec fn Study.has_picked(self, earlier: Study) -> Bool {
+  if @frame is some(spines) and examiner.pick(spines, @card) is some(picked) {
+    identical(@measured, some(picked)) and @question() is not none
+  } else {
+    identical(@measured, earlier.measured)
+  }
 }
 
 pub fn Study.answer(self) -> Answer? { @card.answers.get((try @measured).trail.id) }

@@ -4,7 +4,6 @@ import shading { Vec2 }
 import ./bench { Hold, Tool }
 import ./chamber { Chamber }
 import ./dial
-import ./examiner
 import ./gas
 import ./kinds { Kind }
 import ./photo
@@ -61,13 +60,13 @@ pub fn Visit.toggle_freeze(edit self) {
   if @study.is_frozen() { @study.thaw() } else { @study.freeze(@chamber) }
 }
 
-// Returns false if no trail makes a new question.
+// Returns whether she now has a question.
 pub fn Visit.quiz_me(edit self) -> Bool {
   claim result == (@study.question() is not none)
+
   // Asking for a question never costs her the one that she had.
   claim if old @study.question() is not none { result }
-  claim @study.frame is some(spines)
-    and identical(@study.measured, examiner.pick(spines, @study.card))
+  claim @study.is_frozen() and @study.has_picked(old @study)
 
   if not @study.is_frozen() { @toggle_freeze() }
   @study.pick_trail()
