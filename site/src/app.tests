@@ -218,3 +218,12 @@ test "a browser that has no GPU is told so" {
   tab = open_tab("/")
   expect tab.is_visible("This page needs a browser that has WebGPU.")
 }
+
+test "a small phone that's held sideways shows the bench and the buttons" {
+  set_time_limit(3m)
+  tab = open_tab("/")
+  tab.resize(640, 360)
+  for box in [tab.bounding_box(css("canvas")), tab.bounding_box("Freeze")] {
+    expect box.y + box.height <= 360
+  }
+}
