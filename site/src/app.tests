@@ -227,3 +227,18 @@ test "a small phone that's held sideways shows the bench and the buttons" {
     expect box.y + box.height <= 360
   }
 }
+
+// A finger on the picture traces or carries, so it needs some other place to scroll from.
+test "a window of any shape shows the whole picture, and leaves room to scroll to the rest" {
+  set_time_limit(3m)
+  tab = open_tab("/")
+  sides = [320, 360, 568, 640, 641, 844, 1280]
+  for (width, height) in sides.flat_map(one => sides.map(other => (one, other))) {
+    tab.resize(width, height)
+    picture = tab.bounding_box(css("canvas"))
+    (spare_width, spare_height) = (F64(width) - picture.width, F64(height) - picture.height)
+    expect picture.x == 0 and picture.y == 0 and min(spare_width, spare_height) >= 0
+    expect max(spare_width, spare_height) >= 60 and min(picture.width, picture.height) >= 250
+    expect not tab.overflows_horizontally(css("html, aside"))
+  }
+}
