@@ -4,7 +4,7 @@
 :root { --font-size: 14px; --font-heading: "Iowan Old Style", Palatino, Georgia, serif; }
 body { margin: 0; background: #0b0e14; }
 
-main { display: grid; grid-template-columns: 1fr 370px; height: 100dvh; }
+main { display: grid; grid-template-columns: 1fr clamp(310px, 50%, 370px); height: 100dvh; }
 .stage { position: relative; min-width: 0; user-select: none; }
 .stage canvas { position: absolute; inset: 0; width: 100%; height: 100%; touch-action: none; }
 .stage canvas.frozen { cursor: crosshair; }
@@ -31,9 +31,10 @@ aside p { margin: 0; color: var(--muted-foreground); }
 .kind-proton { --kind: #ff8950; }
 .kind-alpha { --kind: #ffd759; }
 
-@media (orientation: portrait), (max-width: 640px) {
+/* A finger can't scroll from the picture, so that never fills the window. */
+@media (orientation: portrait), (max-width: 560px) {
   main { display: block; height: auto; }
-  .stage { aspect-ratio: 328 / 262; }
+  .stage { width: 100%; max-height: 80dvh; aspect-ratio: 328 / 262; }
   aside { border-left: 0; }
 }
 
