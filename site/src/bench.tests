@@ -30,3 +30,10 @@ test "things fall as far as a tilted plate, or else to the pool" {
   expect bench.drop_from(vec2(170, 10)).is_near(100, 0.01)
   expect bench.drop_from(vec2(130, 80)) == 100 and bench.drop_from(vec2(190, 10)) == 170
 }
+
+test "a press on the lead takes the lead, and not the aluminum that's hidden under it" {
+  var bench = Bench()
+  carry(edit bench, vec2(112, 208), vec2(150, 91))
+  carry(edit bench, vec2(112, 236), vec2(150, 90))
+  expect bench.grab(vec2(150, 92))?.0 == :plate(:lead)
+}
