@@ -1,3 +1,6 @@
+import random
+import ./dice
+
 fn carry(edit bench: Bench, from: Vec2, to: Vec2) {
   (tool, hold) = bench.grab(from) else panic("there's nothing there")
   bench.drag(tool, hold, to)
@@ -36,4 +39,30 @@ test "a press on the lead takes the lead, and not the aluminum that's hidden und
   carry(edit bench, vec2(112, 208), vec2(150, 91))
   carry(edit bench, vec2(112, 236), vec2(150, 90))
   expect bench.grab(vec2(150, 92))?.0 == :plate(:lead)
+}
+
+// Whether a place is on a source's button, on a plate, or within one of its rings.
+fn is_drawn_at(piece: Piece, place: Vec2) -> Bool {
+  :plate(metal) = piece.tool else return (place - piece.at).length() < 4.5
+  rings = [piece.at + piece.heading * 54.2, piece.at - piece.heading * 54.2]
+  (along, across) = (piece.heading.dot(place - piece.at), piece.heading.cross(place - piece.at))
+  (along.abs() < 52 and across.abs() < metal.thickness / 2)
+    or rings.any(ring => (place - ring).length() < 2.55)
+}
+
+test "in any heap of tools, a press on one takes the one that's drawn last there" (seed: u16) {
+  var rng = random.new(seed)
+  bench = Bench {
+    pieces: tools.map(tool => Piece {
+      tool,
+      at: vec2(150, 90) + dice.scatter(edit rng) * 20,
+      heading: dice.any_direction(edit rng),
+    }),
+  }
+
+  for _ in 0..500 {
+    place = vec2(150, 90) + dice.scatter(edit rng) * 30
+    top = bench.pieces.last_where(piece => is_drawn_at(piece, place)) else continue
+    expect bench.grab(place)?.0 == top.tool
+  }
 }
