@@ -25,6 +25,10 @@ pub const tools: List<Tool> =
 pub const half_length = 52
 pub const source_radius = 4.5
 
+// A plate has a ring at each end, this far from its middle.
+pub const ring_center = half_length + 2.2
+pub const ring_radius = 2.55
+
 // Where a tool lies on the bench.
 pub fn home_of(tool: Tool) -> Vec2 {
   match tool {
@@ -45,10 +49,13 @@ pub fn Piece.local(self, place: Vec2) -> Vec2 {
 
 pub fn Piece.is_in_box(self) -> Bool { gas.contains(@at) }
 
+// How far a place is from the piece's edge, or from one of its rings. It's 0 on the piece itself.
 fn Piece.distance_to(self, place: Vec2) -> F32 {
-  offset = @local(place)
-  if @tool is :source(_) { return offset.length() - source_radius }
-  vec2(max(offset.x.abs() - half_length, 0), offset.y).length()
+  offset = @local(place).abs()
+  :plate(metal) = @tool else return max(offset.length() - source_radius, 0)
+  to_slab = (offset - vec2(half_length, metal.thickness / 2)).max(Vec2.zero()).length()
+  to_ring = (offset - vec2(ring_center, 0)).length() - ring_radius
+  min(to_slab, max(to_ring, 0))
 }
 
 // A piece that's held by its middle slides, and one that's held by an end turns. `side` is 1 or -1.
@@ -75,7 +82,10 @@ pub fn Bench.metal_at(self, place: Vec2) -> Metal? {
 
 // Whether a plate or a source is in front of a place.
 pub fn Bench.hides(self, place: Vec2) -> Bool {
-  @metal_at(place) is not none or @pieces.any(piece => piece.distance_to(place) < 0)
+  @metal_at(place) is not none
+    or @pieces.any(
+      piece => piece.tool is :source(_) and piece.local(place).length() < source_radius
+    )
 }
 
 // How far something can fall from a place before it lands on a plate, or in the pool.
@@ -93,9 +103,9 @@ pub fn Bench.drop_from(self, place: Vec2) -> F32 {
   drop
 }
 
-// What a press at this place takes hold of.
+// What a press at this place takes hold of. Where pieces overlap, the last one is on top.
 pub fn Bench.grab(self, place: Vec2) -> (Tool, Hold)? {
-  piece = try @pieces.min_by(other => other.distance_to(place))
+  piece = try @pieces.reversed().min_by(other => other.distance_to(place))
   if piece.distance_to(place) > reach { return none }
 
   along = piece.local(place).x

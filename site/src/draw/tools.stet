@@ -2,7 +2,10 @@
 import gpu
 import graphics { RenderPass }
 import shading { Quad, Rgb, Rgba, Vec2, abs, black, exp, noise, rgb, sin, vec2 }
-import ../bench { Bench, Isotope, Metal, Piece, at_home, half_length, source_radius, tools }
+import ../bench {
+  Bench, Isotope, Metal, Piece, at_home, half_length, ring_center, ring_radius, source_radius,
+  tools,
+}
 import ./paint { Look, bump, rounded_box }
 
 table color_of(metal: Metal) -> Rgb {
@@ -60,7 +63,8 @@ fn outline(piece: Piece, at: Vec2) -> F32 {
 
 // The distance to the ring at either end.
 fn handle(piece: Piece, at: Vec2) -> F32 {
-  abs((piece.local(at).abs() - vec2(half_length + 2.2, 0)).length() - 2) - 0.55
+  wire: F32 = 0.55
+  abs((piece.local(at).abs() - vec2(ring_center, 0)).length() - ring_radius + wire) - wire
 }
 
 fn plate(piece: Piece, metal: Metal, at: Vec2, look: Look) -> Rgb {
