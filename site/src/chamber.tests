@@ -2,6 +2,7 @@ import shading { vec2 }
 import ./bench { Metal, Tool }
 import ./droplet { Droplet }
 import ./kinds { Kind }
+import ./setups
 
 const alpha = Particle { kind: :alpha, at: vec2(100, 52), heading: vec2(1, 0), range: 40 }
 
@@ -137,6 +138,18 @@ test "a trail that a plate has stopped lands on it, and doesn't sink through" {
   for tick in 60..500 {
     now = u32(tick)
     expect droplets.all(droplet => droplet.brightness(now) < 0.15 or droplet.place(now).y < 94)
+  }
+}
+
+test "a trail that an upright plate has stopped doesn't drift through it" {
+  var chamber = Chamber(1)
+  height = F32(each(20, 50, 80, 110, 140))
+  setups.lay(edit chamber, :plate(each(Metal.all)), vec2(150, height), heading: vec2(0, 1))
+  droplets = shoot(edit chamber, Particle { ..alpha, at: vec2(125, height) })
+  expect droplets.size > 300
+  for tick in 60..500 by 10 {
+    now = u32(tick)
+    expect droplets.all(droplet => droplet.brightness(now) < 0.15 or droplet.place(now).x < 150)
   }
 }
 
