@@ -153,6 +153,26 @@ test "a trail that an upright plate has stopped doesn't drift through it" {
   }
 }
 
+// Whether a short move goes from one side of a plate to the other, well clear of its ends.
+fn goes_through(plate: bench.Piece, from: Vec2, to: Vec2) -> Bool {
+  (before, after) = (from - plate.at, to - plate.at)
+  plate.heading.cross(before) * plate.heading.cross(after) < 0
+    and plate.heading.dot(after).abs() < 50
+}
+
+test "no droplet that shows goes through a plate, however the plates are laid" (seed: u16) {
+  set_time_limit(2m)
+  chamber = setups.drawn_chamber(seed)
+  plates = chamber.bench.pieces.filter(piece => piece.tool is :plate(_) and piece.is_in_box())
+  for droplet in chamber.mist.alcohol.droplets.chunks(10).map(ten => ten[0]) {
+    for now in droplet.born + 6..droplet.gone by 6 {
+      if droplet.brightness(now) < 0.15 { break }
+      (from, to) = (droplet.place(now - 6), droplet.place(now))
+      expect not plates.any(plate => goes_through(plate, from, to))
+    }
+  }
+}
+
 test "a source in a running chamber leaves trails" {
   var chamber = chamber_with(:source(:americium))
   for _ in 0..600 { chamber.tick() }
