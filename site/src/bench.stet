@@ -88,19 +88,23 @@ pub fn Bench.hides(self, place: Vec2) -> Bool {
     )
 }
 
-// How far something can fall from a place before it lands on a plate, or in the pool.
-pub fn Bench.drop_from(self, place: Vec2) -> F32 {
-  var drop = gas.height - place.y
-  for piece in @pieces {
-    :plate(metal) = piece.tool else continue
-    (across, heading) = (place.x - piece.at.x, piece.heading)
-    if across.abs() >= half_length * heading.x.abs() { continue }
+pub fn Bench.plates_in_box(self) -> List<Piece> {
+  @pieces.filter(piece => piece.tool is :plate(_) and piece.is_in_box())
+}
 
-    to_middle = piece.at.y + across * heading.y / heading.x - place.y
-    if to_middle > -metal.thickness / 2 { drop = min(drop, max(to_middle, 0)) }
-  }
+// Mist is caught this near to the middle line of a plate, which even the thinnest plate covers.
+const half_core = 0.3
 
-  drop
+// How much of a short, straight move is made before this plate catches it, if it does.
+pub fn Piece.catches(self, from: Vec2, to: Vec2) -> F32? {
+  (start, end) = (@local(from), @local(to))
+  side: F32 = if start.y < 0 { -1 } else { 1 }
+  (gap_before, gap_after) = (start.y * side - half_core, end.y * side - half_core)
+  if gap_after > 0 { return none }
+
+  share = if gap_before > 0 { gap_before / (gap_before - gap_after) } else { 0 }
+  if min(start.mix(end, share).x.abs(), end.x.abs()) > half_length { return none }
+  share
 }
 
 // What a press at this place takes hold of. Where pieces overlap, the last one is on top.

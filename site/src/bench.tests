@@ -26,12 +26,18 @@ test "a plate that's let go outside the box goes back to the bench" {
 
 test "a press far from everything holds nothing" { expect Bench().grab(vec2(150, 90)) is none }
 
-test "things fall as far as a tilted plate, or else to the pool" {
+test "a tilted plate catches what comes at it from either side, and nothing that misses it" {
   var bench = Bench()
   carry(edit bench, vec2(112, 222), vec2(150, 90))
   carry(edit bench, vec2(200, 90), vec2(200, 140))
-  expect bench.drop_from(vec2(170, 10)).is_near(100, 0.01)
-  expect bench.drop_from(vec2(130, 80)) == 100 and bench.drop_from(vec2(190, 10)) == 170
+  [plate] = bench.plates_in_box() else panic("there should be one")
+  for from in [vec2(170, 106), vec2(166, 110)] {
+    share = plate.catches(from, vec2(170, 110) * 2 - from) else panic("it got through")
+    expect share.is_near(0.447, 0.01)
+  }
+
+  expect plate.catches(vec2(130, 80), vec2(130, 88)) is none
+  expect plate.catches(vec2(190, 126), vec2(190, 134)) is none
 }
 
 test "a press on the lead takes the lead, and not the aluminum that's hidden under it" {

@@ -1,6 +1,7 @@
 // One droplet of mist. The time alone says where it is and how bright, so the shaders that draw it
 // and the ruler that measures it agree.
 import shading { Vec2, cos, sin, smoothstep, vec2 }
+import ./bench { Piece }
 import ./gas { Spot }
 import ./kinds { Kind }
 
@@ -56,6 +57,26 @@ pub fn Droplet.landing_after(self, drop: F32) -> Droplet {
   speed = max(mean_speed, sinking_speed(@mass) + max(@drift.y, 0))
   ticks = u32((drop / speed * ticks_per_second).to_int_clamped(1, 3600))
   Droplet { ..self, gone: min(@gone, @born + ticks) }
+}
+
+// For this many ticks, a droplet's path is as good as straight.
+const straight_ticks = 30
+
+// The same droplet, but gone by the time that it sinks or drifts onto one of these plates.
+pub fn Droplet.landing_on(self, plates: [Piece]) -> Droplet {
+  if plates.is_empty() { return self }
+  var from = @origin.place()
+  for now in @born..@gone by straight_ticks {
+    to = @place(now + straight_ticks)
+    if plates.filter_map(plate => plate.catches(from, to)).min() is some(share) {
+      ticks = u32((share * straight_ticks).to_int_clamped(1, straight_ticks))
+      return Droplet { ..self, gone: min(@gone, now + ticks) }
+    }
+
+    from = to
+  }
+
+  self
 }
 
 // From 1 while it's fresh to 0 as it sinks out of the light.

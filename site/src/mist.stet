@@ -70,10 +70,12 @@ fn Mist.seed(
   gone = @now + u32(life.to_int_clamped(1, 3600))
   formed = Droplet { origin, mass, born: @now, gone, cause, drift, trail, along }
 
-  // If droplets sank through a plate, a trail that it had stopped would seem to have crossed it.
+  // If droplets passed through a plate, a trail that it had stopped would seem to have crossed it.
   // So would one whose droplets had scattered to the far side of a thin plate.
-  drop = min(bench.drop_from(origin.place()), bench.drop_from(at))
-  @alcohol.condense(formed.landing_after(drop))
+  plates = bench.plates_in_box()
+  if plates.any(plate => plate.catches(at, origin.place()) is not none) { return }
+  drop = gas.height - max(origin.place().y, at.y)
+  @alcohol.condense(formed.landing_after(drop).landing_on(plates))
 }
 
 // Specks of dust seed a fine rain everywhere.

@@ -90,7 +90,8 @@ table least_percents(kind: Kind, age: Age) -> (F64, F64) {
   :proton                | :fresh             => (96, 76)
   :proton                | :sinking           => (80, 74)
   :proton                | :fading            => (31, 28)
-  :alpha                 | :fresh or :sinking => (96, 69)
+  :alpha                 | :fresh             => (96, 69)
+  :alpha                 | :sinking           => (95, 69)
   :alpha                 | :fading            => (41, 31)
 }
 
