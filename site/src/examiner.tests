@@ -48,6 +48,22 @@ test "a tight coil has a measured radius, and makes a question" {
   }
 }
 
+test "a coil that plainly tightens isn't said to be as tight at one end as at the other" {
+  var tightening = 0
+  for seed in 0..100 {
+    coil = measure_fresh(:electron, 65, 90, seed)
+    (spine, size) = (Spine { trail: coil.trail, knots: coil.knots }, coil.knots.size)
+    some(:radius(outer)) = spine.measure(0, size / 2)?.reading.bend else continue
+    some(:radius(inner)) = spine.measure(size / 2, size - 1)?.reading.bend else continue
+    if outer < inner * 2 { continue }
+
+    tightening += 1
+    expect not wording.turning_hint(coil.reading).contains("Neither end")
+  }
+
+  expect tightening >= 10
+}
+
 test "an alpha looks straight, and makes a question" {
   for seed in 0..100 {
     alpha = measure_fresh(:alpha, 46, 80, seed)
