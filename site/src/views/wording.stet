@@ -39,7 +39,7 @@ pub fn turning(reading: Reading) -> Text {
 
 pub fn turning_hint(reading: Reading) -> Text {
   if reading.bend == :unknown or not reading.is_magnet_useful() { return "" }
-  if reading.curl is none { return "Neither end is clearly tighter than the other." }
+  if reading.curl is none { return "That takes a wide curl that clearly tightens." }
   "In the field it met, positive charges turn {curl_of_positive(reading.field).name}."
 }
 

@@ -29,7 +29,7 @@ expect lines(Reading { length: 40, is_whole: true, bend: :wider_than(160), field
   "over 80 mm at full magnet",
   "It looks straight with the magnet at 50%.",
   "unknown",
-  "Neither end is clearly tighter than the other.",
+  "That takes a wide curl that clearly tightens.",
 ]
 
 expect lines(Reading { ..spiral, field: 15 })
