@@ -2,7 +2,7 @@ import shading { direction, vec2 }
 import ./chamber { Chamber }
 import ./particle { Particle }
 import ./photo { Knot }
-import ./reading { Field }
+import ./reading { Field, Reading }
 import ./scorecard { Answer }
 import ./tracing { Tracing }
 import ./trail { Trail }
@@ -206,4 +206,18 @@ test "even the thinnest plate is a break in a trail" {
   expect across.reading.length >= 15
   expect_too_little(across)
   expect spine.measure(16, 28) is some(beyond) and wording.radius(beyond.reading) != "unknown"
+}
+
+// The answers that are listed for a reading of the trail with this id, if it makes a question.
+fn listed(reading: Reading, maker: Kind, trail: u32) -> List<Kind> {
+  quiz.ask(reading, maker, wrong_answers(maker, trail))?.choices() else []
+}
+
+test "Muon isn't listed against a proton, since a slow one can leave the same trail" {
+  // That's a radius of 155 mm at full magnet.
+  proton = Reading { length: 96, is_whole: each(false, true), bend: :radius(194), field: 80 }
+  for trail in u32(0)..40 {
+    choices = listed(proton, :proton, trail)
+    expect choices.has(:proton) and not choices.has(:muon)
+  }
 }

@@ -4,12 +4,12 @@
 import random
 import ./arrivals
 import ./chamber { Chamber }
-import ./droplet { seconds_in }
+import ./droplet { seconds_in, ticks_per_second }
 import ./examiner
 import ./kinds { Kind }
 import ./particle { Particle }
-import ./photo
-import ./reading { Reading }
+import ./photo { Measurement }
+import ./reading { Field, Reading }
 import ./setups { drawn_chamber }
 
 data Sighting { kind: Kind, seconds_old: F32, reading: Reading, makes_question: Bool }
@@ -136,4 +136,28 @@ test "under one muon in eleven is too slow for the guide to describe" {
   var rng = random.new(7)
   muons = List.filled_by(11_000, _ => arrivals.stray(edit rng, :muon, 80))
   expect muons.count(is_spent_muon) < 1000
+}
+
+// What's read of all of a particle's trail, this many ticks after it came into an empty box.
+fn measure_alone(particle: Particle, field: Field, seed: Int, ticks: Int) -> Measurement? {
+  var chamber = Chamber(seed)
+  chamber.field = field
+  chamber.admit(particle)
+  for _ in 0..ticks { chamber.settle() }
+  photo.spines_in(chamber)[0].measure_all()
+}
+
+test "with the box empty and the magnet at 80%, nine in ten slow muons make a question" {
+  set_time_limit(2m)
+  var rng = random.new(7), sent = 0, asked = 0
+  while sent < 300 {
+    particle = arrivals.stray(edit rng, :muon, 80)
+    if not is_spent_muon(particle) { continue }
+
+    sent += 1
+    found = measure_alone(particle, 80, sent, ticks_per_second) else continue
+    if examiner.question_about(found) is not none { asked += 1 }
+  }
+
+  expect asked >= 270
 }
