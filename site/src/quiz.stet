@@ -74,3 +74,16 @@ pub proof fn never_asks_about_a_heavy_trail_that_reads_as_light(question: Questi
     radius * question.reading.field.abs() > Kind.electron.widest * 100
   }
 }
+
+// A slow muon bends like a proton, so Muon is never a wrong answer for a trail that one could leave.
+// This spells out the guide's figures, so that a slip in them can't change it too.
+pub proof fn never_rules_out_a_slow_muon(question: Question) {
+  spec seen = question.reading
+  spec is_long_enough = seen.length >= 90 or not seen.is_whole
+  spec is_wide_enough = if seen.bend is :radius(radius) { radius * seen.field.abs() >= 85 * 100 }
+  spec turns_as_negative = if seen.curl is some(curl) { (curl == :clockwise) == (seen.field < 0) }
+
+  claim if is_long_enough and (seen.field.abs() < 20 or (is_wide_enough and turns_as_negative)) {
+    question.choices().has(:muon) == (question.maker == :muon)
+  }
+}

@@ -108,36 +108,6 @@ test "the field guide describes real trails of every kind and age, among plates 
   }
 }
 
-test "with the box empty, 19 in 20 fresh trails make a question, however the magnet is set" {
-  set_time_limit(2m)
-  (kind, field) = (each(Kind.all), each(-100, -40, -20, 0, 15, 20, 60))
-  var rng = random.new(7), sent = 0, asked = 0
-  while sent < 60 {
-    particle = arrivals.stray(edit rng, kind, field)
-    if is_spent_muon(particle) { continue }
-
-    var chamber = Chamber(sent)
-    chamber.field = field
-    chamber.admit(particle)
-    for _ in 0..80 { chamber.settle() }
-    sent += 1
-
-    found = photo.spines_in(chamber)[0].measure_all() else continue
-    if examiner.question_about(found) is not none { asked += 1 }
-  }
-
-  expect asked >= 57
-}
-
-// These stop in the box, and are shorter and more bent than the guide says a muon is.
-fn is_spent_muon(particle: Particle) -> Bool { particle.kind == :muon and particle.range < 160 }
-
-test "under one muon in eleven is too slow for the guide to describe" {
-  var rng = random.new(7)
-  muons = List.filled_by(11_000, _ => arrivals.stray(edit rng, :muon, 80))
-  expect muons.count(is_spent_muon) < 1000
-}
-
 // What's read of all of a particle's trail, this many ticks after it came into an empty box.
 fn measure_alone(particle: Particle, field: Field, seed: Int, ticks: Int) -> Measurement? {
   var chamber = Chamber(seed)
@@ -145,6 +115,54 @@ fn measure_alone(particle: Particle, field: Field, seed: Int, ticks: Int) -> Mea
   chamber.admit(particle)
   for _ in 0..ticks { chamber.settle() }
   photo.spines_in(chamber)[0].measure_all()
+}
+
+test "with the box empty, 19 in 20 fresh trails make a question, however the magnet is set" {
+  set_time_limit(2m)
+  (kind, field) = (each(Kind.all), each(-100, -40, -20, 0, 15, 20, 60))
+  var rng = random.new(7), sent = 0, asked = 0
+  while sent < 60 {
+    particle = arrivals.stray(edit rng, kind, field)
+
+    // In a weak field, a slow muon's wandering can outweigh its bend.
+    if is_spent_muon(particle) and field.abs() is 20..=40 { continue }
+
+    measured = measure_alone(particle, field, sent, 80)
+    sent += 1
+    found = measured else continue
+    if examiner.question_about(found) is not none { asked += 1 }
+  }
+
+  expect asked >= 57
+}
+
+// A rate over all of a kind can hide a few that the guide leaves out. So this takes each twentieth
+// by itself, from the slowest to the fastest.
+test "the field guide describes the fresh trails of each kind, however slow or fast they are" {
+  set_time_limit(2m)
+  (kind, field) = (each(Kind.all), each(-100, 80))
+  var rng = random.new(7)
+  particles = List.filled_by(600, _ => arrivals.stray(edit rng, kind, field))
+  var seed = 0
+  for alike in particles.sorted_by(particle => particle.range).chunks(30) {
+    var fitting = 0
+    for particle in alike {
+      seed += 1
+      found = measure_alone(particle, field, seed, ticks_per_second) else continue
+      if found.reading.fits(kind) { fitting += 1 }
+    }
+
+    expect fitting >= 27
+  }
+}
+
+// These stop in the box.
+fn is_spent_muon(particle: Particle) -> Bool { particle.kind == :muon and particle.range < 160 }
+
+test "about one muon in twelve is slow" {
+  var rng = random.new(7)
+  muons = List.filled_by(11_000, _ => arrivals.stray(edit rng, :muon, 80))
+  expect 800 < muons.count(is_spent_muon) < 1000
 }
 
 test "with the box empty and the magnet at 80%, nine in ten slow muons make a question" {
