@@ -221,3 +221,47 @@ test "Muon isn't listed against a proton, since a slow one can leave the same tr
     expect choices.has(:proton) and not choices.has(:muon)
   }
 }
+
+// What's said to someone who chooses this kind.
+fn reason_against(kind: Kind, reading: Reading) -> Text? {
+  reading.objection_to(kind).map(reason => wording.objection(reason, kind))
+}
+
+test "Proton is listed against a slow muon only if its turning shows" {
+  // That's a radius of 112 mm at full magnet.
+  muon = Reading { length: 111, is_whole: false, bend: :radius(140), field: 80 }
+  turning = Reading { ..muon, curl: :counterclockwise }
+  for trail in u32(0)..40 {
+    choices = listed(muon, :muon, trail)
+    expect choices.has(:muon) and not choices.has(:proton)
+    expect listed(turning, :muon, trail).has(:proton)
+  }
+
+  expect reason_against(:proton, turning) == "It turns the wrong way for a proton."
+}
+
+fn bent_to(radius: kinds.Millimeters) -> Reading {
+  Reading { length: 100, is_whole: false, bend: :radius(radius), field: 100 }
+}
+
+test "a muon makes a question with a radius of 85 mm, and none with 84" {
+  expect listed(bent_to(85), :muon, 1).has(:muon)
+  expect listed(bent_to(84), :muon, 1).is_empty()
+}
+
+fn may_list_muon(reading: Reading, maker: Kind) -> Bool {
+  question = quiz.ask(reading, maker, [:muon] + Kind.all) else panic("it makes no question")
+  question.choices().has(:muon)
+}
+
+test "Muon may be listed against an electron with a radius of 77 mm, and never with 78" {
+  expect may_list_muon(bent_to(77), :electron) and not may_list_muon(bent_to(78), :electron)
+  expect reason_against(:muon, bent_to(77))
+    == "It's too bent for a muon, whose radius is at least 85 mm."
+}
+
+test "Muon may be listed against a whole alpha with the magnet off" {
+  alpha = Reading { length: 44, is_whole: true, bend: :wider_than(200), field: 0 }
+  expect may_list_muon(alpha, :alpha)
+  expect reason_against(:muon, alpha) == "It's too short for a muon, which goes at least 90 mm."
+}

@@ -19,6 +19,12 @@ pub table sketch_of(kind: Kind) -> Literal {
   :alpha    => "M16 20L32 12"
 }
 
+// What the field guide says beside a kind's figures, if they'd mislead by themselves.
+pub table remark_on(kind: Kind) -> Str? {
+  :muon => "Most cross almost straight. A slow one bends like a proton."
+  else  => none
+}
+
 pub table story_of(kind: Kind) -> Str {
   :electron => "It's so light that the magnet winds it up, and every atom nudges it."
   :positron => "It's antimatter. Carl Anderson found it in 1932, with a cloud chamber and a lead plate."

@@ -111,10 +111,14 @@ test "the guide gives the figures that the quiz goes by" {
   expect tab.texts(css(".guide small")) == [
     "Length varies · radius up to 80 mm",
     "Length varies · radius up to 80 mm",
-    "Length 160+ mm · radius 300+ mm",
+    "Length 90+ mm · radius 85+ mm",
     "Length 70–140 mm · radius 100–250 mm",
     "Length 25–55 mm · radius 280+ mm",
   ]
+
+  expect tab.count(css(".guide .remark")) == 1
+  expect tab.texts(css(".guide .kind-muon .remark"))
+    == ["Most cross almost straight. A slow one bends like a proton."]
 }
 
 test "keys freeze, resume, ask and call a shower" {

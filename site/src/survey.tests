@@ -84,9 +84,9 @@ table Age | from: F32 | to: F32 {
 table least_percents(kind: Kind, age: Age) -> (F64, F64) {
   :electron or :positron | :fresh or :sinking => (97, 93)
   :electron or :positron | :fading            => (94, 91)
-  :muon                  | :fresh             => (91, 89)
-  :muon                  | :sinking           => (85, 83)
-  :muon                  | :fading            => (36, 35)
+  :muon                  | :fresh             => (98, 96)
+  :muon                  | :sinking           => (97, 95)
+  :muon                  | :fading            => (88, 87)
   :proton                | :fresh             => (96, 76)
   :proton                | :sinking           => (80, 74)
   :proton                | :fading            => (31, 28)
@@ -165,17 +165,18 @@ test "about one muon in twelve is slow" {
   expect 800 < muons.count(is_spent_muon) < 1000
 }
 
-test "with the box empty and the magnet at 80%, nine in ten slow muons make a question" {
+test "with the box empty, nine in ten slow muons make a question at 80%, and fewer in a weak field" {
   set_time_limit(2m)
+  (field, least_percent) = each((80, 90), (-80, 90), (40, 80), (20, 66), (-20, 66))
   var rng = random.new(7), sent = 0, asked = 0
   while sent < 300 {
-    particle = arrivals.stray(edit rng, :muon, 80)
+    particle = arrivals.stray(edit rng, :muon, field)
     if not is_spent_muon(particle) { continue }
 
     sent += 1
-    found = measure_alone(particle, 80, sent, ticks_per_second) else continue
+    found = measure_alone(particle, field, sent, ticks_per_second) else continue
     if examiner.question_about(found) is not none { asked += 1 }
   }
 
-  expect asked >= 270
+  expect asked * 100 >= sent * least_percent
 }

@@ -2,7 +2,7 @@
 import icons { Icon }
 import ../kinds { Kind }
 import ../lab
-import ../portraits { sketch_of }
+import ../portraits { remark_on, sketch_of }
 import ./wording { span }
 
 pub view Guide() {
@@ -37,6 +37,7 @@ view Entry(kind: Kind, is_named: Bool) {
       <small>
         "Length {span(kind.shortest, kind.longest)} · radius {span(kind.tightest, kind.widest)}"
       </small>
+      if remark_on(kind) is some(remark) { <p class="remark">{remark}</p> }
     </div>
     if is_named { <Icon name={icons.check} aria-label="Named"/> }
   </li>
