@@ -45,3 +45,11 @@ test "a near miss isn't listed" {
   expect Reading { ..stubby, length: 61 }.objection_to(:alpha) is none
   expect Reading { ..stubby, length: 62 }.objection_to(:alpha) == :too_long
 }
+
+test "a trail that reads as over the widest radius in its maker's entry makes no question" {
+  // That's over 250 mm at full magnet.
+  proton = Reading { length: 64, is_whole: false, bend: :wider_than(313), field: 80 }
+  expect choices_for(proton, :proton).is_empty()
+  expect choices_for(Reading { ..proton, bend: :wider_than(312) }, :proton).has(:proton)
+  expect choices_for(Reading { ..proton, bend: :radius(313) }, :proton).has(:proton)
+}
