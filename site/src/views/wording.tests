@@ -1,3 +1,6 @@
+import ../quiz
+import ../reading { Bend, Curl }
+
 const spiral = Reading {
   length: 300,
   is_whole: false,
@@ -44,3 +47,61 @@ test "a scrap is blamed on how little shows, whatever the magnet was doing" {
 
 expect advice(spiral).starts_with("These figures could mislead")
 expect advice(Reading { ..spiral, length: 20, field: 0 }).contains("Turn up the magnet")
+
+// The least and the most that these words allow, whether they're the notebook's or the guide's.
+fn allowed_by(words: Str) -> (Int, Int) {
+  numbers =
+    words.replace("–", " ").replace("+", " ").words().list().filter_map(word => word.to_int())
+  unlimited = Int.max_value()
+  match numbers {
+    [] => (0, unlimited)
+    [least, most] => (least, most)
+    [number] if words.starts_with("over") => (number + 1, unlimited)
+    [number] if words.starts_with("at least") or words.has('+') => (number, unlimited)
+    [number] if words.starts_with("up to") => (0, number)
+    [number] => (number, number)
+    else => panic("there are too many numbers")
+  }
+}
+
+fn agree(notebook: Str, guide: Str) -> Bool {
+  (measured, listed) = (allowed_by(notebook), allowed_by(guide))
+  measured.0 <= listed.1 and listed.0 <= measured.1
+}
+
+// What a visitor would make of a reading, who has only the page's words to go by.
+fn fits_as_printed(seen: Reading, kind: Kind) -> Bool {
+  way = turning(seen).cut(' ').0
+  turns_as_positive = turning_hint(seen).ends_with(" {way}.")
+  agree(length(seen), span(kind.shortest, kind.longest))
+    and agree(radius(seen), span(kind.tightest, kind.widest))
+    and (way == "unknown" or turns_as_positive == kind.is_positive)
+}
+
+// Each of these figures in the guide, and the numbers on either side of it.
+fn around(limits: [Int]) -> List<Int> {
+  limits.flat_map(limit => [limit - 1, limit, limit + 1]).filter(near => 0 <= near < 1000)
+}
+
+test "just one listed answer fits the figures that are printed, and it's the right one" {
+  (field, is_whole) = (each(-100, -20, 0, 15, 80), each(false, true))
+  curl: Curl? = each(none, some(:clockwise), some(:counterclockwise))
+  var asked = 0
+  for full in around(Kind.all.flat_map(kind => [kind.tightest, kind.widest])) {
+    size = (full * 100).ceil_div(max(field.abs(), 20))
+    for bend in [Bend.radius(size), :wider_than(size)] {
+      for long in around(Kind.all.flat_map(kind => [kind.shortest, kind.longest])) {
+        seen = Reading { length: long, is_whole, bend, field, curl }
+        for maker in Kind.all {
+          for decoy in Kind.all {
+            question = quiz.ask(seen, maker, [decoy]) else continue
+            expect question.choices().filter(kind => fits_as_printed(seen, kind)) == [maker]
+            asked += 1
+          }
+        }
+      }
+    }
+  }
+
+  expect asked > 0
+}
