@@ -79,7 +79,12 @@ fn is_clearly_under(measured: Int, limit: Int) -> Bool { measured * 11 < limit *
 pub fn Reading.fits(self, kind: Kind) -> Bool {
   radius = @full_field_radius()
   length_fits = @length <= kind.longest and (@length >= kind.shortest or not @is_whole)
-  bend_fits = radius <= kind.widest and (radius >= kind.tightest or @bend is not :radius(_))
+  bend_fits = match @bend {
+    :radius(_) => kind.tightest <= radius <= kind.widest
+    :wider_than(_) => radius < kind.widest
+    :unknown => true
+  }
+
   curl_fits = @curl is none or (@curl == curl_of_positive(@field)) == kind.is_positive
   length_fits and (not @is_magnet_useful() or (bend_fits and curl_fits))
 }
