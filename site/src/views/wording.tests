@@ -105,3 +105,13 @@ test "just one listed answer fits the figures that are printed, and it's the rig
 
   expect asked > 0
 }
+
+fn coil_of(size: kinds.Millimeters, field: Field) -> Reading {
+  Reading { length: 30, is_whole: true, bend: :radius(size), field }
+}
+
+test "a coil that measures 4 mm at 20% is under 1 mm at full magnet, and one of 5 mm is 1 mm" {
+  expect radius(coil_of(4, 20)) == "under 1 mm at full magnet"
+  expect radius_as_seen(coil_of(4, 20)) == "It measures 4 mm with the magnet at 20%."
+  expect radius(coil_of(5, 20)) == "1 mm at full magnet"
+}
