@@ -115,3 +115,22 @@ test "a coil that measures 4 mm at 20% is under 1 mm at full magnet, and one of 
   expect radius_as_seen(coil_of(4, 20)) == "It measures 4 mm with the magnet at 20%."
   expect radius(coil_of(5, 20)) == "1 mm at full magnet"
 }
+
+test "a measured radius is given in whole millimeters, or as under 1 mm, and never as 0" {
+  for field in -100..=100 {
+    if field.abs() < 20 { continue }
+    for size in 0..=12 {
+      coil = coil_of(size, field)
+      figures = [(radius(coil), size * field.abs() / 100), (radius_as_seen(coil), size)]
+      for (line, rounded) in figures {
+        words = line.words().list()
+        expect not words.has("0")
+        expect if rounded == 0 { line.contains("under 1 mm") } else { words.has("{rounded}") }
+        expect words.has("under") == (rounded == 0)
+      }
+    }
+  }
+}
+
+// What looks straight has no measured radius, and may be as wide as you like.
+expect radius(Reading { ..spiral, bend: :wider_than(4), field: 20 }) == "over 0 mm at full magnet"
