@@ -13,19 +13,27 @@ pub fn length(reading: Reading) -> Text {
   if reading.is_whole { "{reading.length} mm, end to end" } else { "at least {reading.length} mm" }
 }
 
-fn over(reading: Reading) -> Str {
-  if reading.bend is :wider_than(_) { "over " } else { "" }
+// A measured radius may have been rounded to 0, but no curve is that tight.
+fn measured(size: Int) -> Text {
+  if size == 0 { "under 1 mm" } else { "{size} mm" }
 }
 
 pub fn radius(reading: Reading) -> Text {
   if reading.bend == :unknown or not reading.is_magnet_useful() { return "unknown" }
-  "{over(reading)}{reading.full_field_radius()} mm at full magnet"
+  size = reading.full_field_radius()
+  figure = if reading.bend is :radius(_) { measured(size) } else { "over {size} mm" }
+  "{figure} at full magnet"
 }
 
 pub fn radius_as_seen(reading: Reading) -> Text {
   if reading.bend == :unknown { return too_little }
   if not reading.is_magnet_useful() { return "The magnet was too weak when it passed." }
-  seen = if reading.bend is :radius(size) { "It measures {size} mm" } else { "It looks straight" }
+  seen = if reading.bend is :radius(size) {
+    "It measures {measured(size)}"
+  } else {
+    "It looks straight"
+  }
+
   "{seen} with the magnet at {reading.field.abs()}%."
 }
 

@@ -57,6 +57,7 @@ fn allowed_by(words: Str) -> (Int, Int) {
     [] => (0, unlimited)
     [least, most] => (least, most)
     [number] if words.starts_with("over") => (number + 1, unlimited)
+    [number] if words.starts_with("under") => (0, number - 1)
     [number] if words.starts_with("at least") or words.has('+') => (number, unlimited)
     [number] if words.starts_with("up to") => (0, number)
     [number] => (number, number)
