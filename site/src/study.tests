@@ -173,3 +173,22 @@ test "holding F down freezes the frame, and leaves it frozen" {
   tab.key_up("f")
   expect tab.is_visible("Trace a trail")
 }
+
+fn open_with_muon_named() -> BrowserTab {
+  tab = open_frozen()
+  drag(tab, [(131, 3), (180, 160)])
+  tab.click("Muon")
+  expect has_just_muon_named(tab)
+  tab
+}
+
+fn has_just_muon_named(tab: BrowserTab) -> Bool {
+  tab.texts(css(".score")) == ["1 of 1 right"] and tab.texts(css(".named strong")) == ["Muon"]
+}
+
+test "a shower leaves the score and the named kinds as they were" {
+  set_time_limit(3m)
+  tab = open_with_muon_named()
+  tab.click("Shower")
+  expect tab.is_disabled("Shower") and has_just_muon_named(tab)
+}
