@@ -18,11 +18,17 @@ import ./views/guide { Guide }
 import ./views/labels { Labels }
 import ./views/ledger { Ledger }
 import ./views/notebook { Notebook }
+import ./views/question
 import ./visit { Visit }
 
 // No part of the page sets a question or keeps a score of its own.
 claim never uses quiz.ask except [Study.question, Study.pick_trail]
 claim never uses Scorecard.record except [Visit.guess]
+
+// Only an answer's button gives an answer, and nothing starts the visit over, which would wipe the
+// score.
+claim never uses Visit.guess except [question.Choices]
+claim never uses Visit.new except [lab.first_visit]
 
 const tick_ms = 1000.0 / F64(ticks_per_second)
 

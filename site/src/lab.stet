@@ -5,7 +5,10 @@ import ./kinds { Kind }
 import ./reading { Field }
 import ./visit { Visit }
 
-pub var visit = Visit(Random.below(1_000_000_000))
+pub var visit = first_visit()
+
+// A claim in app.stet lets only this make a Visit. Calling it again would wipe the score.
+fn first_visit() -> Visit { Visit(Random.below(1_000_000_000)) }
 
 // This is counted four times a second, since figures that change on every frame can't be read.
 pub var tally = @visit.chamber.mist.alcohol.tally()

@@ -101,6 +101,7 @@ test "Quiz me freezes the frame, and asks about its trails until none is left" {
   }
 
   expect asked >= 5 and tab.is_visible("Resume")
+  expect tab.has_text(css(".score"), "of {asked} right")
   expect tab.has_text(css(".toasts"), "No trail that's left")
 }
 
@@ -191,4 +192,46 @@ test "a shower leaves the score and the named kinds as they were" {
   tab = open_with_muon_named()
   tab.click("Shower")
   expect tab.is_disabled("Shower") and has_just_muon_named(tab)
+}
+
+// No claim stops a handler from putting back an earlier Visit, or calling `first_visit` again.
+test "no button, key, slider or pointer changes the score or the named kinds" {
+  set_time_limit(5m)
+  (tab, canvas) = (open_with_muon_named(), css("canvas"))
+  for button in ["Quiz me", "Resume", "Freeze", "Resume", "Quiz me", "Shower"] {
+    tab.click(button)
+    expect has_just_muon_named(tab)
+  }
+
+  // By then the shower's wait is over, and S can call another.
+  skip(tab, 3s)
+  expect not tab.is_disabled("Shower") and has_just_muon_named(tab)
+  for key in ["f", "f", "q", "s"] {
+    tab.press(key)
+    expect has_just_muon_named(tab)
+  }
+
+  tab.type("Magnet", "-50")
+  expect has_just_muon_named(tab)
+
+  // These take the knob, a plate, its ring, a source, and the glass or the pen.
+  strokes = [
+    [(30.0, 215.0), (12.0, 221.0)],
+    [(112.0, 222.0), (150.0, 100.0)],
+    [(203.0, 100.0), (150.0, 170.0)],
+    [(243.0, 208.0), (200.0, 80.0)],
+    [(90.0, 150.0), (136.0, 150.0)],
+  ]
+
+  for is_frozen in [false, true] {
+    for stroke in strokes {
+      if is_frozen and tab.is_visible("Freeze") { tab.click("Freeze") }
+      drag(tab, stroke)
+      expect has_just_muon_named(tab)
+    }
+  }
+
+  tab.finger_down(canvas, 208, 328)
+  tab.cancel_touch()
+  expect has_just_muon_named(tab)
 }
