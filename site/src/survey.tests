@@ -91,7 +91,7 @@ table least_percents(kind: Kind, age: Age) -> (F64, F64) {
   :proton                | :sinking           => (80, 74)
   :proton                | :fading            => (31, 28)
   :alpha                 | :fresh             => (96, 69)
-  :alpha                 | :sinking           => (95, 69)
+  :alpha                 | :sinking           => (95.8, 69)
   :alpha                 | :fading            => (41, 31)
 }
 
