@@ -10,11 +10,11 @@ pub type Millimeters = Int where 0 <= it <= boundless
 // is from `tightest` to `widest`.
 pub table Kind | title: Str | article: Str | is_positive: Bool | shortest: Int | longest: Int
     | tightest: Int | widest: Int {
-  electron | "Electron" | "an" | false | 0   | boundless | 0   | 80
-  positron | "Positron" | "a"  | true  | 0   | boundless | 0   | 80
-  muon     | "Muon"     | "a"  | false | 90  | boundless | 85  | boundless
-  proton   | "Proton"   | "a"  | true  | 70  | 140       | 100 | 250
-  alpha    | "Alpha"    | "an" | true  | 25  | 55        | 280 | boundless
+  electron | "Electron" | "an" | false | 0  | boundless | 0   | 80
+  positron | "Positron" | "a"  | true  | 0  | boundless | 0   | 80
+  muon     | "Muon"     | "a"  | false | 90 | boundless | 85  | boundless
+  proton   | "Proton"   | "a"  | true  | 70 | 140       | 100 | 250
+  alpha    | "Alpha"    | "an" | true  | 25 | 55        | 280 | boundless
 }
 
 pub fn Kind.charge(self) -> F32 {

@@ -75,8 +75,8 @@ pub proof fn never_asks_about_a_heavy_trail_that_reads_as_light(question: Questi
   }
 }
 
-// A slow muon bends like a proton, so Muon is never a wrong answer for a trail that one could
-// leave. This spells out the guide's figures, so that a slip in them can't change it too.
+// Muon is never a wrong answer for a reading that fits its entry, even one that bends like a
+// proton. This spells out the guide's figures, so that a slip in them can't change it too.
 pub proof fn never_rules_out_a_slow_muon(question: Question) {
   spec seen = question.reading
   spec is_long_enough = seen.length >= 90 or not seen.is_whole
