@@ -58,12 +58,33 @@ fn Piece.distance_to(self, place: Vec2) -> F32 {
   min(to_slab, max(to_ring, 0))
 }
 
+// A plate as it lay at some moment. Once it has been moved or turned, it's never equal to this
+// again, even if it's put back.
+pub data Plate { metal: Metal, piece: Piece, moves: Int }
+
+// A plate's long faces, as it lies on the bench.
+pub type Face = upper | lower
+
+fn is_in_slab(offset: Vec2, metal: Metal) -> Bool {
+  offset.x.abs() <= half_length and -metal.thickness <= offset.y * 2 < metal.thickness
+}
+
+pub fn Plate.holds(self, place: Vec2) -> Bool { is_in_slab(@piece.local(place), @metal) }
+
+// The long face that a place lies over. There's none for a place that's beyond one of the ends.
+pub fn Plate.face_toward(self, place: Vec2) -> Face? {
+  offset = @piece.local(place)
+  if offset.x.abs() > half_length { return none }
+  if offset.y < 0 { :upper } else { :lower }
+}
+
 // A piece that's held by its middle slides, and one that's held by an end turns. `side` is 1 or -1.
 pub type Hold = middle(offset: Vec2) | end(side: F32)
 
 const reach = 8
 
-pub type Bench { pub readonly pieces: List<Piece> }
+// `moves` counts how often each tool has been moved or turned.
+pub type Bench { pub readonly pieces: List<Piece>, moves: Map<Tool, Int> = Map() }
 
 pub fn Bench.new() -> Bench { Bench { pieces: tools.map(at_home) } }
 
@@ -71,13 +92,23 @@ pub fn Bench.new() -> Bench { Bench { pieces: tools.map(at_home) } }
 pub fn Bench.metal_at(self, place: Vec2) -> Metal? {
   for piece in reverse @pieces {
     :plate(metal) = piece.tool else continue
-    offset = piece.local(place)
-    if offset.x.abs() <= half_length and -metal.thickness <= offset.y * 2 < metal.thickness {
-      return metal
-    }
+    if is_in_slab(piece.local(place), metal) { return metal }
   }
 
   none
+}
+
+// All the plates as they now lie, whether or not they're in the box.
+pub fn Bench.plates(self) -> List<Plate> {
+  @pieces.filter_map(piece => {
+    :plate(metal) = piece.tool else return none
+    Plate { metal, piece, moves: @moves.get(piece.tool) else 0 }
+  })
+}
+
+// Where plates overlap, this is the one on top.
+pub fn Bench.plate_at(self, place: Vec2) -> Plate? {
+  @plates().last_where(plate => plate.holds(place))
 }
 
 // Whether a plate or a source is in front of a place.
@@ -120,10 +151,13 @@ pub fn Bench.grab(self, place: Vec2) -> (Tool, Hold)? {
 pub fn Bench.drag(edit self, tool: Tool, hold: Hold, to: Vec2) {
   for edit piece in @pieces {
     if piece.tool != tool { continue }
+    before = (piece.at, piece.heading)
     match hold {
       :middle(offset) => piece.at = to + offset
       :end(side) => piece.heading = ((to - piece.at) * side).normalize() else piece.heading
     }
+
+    if (piece.at, piece.heading) != before { @moves.get_or_insert(tool, 0) += 1 }
   }
 }
 

@@ -4,6 +4,7 @@ import shading { Vec2 }
 import ./arrivals
 import ./bench { Bench }
 import ./droplet { Tick, ticks_per_second }
+import ./history { History }
 import ./mist { Mist }
 import ./particle { Particle }
 import ./rays
@@ -40,6 +41,7 @@ pub fn Chamber.admit(edit self, particle: Particle) {
     id: @last_trail_id,
     particle: Particle { ..particle, field: @field },
     born: @mist.now,
+    history: History { began_in: @bench.plate_at(particle.at) },
   })
 }
 

@@ -2,6 +2,7 @@
 // character in a box this small, and aren't those of real air.
 import random { Rng }
 import shading { Vec2, direction, exp }
+import ./bench { Plate }
 import ./dice
 import ./kinds { Kind }
 import ./reading { Field }
@@ -10,8 +11,9 @@ import ./reading { Field }
 pub const stride: F32 = 0.5
 
 // `range` is how much farther it could go through the gas, which stands for its energy. A real one
-// crosses in an instant, so it keeps the `field` that it met on arrival.
-pub data Particle { kind: Kind, at: Vec2, heading: Vec2, range: F32, field: Field = 0 }
+// crosses in an instant, so it keeps the `field` that it met on arrival. If a gamma ray made it in a
+// plate, that's `made_in`.
+pub data Particle { kind: Kind, at: Vec2, heading: Vec2, range: F32, field: Field = 0, made_in: Plate? = none }
 
 // The radius of its bend with the magnet at full strength, which tightens as it slows.
 fn Particle.stiffness(self) -> F32 {

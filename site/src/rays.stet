@@ -2,7 +2,7 @@
 import math { pi }
 import random { Rng }
 import shading { Vec2, direction, vec2 }
-import ./bench { Bench }
+import ./bench { Bench, Plate }
 import ./dice { between }
 import ./droplet { ticks_per_second }
 import ./gas
@@ -23,24 +23,26 @@ fn on_lid(edit rng: Rng) -> Vec2 { vec2(between(edit rng, 15, gas.width - 15), 0
 // and a positron, which is far likelier in metal than in gas.
 fn gamma(edit rng: Rng, heading: Vec2, bench: Bench) -> List<Particle> {
   start = on_lid(edit rng)
-  var has_split = false
+  var has_split = false, made_in: Plate? = none
   for distance in 0..gas.height * 2 {
     at = start + heading * F32(distance)
     if not gas.contains(at) { break }
 
     plate = bench.metal_at(at)
-    if has_split and plate is none { return pair(edit rng, at, heading) }
-    if rng.chance((plate?.density else 0.1) / 250) { has_split = true }
+    if has_split and plate is none { return pair(edit rng, at, heading, made_in) }
+    if rng.chance((plate?.density else 0.1) / 250) and not has_split {
+      (has_split, made_in) = (true, bench.plate_at(at))
+    }
   }
 
   []
 }
 
-fn pair(edit rng: Rng, at: Vec2, heading: Vec2) -> List<Particle> {
+fn pair(edit rng: Rng, at: Vec2, heading: Vec2, made_in: Plate?) -> List<Particle> {
   (range, share) = (between(edit rng, 400, 800), between(edit rng, 0.35, 0.65))
   [
-    Particle { kind: :electron, at, heading, range: range * share },
-    Particle { kind: :positron, at, heading, range: range * (1 - share) },
+    Particle { kind: :electron, at, heading, range: range * share, made_in },
+    Particle { kind: :positron, at, heading, range: range * (1 - share), made_in },
   ]
 }
 

@@ -14,6 +14,17 @@ test "gamma rays seldom split in the gas, and often in lead" {
   expect pairs.all(made => made.map(particle => particle.kind) == [:electron, :positron])
 }
 
+test "a pair knows the plate that it was made in, and one that was made in the gas has none" {
+  var bench = Bench()
+  bench.drag(:plate(:lead), :middle(vec2(0, 0)), vec2(150, 90))
+  pairs = pairs_from_200_gammas(bench)
+  expect pairs.any(made => made[0].at.y != 93)
+  for particle in pairs.flat_map(made => made) {
+    is_just_below = particle.at.y == 93 and (particle.at.x - 150).abs() <= 52
+    expect particle.made_in == if is_just_below { bench.plate_at(vec2(150, 90)) } else { none }
+  }
+}
+
 test "a shower's particles all come down from the same side" (seed: Int) {
   var rng = random.new(seed)
   particles = shower(edit rng, Bench())

@@ -3,13 +3,14 @@ import random { Rng }
 import ./bench { Bench }
 import ./droplet { Tick }
 import ./gas
+import ./history { History }
 import ./kinds { Kind }
 import ./mist { Mist }
 import ./particle { Particle, stride }
 
 // It has gone `length` millimeters since it was `born`. It `is_cut` once it has met a wall or a
 // plate.
-pub data Trail { id: u32, particle: Particle, born: Tick, length: F32 = 0, is_cut: Bool = false }
+pub data Trail { id: u32, particle: Particle, born: Tick, length: F32 = 0, is_cut: Bool = false, history: History = History {} }
 
 // Particles are slowed enough that the eye can follow a trail as it's drawn.
 table strides_per_tick(kind: Kind) -> Int {
@@ -32,8 +33,10 @@ pub fn Trail.grow(edit self, edit mist: Mist, bench: Bench, edit rng: Rng) -> Li
       none => mist.follow(bench, @particle, @id, @length)
     }
 
+    from = @particle.at
     @particle.advance(edit rng)
     @length += stride
+    @history.note_stride(from, @particle, @length, bench)
     if @particle.offspring(edit rng) is some(child) { offspring.push(child) }
   }
 

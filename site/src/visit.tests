@@ -35,11 +35,11 @@ test "freezing lets go of a plate, which goes home if it was outside the box" {
   var visit = Visit(1)
   visit.press(vec2(112, 222))
   visit.move(vec2(-10, 90))
-  expect visit.chamber.bench != Bench()
+  expect visit.chamber.bench.pieces != Bench().pieces
 
   visit.toggle_freeze()
   visit.move(vec2(150, 90))
-  expect visit.chamber.bench == Bench() and visit.study.is_frozen()
+  expect visit.chamber.bench.pieces == Bench().pieces and visit.study.is_frozen()
 }
 
 test "in a frozen frame a plate in the box is traced over, and one on the bench resumes" {

@@ -1,0 +1,136 @@
+import random { Rng }
+import shading { vec2 }
+import ./bench { Metal }
+import ./chamber { Chamber }
+import ./dice { any_direction, between, scatter }
+import ./gas
+import ./kinds { Kind }
+import ./setups
+import ./trail { Trail }
+
+const muon = Particle { kind: :muon, at: vec2(150, 70), heading: vec2(0, 1), range: 90_000 }
+
+// The plate lies level, from 98 to 202 mm across and 90 mm down.
+fn history_at(metal: Metal, particle: Particle) -> History {
+  var chamber = Chamber(1)
+  chamber.field = 0
+  setups.lay(edit chamber, :plate(metal), vec2(150, 90))
+  chamber.admit(particle)
+  for _ in 0..30 { chamber.settle() }
+  chamber.trails[0].history
+}
+
+test "a passage runs from one long face to the other" {
+  history = history_at(:lead, Particle { ..muon, at: vec2(150, 70.25) })
+  [passage] = history.passages else panic("there should be one")
+  expect passage.entry.plate.metal == :lead and passage.entry.face == :upper
+  expect passage.entry.along == 17 and passage.left == 23
+  expect history.began_in is none and history.stopped_in is none
+}
+
+test "clipping a corner, or running from end to end, is no passage" {
+  (at, heading) = each(
+    (vec2(190, 77), vec2(0.707, 0.707)),
+    (vec2(212, 81), vec2(-0.707, 0.707)),
+    (vec2(90, 90), vec2(1, 0)),
+  )
+
+  expect history_at(:lead, Particle { ..muon, at, heading }) == History {}
+}
+
+test "a particle that begins in a plate hasn't passed through it" {
+  history = history_at(:lead, Particle { ..muon, at: vec2(150, 87.1) })
+  expect history.began_in?.metal == :lead and history.passages.is_empty()
+}
+
+test "an alpha whose last stride ends beyond the aluminum was stopped by it" {
+  history = history_at(:aluminum, Particle { ..muon, kind: :alpha, at: vec2(150, 86), range: 50 })
+  expect history.stopped_in?.metal == :aluminum and history.passages.is_empty()
+}
+
+test "a plate that's moved or dropped while the particle is in it isn't passed through" {
+  var chamber = Chamber(1)
+  if each(false, true) { setups.lay(edit chamber, :plate(:lead), vec2(150, 90)) }
+  chamber.admit(muon)
+  chamber.settle()
+  setups.lay(edit chamber, :plate(:lead), vec2(151, 90))
+  for _ in 0..10 { chamber.settle() }
+  expect chamber.trails[0].history.passages.is_empty()
+}
+
+// ## A slow model, which looks at the whole path at once
+
+// Each place from which the particle takes a stride, and then where it left the box, if it did.
+fn path_of(start: Particle, bench: Bench, luck: Rng) -> List<Vec2> {
+  var moving = copy start, rng = copy luck
+  var path = List<Vec2>()
+  while not moving.has_stopped() {
+    path.push(moving.at)
+    if not gas.contains(moving.at) { break }
+    if bench.metal_at(moving.at) is some(metal) { moving.plow(metal.density, edit rng) }
+    moving.advance(edit rng)
+    _ = moving.offspring(edit rng)
+  }
+
+  path
+}
+
+// A letter for each place: above the plate, in it, below it, or off its end.
+fn spell(path: [Vec2], plate: Plate) -> Text {
+  path
+    .map(place => {
+      offset = place - plate.piece.at
+      across = plate.piece.heading.cross(offset) / plate.metal.thickness
+      if plate.piece.heading.dot(offset).abs() > 52 { return "o" }
+      if across < -0.5 { "a" } else if across < 0.5 { "i" } else { "b" }
+    })
+    .join("")
+}
+
+fn count_passages(spelled: Str) -> Int {
+  var short: Text = spelled
+  while short.contains("ii") { short = short.replace("ii", "i") }
+  List
+    .filled_by(short.size, k => short[k..])
+    .count(rest => rest.starts_with("aib") or rest.starts_with("bia"))
+}
+
+test "among any heap of plates, a history has just the passages and the stop of the whole path" {
+  var rng = random.new(each(0..10)), passages = 0, stops = 0
+  for seed in 0..100 {
+    var chamber = Chamber(seed), mist = copy chamber.mist
+    for metal in Metal.all {
+      at = vec2(150, 90) + scatter(edit rng) * 20
+      setups.lay(edit chamber, :plate(metal), at, heading: any_direction(edit rng))
+    }
+
+    start = Particle {
+      kind: Kind.all[rng.below(5)],
+      at: vec2(150, 90) + scatter(edit rng) * 20,
+      heading: any_direction(edit rng),
+      range: between(edit rng, 30, 900),
+      field: 80,
+    }
+
+    path = path_of(start, chamber.bench, rng)
+    var grown = Trail { id: 1, particle: start, born: 0 }
+    for _ in 0..300 { _ = grown.grow(edit mist, chamber.bench, edit rng) }
+
+    for plate in chamber.bench.plates() {
+      expect grown.history.passages.count(passage => passage.entry.plate == plate)
+        == count_passages(spell(path, plate))
+    }
+
+    stopper = if grown.particle.has_stopped() {
+      chamber.bench.metal_at(path[path.size - 1])
+    } else {
+      none
+    }
+
+    expect grown.history.stopped_in?.metal == stopper
+    passages += grown.history.passages.size
+    if stopper is not none { stops += 1 }
+  }
+
+  expect passages >= 20 and stops >= 20
+}
