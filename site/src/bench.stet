@@ -53,9 +53,12 @@ pub fn Piece.is_in_box(self) -> Bool { gas.contains(@at) }
 fn Piece.distance_to(self, place: Vec2) -> F32 {
   offset = @local(place).abs()
   :plate(metal) = @tool else return max(offset.length() - source_radius, 0)
-  to_slab = (offset - vec2(half_length, metal.thickness / 2)).max(Vec2.zero()).length()
   to_ring = (offset - vec2(ring_center, 0)).length() - ring_radius
-  min(to_slab, max(to_ring, 0))
+  min(distance_to_slab(offset, metal), max(to_ring, 0))
+}
+
+fn distance_to_slab(offset: Vec2, metal: Metal) -> F32 {
+  (offset.abs() - vec2(half_length, metal.thickness / 2)).max(Vec2.zero()).length()
 }
 
 // A plate as it lay at some moment. Once it has been moved or turned, it's never equal to this
@@ -70,6 +73,9 @@ fn is_in_slab(offset: Vec2, metal: Metal) -> Bool {
 }
 
 pub fn Plate.holds(self, place: Vec2) -> Bool { is_in_slab(@piece.local(place), @metal) }
+
+// Its rings don't count.
+pub fn Plate.distance_to(self, place: Vec2) -> F32 { distance_to_slab(@piece.local(place), @metal) }
 
 // The long face that a place lies over. There's none for a place that's beyond one of the ends.
 pub fn Plate.face_toward(self, place: Vec2) -> Face? {
@@ -104,6 +110,11 @@ pub fn Bench.plates(self) -> List<Plate> {
     :plate(metal) = piece.tool else return none
     Plate { metal, piece, moves: @moves.get(piece.tool) else 0 }
   })
+}
+
+// Whether a plate has been left alone since it lay like this.
+pub fn Bench.still_has(self, plate: Plate) -> Bool {
+  @pieces.has(plate.piece) and (@moves.get(plate.piece.tool) else 0) == plate.moves
 }
 
 // Where plates overlap, this is the one on top.

@@ -30,12 +30,12 @@ test "a plate that has been moved is never the same again, but one that's only h
   lead = bench.plate_at(vec2(150, 90)) else panic("it isn't there")
   carry(edit bench, vec2(160, 91), vec2(160, 91))
   carry(edit bench, vec2(112, 208), vec2(150, 91))
-  expect lead.metal == :lead and bench.plate_at(vec2(150, 91)) == lead
+  expect lead.metal == :lead and bench.plate_at(vec2(150, 91)) == lead and bench.still_has(lead)
 
   (away, back) = each((vec2(150, 89), vec2(150, 89)), (vec2(900, 0), vec2(112, 236)))
   carry(edit bench, vec2(150, 90), away)
   carry(edit bench, back, vec2(150, 90))
-  expect bench.pieces.has(lead.piece) and not bench.plates().has(lead)
+  expect bench.pieces.has(lead.piece) and not bench.still_has(lead)
 }
 
 test "a press far from everything holds nothing" { expect Bench().grab(vec2(150, 90)) is none }

@@ -27,7 +27,7 @@ pub fn History.note_stride(edit self, from: Vec2, particle: Particle, along: F32
 
   to = particle.at
   for entry in @inside {
-    if entry.plate.holds(to) or not bench.plates().has(entry.plate) { continue }
+    if entry.plate.holds(to) or not bench.still_has(entry.plate) { continue }
     if entry.plate.face_toward(to) is some(exit) and exit != entry.face {
       @passages.push(Passage { entry, left: along })
     }

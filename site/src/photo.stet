@@ -4,6 +4,7 @@ import math { pi }
 import shading { Vec2 }
 import ./bench { Bench }
 import ./chamber { Chamber }
+import ./clues { Clues, clues_in }
 import ./droplet { Droplet, Tick }
 import ./gas
 import ./reading { Reading }
@@ -11,7 +12,7 @@ import ./ruler { Arc }
 import ./trail { Trail }
 
 // A trail is measured in stretches of this many millimeters.
-const stretch_length = 3
+pub const stretch_length = 3
 
 // A stretch shows if it has this many droplets in view that are at least this bright.
 const fewest_droplets = 2
@@ -24,8 +25,9 @@ const shortest_piece = 15
 // `is_past_cover` if a plate or a source hides some of the way from the knot before it.
 pub data Knot { stretch: Int, at: Vec2, is_past_cover: Bool = false }
 
-// The line down the middle of a trail, with a knot for each stretch that shows.
-pub data Spine { trail: Trail, knots: List<Knot> }
+// The line down the middle of a trail, with a knot for each stretch that shows. `bench` is as it
+// was when the frame was frozen.
+pub data Spine { trail: Trail, knots: List<Knot>, bench: Bench = Bench() }
 
 pub fn spines_in(chamber: Chamber) -> List<Spine> {
   claim are_all_that_shows(result, chamber)
@@ -37,6 +39,7 @@ pub fn spines_in(chamber: Chamber) -> List<Spine> {
   chamber.trails.map(trail => Spine {
     trail,
     knots: knots_of(bright.get(trail.id) else [], trail.length, chamber.bench, now),
+    bench: chamber.bench,
   })
 }
 
@@ -112,6 +115,7 @@ pub type Measurement {
   pub readonly knots: List<Knot>,
   pub readonly arc: Arc?,
   pub readonly reading: Reading,
+  pub readonly clues: Clues,
 }
   // What winds through half a circle is never called straight.
   claim if ruler.winding(places_of(@knots)) >= pi { @reading.bend is not :wider_than(_) }
@@ -150,7 +154,7 @@ pub fn Spine.measure(self, first: Size, last: Int) -> Measurement? {
     curl: if arc is none { none } else { ruler.curl_of(points) },
   }
 
-  Measurement { trail: @trail, knots, arc, reading }
+  Measurement { trail: @trail, knots, arc, reading, clues: clues_in(self, first, last) }
 }
 
 pub fn Spine.measure_all(self) -> Measurement? { @measure(0, @knots.size - 1) }
@@ -220,11 +224,14 @@ fn is_long_enough(piece: [Knot]) -> Bool {
 
 pub spec fn are_all_that_shows(spines: [Spine], chamber: Chamber) -> Bool {
   spines.size == chamber.trails.size and every k, spine in spines {
-    identical(spine.trail, chamber.trails[k]) and spine.is_true_to(chamber)
+    identical(spine.trail, chamber.trails[k])
+      and identical(spine.bench, chamber.bench)
+      and spine.is_true_to(chamber)
   }
 }
 
-// Whether it's of a run of knots from one of these spines, with none left out.
+// Whether it's of a run of knots from one of these spines, with none left out, and has just the
+// clues that they show.
 pub spec fn Measurement.is_from(self, spines: [Spine]) -> Bool {
   any spine in spines { @is_part_of(spine) }
 }
@@ -232,6 +239,8 @@ pub spec fn Measurement.is_from(self, spines: [Spine]) -> Bool {
 spec fn Measurement.is_part_of(self, spine: Spine) -> Bool {
   identical(@trail, spine.trail) and any first in 0..=spine.knots.size - @knots.size {
     identical(@knots, spine.knots[first..first + @knots.size])
+      and @knots.size > 0
+      and @clues.are_true_to(spine, first, first + @knots.size - 1)
   }
 }
 

@@ -1,9 +1,11 @@
 // Chambers as a visitor might leave them, for the tests that need real trails.
 import random { Rng }
 import shading { Vec2, vec2 }
-import ./bench { Tool }
+import ./bench { Metal, Tool }
 import ./chamber { Chamber }
 import ./dice { any_direction, between }
+import ./particle { Particle }
+import ./rays
 
 pub fn lay(edit chamber: Chamber, tool: Tool, at: Vec2, heading: Vec2 = vec2(1, 0)) {
   chamber.bench.drag(tool, :middle(vec2(0, 0)), at)
@@ -27,3 +29,43 @@ pub fn drawn_chamber(seed: Int) -> Chamber {
   for _ in 0..420 { chamber.tick() }
   chamber
 }
+
+// ## One plate, level in the middle of the box
+
+pub const middle = vec2(150, 90)
+pub const fast_muon = Particle { kind: :muon, at: vec2(150, 0), heading: vec2(0, 1), range: 9000 }
+
+pub fn falling_alpha(height: F32) -> Particle {
+  Particle { kind: :alpha, at: middle - vec2(0, height), heading: vec2(0, 1), range: 46 }
+}
+
+// Lead stops this one.
+pub const falling_electron =
+  Particle { kind: :electron, at: vec2(140, 55), heading: vec2(-0.6, 0.8), range: 400 }
+
+pub fn chamber_with(metal: Metal, seed: Int = 1) -> Chamber {
+  var chamber = Chamber(seed)
+  lay(edit chamber, :plate(metal), middle)
+  chamber
+}
+
+// Lets these particles in, and waits for a second.
+pub fn send(edit chamber: Chamber, particles: [Particle]) {
+  for particle in particles { chamber.admit(particle) }
+  for _ in 0..60 { chamber.settle() }
+}
+
+// The first electron and positron that a gamma ray makes in a plate, for this seed.
+fn pair_from_plate(chamber: Chamber, seed: Int) -> List<Particle> {
+  var rng = random.new(seed)
+  loop {
+    made = rays.from_sky(edit rng, chamber.bench)
+    if made.size == 2 and made[0].made_in is not none { return made }
+  }
+}
+
+// With the magnet at 80%, most pairs from the lead curl back into it. The second of these is one of
+// the few that both stop in the gas.
+pub fn returning_pair() -> List<Particle> { pair_from_plate(chamber_with(:lead), 748) }
+
+pub fn escaping_pair() -> List<Particle> { pair_from_plate(chamber_with(:lead), 10573) }

@@ -1,13 +1,13 @@
 // What to do next, and what has been measured.
 import ../lab
-import ../reading { Reading }
+import ../photo { Measurement }
 import ./question { Quiz }
 import ./wording
 
 pub view Notebook() {
   <section class="notebook" aria-label="Notebook">
     if lab.measured is some(measurement) {
-      <Figures reading={measurement.reading}/>
+      <Figures measurement={measurement}/>
       if lab.pen is none { <Quiz reading={measurement.reading}/> }
     } else if lab.is_frozen {
       <h2>"Trace a trail"</h2>
@@ -25,7 +25,9 @@ pub view Notebook() {
   </section>
 }
 
-view Figures(reading: Reading) {
+view Figures(measurement: Measurement) {
+  (reading, plates) = (measurement.reading, wording.plates(measurement.clues))
+
   <dl class="figures">
     <dt>"Length"</dt>
     <dd>{wording.length(reading)}</dd>
@@ -33,5 +35,9 @@ view Figures(reading: Reading) {
     <dd>{wording.radius(reading)}<small>{wording.radius_as_seen(reading)}</small></dd>
     <dt>"Turning"</dt>
     <dd>{wording.turning(reading)}<small>{wording.turning_hint(reading)}</small></dd>
+    if not plates.is_empty() {
+      <dt>"Plate"</dt>
+      <dd class="plate">{plates}</dd>
+    }
   </dl>
 }

@@ -1,4 +1,5 @@
 // Puts readings into words.
+import ../clues { Clues }
 import ../kinds { Kind, boundless }
 import ../reading { Field, Objection, Reading, curl_of_positive }
 
@@ -49,6 +50,13 @@ pub fn turning_hint(reading: Reading) -> Text {
   if reading.bend == :unknown or not reading.is_magnet_useful() { return "" }
   if reading.curl is none { return "That takes a wide curl that clearly tightens." }
   "In the field it met, positive charges turn {curl_of_positive(reading.field).name}."
+}
+
+// This is empty if there's nothing to say.
+pub fn plates(seen: Clues) -> Text {
+  through = seen.through().map(metal => "Through {metal.name}")
+  ends = seen.ends_at().map(metal => "Ends at {metal.name}")
+  (through + ends).join(" · ")
 }
 
 pub fn one(kind: Kind) -> Text { "{kind.article} {kind.name}" }

@@ -1,3 +1,5 @@
+import ../bench { Metal }
+import ../clues { Crossing }
 import ../quiz
 import ../reading { Bend, Curl }
 
@@ -135,3 +137,15 @@ test "a measured radius is given in whole millimeters, or as under 1 mm, and nev
 
 // What looks straight has no measured radius, and may be as wide as you like.
 expect radius(Reading { ..spiral, bend: :wider_than(4), field: 20 }) == "over 0 mm at full magnet"
+
+test "the Plate line lists each thing once, with Through first, and in the bench's order" {
+  seen = Clues {
+    crossings: [Metal.lead, :aluminum, :lead].map(metal => Crossing { metal, after: 1 }),
+    made_in: :lead,
+    stopped_in: :copper,
+  }
+
+  expect plates(seen) == "Through aluminum · Through lead · Ends at copper · Ends at lead"
+  expect plates(Clues { began_in: :lead, stopped_in: :lead }) == "Ends at lead"
+  expect plates(Clues {}) == ""
+}
