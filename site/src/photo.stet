@@ -7,8 +7,9 @@ import ./chamber { Chamber }
 import ./clues { Clues, clues_in }
 import ./droplet { Droplet, Tick }
 import ./gas
-import ./reading { Reading }
+import ./reading { Curl, Reading }
 import ./ruler { Arc }
+import ./sides { Sides, sides_of }
 import ./trail { Trail }
 
 // A trail is measured in stretches of this many millimeters.
@@ -116,6 +117,7 @@ pub type Measurement {
   pub readonly arc: Arc?,
   pub readonly reading: Reading,
   pub readonly clues: Clues,
+  pub readonly sides: Sides?,
 }
   // What winds through half a circle is never called straight.
   claim if ruler.winding(places_of(@knots)) >= pi { @reading.bend is not :wider_than(_) }
@@ -133,6 +135,10 @@ pub type Measurement {
   // A trail is called whole just if it was traced from its start to its stop, with no break.
   claim @reading.is_whole == run_end_to_end(@knots, @trail)
   claim @reading.field == @trail.particle.field
+  // The two sides of a plate are compared just when they should be, and the turning follows an
+  // arrow.
+  claim sides.are_the_sides(@sides, @knots, @clues.crossings, @reading.field)
+  claim if @sides?.arrow is some(arrow) { @reading.curl == arrow.curl }
 
 // Measures from one knot to another. It takes three to show a bend.
 pub fn Spine.measure(self, first: Size, last: Int) -> Measurement? {
@@ -144,17 +150,27 @@ pub fn Spine.measure(self, first: Size, last: Int) -> Measurement? {
 
   if last - first < 2 { return none }
   knots = @knots[first..last + 1]
-  points = places_of(knots)
-  arc = if has_long_piece(knots) { ruler.arc_of(points) } else { none }
+  arc = arc_through(knots)
+  seen = clues_in(self, first, last)
+  compared = sides_of(knots, seen.crossings, @trail.particle.field)
   reading = Reading {
     length: ruler.millimeters(visible_length(knots)),
     is_whole: @is_covered_by(knots),
     bend: arc?.bend() else :unknown,
     field: @trail.particle.field,
-    curl: if arc is none { none } else { ruler.curl_of(points) },
+    curl: if arc is none { none } else { curl_along(knots, compared) },
   }
 
-  Measurement { trail: @trail, knots, arc, reading, clues: clues_in(self, first, last) }
+  Measurement { trail: @trail, knots, arc, reading, clues: seen, sides: compared }
+}
+
+// The arc by which these knots are measured, if enough of them shows in one piece.
+pub fn arc_through(knots: [Knot]) -> Arc? {
+  if has_long_piece(knots) { ruler.arc_of(places_of(knots)) } else { none }
+}
+
+fn curl_along(knots: [Knot], compared: Sides?) -> Curl? {
+  if compared?.arrow is some(arrow) { arrow.curl } else { ruler.curl_of(places_of(knots)) }
 }
 
 pub fn Spine.measure_all(self) -> Measurement? { @measure(0, @knots.size - 1) }

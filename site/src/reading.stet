@@ -9,6 +9,9 @@ pub const weakest_useful_field = 20
 
 pub type Curl = clockwise | counterclockwise
 
+// How the same curve turns for whoever goes along it the other way.
+pub fn Curl.reversed(self) -> Curl { if self == :clockwise { :counterclockwise } else { :clockwise } }
+
 // A trail that looks straight may still have a bend too gentle to see over its length. The bend is
 // `unknown` if too little of the trail shows in one piece.
 pub type Bend = radius(Millimeters) | wider_than(Millimeters) | unknown
@@ -34,7 +37,9 @@ pub fn Bend.least_radius(self) -> Millimeters {
 pub fn Reading.is_magnet_useful(self) -> Bool { @field.abs() >= weakest_useful_field }
 
 // The radius that the trail would have had with the magnet at full strength.
-pub fn Reading.full_field_radius(self) -> Int { @bend.least_radius() * @field.abs() / 100 }
+pub fn Reading.full_field_radius(self) -> Int { at_full_field(@bend.least_radius(), @field) }
+
+pub fn at_full_field(radius: Millimeters, field: Field) -> Int { radius * field.abs() / 100 }
 
 pub fn curl_of_positive(field: Field) -> Curl {
   if field > 0 { :clockwise } else { :counterclockwise }

@@ -37,7 +37,10 @@ view Figures(measurement: Measurement) {
     <dd>{wording.turning(reading)}<small>{wording.turning_hint(reading)}</small></dd>
     if not plates.is_empty() {
       <dt>"Plate"</dt>
-      <dd class="plate">{plates}</dd>
+      <dd class="plate">
+        {plates}
+        if measurement.sides is some(sides) { <small>{wording.both_sides(sides)}</small> }
+      </dd>
     }
   </dl>
 }

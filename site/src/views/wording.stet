@@ -2,6 +2,7 @@
 import ../clues { Clues }
 import ../kinds { Kind, boundless }
 import ../reading { Field, Objection, Reading, curl_of_positive }
+import ../sides { Sides }
 
 const too_little = "Too little of the trail shows in one piece."
 
@@ -57,6 +58,12 @@ pub fn plates(seen: Clues) -> Text {
   through = seen.through().map(metal => "Through {metal.name}")
   ends = seen.ends_at().map(metal => "Ends at {metal.name}")
   (through + ends).join(" · ")
+}
+
+pub fn both_sides(found: Sides) -> Text {
+  radii = "Its sides have radii of {measured(found.wider)} and {measured(found.tighter)} at full magnet."
+  if found.arrow is none { return radii }
+  "{radii} The plate slowed it, so the arrow points to the tighter side."
 }
 
 pub fn one(kind: Kind) -> Text { "{kind.article} {kind.name}" }
