@@ -85,6 +85,8 @@ fn current_marks(seconds: F32) -> List<Mark> {
         marks.of_measurement(measurement)
       }
     )
+
+    if measurement.sides?.arrow is some(arrow) { all.append(marks.of_arrow(arrow)) }
   }
 
   all

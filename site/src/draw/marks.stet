@@ -7,6 +7,7 @@ import ../gas
 import ../photo { Measurement, segments }
 import ../portraits { color_of }
 import ../ruler { Arc }
+import ../sides { Arrow }
 import ./paint { Look }
 
 pub data Mark { from: Vec2, to: Vec2, radius: F32, color: Rgba }
@@ -68,6 +69,15 @@ pub fn of_replay(measurement: Measurement, seconds: F32) -> List<Mark> {
   marks.push(Mark { from: at, to: at, radius: 3, color: color.with_alpha(0.5) })
   marks.push(Mark { from: at, to: at, radius: 1.7, color: white.opaque() })
   marks
+}
+
+// An arrow across a plate, toward the tighter side. It has a dark edge, as the ink does.
+pub fn of_arrow(arrow: Arrow) -> List<Mark> {
+  heading = (arrow.to - arrow.from).normalize_or_zero()
+  (tail, tip) = (arrow.from - heading * 5, arrow.to + heading * 7)
+  ends = [tail, tip - heading.rotate(direction(0.5)) * 6, tip - heading.rotate(direction(-0.5)) * 6]
+  ends.map(from => Mark { from, to: tip, radius: 1.2, color: (construction * 0.03).opaque() })
+    + ends.map(from => Mark { from, to: tip, radius: 0.65, color: construction.opaque() })
 }
 
 fn dot(at: Vec2, radius: F32) -> Mark {

@@ -2,6 +2,7 @@ import shading { vec2 }
 import ../chamber { Chamber }
 import ../kinds { Kind }
 import ../photo
+import ../staged
 
 fn opening_proton() -> Measurement {
   photo.spines_in(Chamber.opening(1))[3].measure_all() else panic("it doesn't show")
@@ -31,4 +32,13 @@ test "the ink on a trail doesn't depend on what made it" {
   spine.trail.particle.kind = each(Kind.all)
   disguised = spine.measure_all() else panic("it doesn't show")
   expect of_measurement(disguised) == of_measurement(opening_proton())
+}
+
+test "an arrow crosses the plate, and has its head on the tighter side" {
+  is_mirrored = each(false, true)
+  found = staged.crossing_copper(staged.Bends { ..staged.anderson, is_mirrored }).measure_all()
+  lines = of_arrow(found?.sides?.arrow else panic("it has none"))
+  expect lines.all(line => line.to == lines[0].to and (line.to.x - 150).abs() < 1)
+  expect (lines[0].to.y < 90) == is_mirrored
+  expect lines.any(line => (line.from.y < 90) != is_mirrored)
 }
