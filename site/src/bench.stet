@@ -10,6 +10,13 @@ pub table Metal | title: Str | note: Str              | thickness: F32 | density
   lead          | "Lead"     | "stops most electrons" | 6              | 75
 }
 
+// Whether no particle of this kind ever gets through.
+pub table always_stops(metal: Metal, kind: Kind) -> Bool {
+  _                | :alpha  => true
+  :copper or :lead | :proton => true
+  _                | _       => false
+}
+
 // A source gives off `rate` particles a second.
 pub table Isotope | title: Str     | emits: Kind | rate: F64 {
   americium       | "Americium"    | :alpha      | 2.2

@@ -85,6 +85,25 @@ test "each plate stops what its label says, and lets the rest through" {
   expect not gets_through(:lead, :electron, 400) and gets_through(:lead, :muon, 1200)
 }
 
+test "a plate that's said to stop a kind does, even the fastest that arrive, at point-blank range" {
+  var rng = random.new(1)
+  for kind in Kind.all {
+    ranges = List.filled_by(2000, _ => arrivals.stray(edit rng, kind, 0).range)
+    for metal in Metal.all.filter(metal => bench.always_stops(metal, kind)) {
+      var chamber = chamber_with(:plate(metal))
+      at = vec2(150, 89.9 - metal.thickness / 2)
+      _ = shoot(edit chamber, Particle {
+        kind,
+        at,
+        heading: vec2(0, 1),
+        range: ranges.max() else 0,
+      })
+
+      expect chamber.trails[0].history.stopped_in?.metal == metal
+    }
+  }
+}
+
 test "a source gives off its own kind, but only in the box" {
   var chamber = chamber_with(:source(:sodium)), emitted = List<Particle>()
   for _ in 0..600 {

@@ -1,4 +1,5 @@
 // The question about a traced trail, and then its answer.
+import ../clues { Clues }
 import ../lab
 import ../portraits { story_of }
 import ../quiz { Question }
@@ -6,10 +7,10 @@ import ../reading { Reading }
 import ../scorecard { Answer }
 import ./wording
 
-pub view Quiz(reading: Reading) {
+pub view Quiz(reading: Reading, clues: Clues) {
   <div class="quiz" aria-live="polite" tabindex="-1">
     if lab.answer is some(answer) {
-      <Verdict answer={answer} reading={reading}/>
+      <Verdict answer={answer} reading={reading} clues={clues}/>
     } else if lab.question is some(question) {
       <Choices question={question}/>
     } else {
@@ -28,8 +29,8 @@ view Choices(question: Question) {
   </div>
 }
 
-view Verdict(answer: Answer, reading: Reading) {
-  maker = answer.maker
+view Verdict(answer: Answer, reading: Reading, clues: Clues) {
+  (maker, told) = (answer.maker, wording.plate_story(clues, answer))
 
   <h2 class="verdict kind-{maker.name}">
     "{if answer.is_right() { "Yes," } else { "No, it was" }} {wording.one(maker)}"
@@ -37,5 +38,6 @@ view Verdict(answer: Answer, reading: Reading) {
   if not answer.is_right() and reading.objection_to(answer.guess) is some(objection) {
     <p class="objection">{wording.objection(objection, answer.guess)}</p>
   }
+  if not told.is_empty() { <p class="plate-story">{told.join(" ")}</p> }
   <p>{story_of(maker)}</p>
 }

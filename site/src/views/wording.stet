@@ -1,7 +1,9 @@
 // Puts readings into words.
+import ../bench { always_stops }
 import ../clues { Clues }
 import ../kinds { Kind, boundless }
 import ../reading { Field, Objection, Reading, curl_of_positive }
+import ../scorecard { Answer }
 import ../sides { Sides }
 
 const too_little = "Too little of the trail shows in one piece."
@@ -61,7 +63,8 @@ pub fn plates(seen: Clues) -> Text {
 }
 
 pub fn both_sides(found: Sides) -> Text {
-  radii = "Its sides have radii of {measured(found.wider)} and {measured(found.tighter)} at full magnet."
+  radii =
+    "Its sides have radii of {measured(found.wider)} and {measured(found.tighter)} at full magnet."
   if found.arrow is none { return radii }
   "{radii} The plate slowed it, so the arrow points to the tighter side."
 }
@@ -86,6 +89,20 @@ pub fn objection(reason: Objection, kind: Kind) -> Text {
     :too_bent => "It's too bent for {one(kind)}, whose radius is at least {kind.tightest} mm."
     :curls_the_other_way => "It turns the wrong way for {one(kind)}."
   }
+}
+
+// What the plates had to do with it, in sentences that are kept back until she has answered.
+pub fn plate_story(seen: Clues, answer: Answer) -> List<Text> {
+  var told = List<Text>()
+  barrier = seen.through().last_where(metal => always_stops(metal, answer.guess))
+  if not answer.is_right() and barrier is some(metal) {
+    told.push("The {metal.name} would have stopped {one(answer.guess)}.")
+  }
+
+  if seen.made_in is some(metal) { told.push("A gamma ray made it in the {metal.name}.") }
+  if seen.began_in is some(metal) { told.push("It began in the {metal.name}.") }
+  if seen.stopped_in is some(metal) { told.push("The {metal.name} stopped it.") }
+  told
 }
 
 // What to try when a trail makes no question.

@@ -149,3 +149,25 @@ test "the Plate line lists each thing once, with Through first, and in the bench
   expect plates(Clues { began_in: :lead, stopped_in: :lead }) == "Ends at lead"
   expect plates(Clues {}) == ""
 }
+
+test "any answer hears what happened at each end that's at a plate" {
+  answer = Answer { guess: each(Kind.all), maker: :electron }
+  expect plate_story(Clues {}, answer).is_empty()
+  expect plate_story(Clues { began_in: :copper }, answer) == ["It began in the copper."]
+  expect plate_story(Clues { made_in: :lead, stopped_in: :aluminum }, answer)
+    == ["A gamma ray made it in the lead.", "The aluminum stopped it."]
+}
+
+fn said_after(metals: [Metal], guess: Kind) -> List<Text> {
+  seen = Clues { crossings: metals.map(metal => Crossing { metal, after: 1 }) }
+  plate_story(seen, Answer { guess, maker: :muon })
+}
+
+test "a wrong guess hears of a plate that would have stopped it" {
+  metal = each(Metal.all)
+  expect said_after([metal], :alpha) == ["The {metal.name} would have stopped an alpha."]
+  expect said_after([metal], :proton)
+    == if metal == :aluminum { [] } else { ["The {metal.name} would have stopped a proton."] }
+  expect said_after([metal], each(:electron, :positron, :muon)).is_empty()
+  expect said_after([:lead, :aluminum], :proton) == ["The lead would have stopped a proton."]
+}
