@@ -11,9 +11,16 @@ import ./reading { Field }
 pub const stride: F32 = 0.5
 
 // `range` is how much farther it could go through the gas, which stands for its energy. A real one
-// crosses in an instant, so it keeps the `field` that it met on arrival. If a gamma ray made it in a
-// plate, that's `made_in`.
-pub data Particle { kind: Kind, at: Vec2, heading: Vec2, range: F32, field: Field = 0, made_in: Plate? = none }
+// crosses in an instant, so it keeps the `field` that it met on arrival. If a gamma ray made it in
+// a plate, that's `made_in`.
+pub data Particle {
+  kind: Kind,
+  at: Vec2,
+  heading: Vec2,
+  range: F32,
+  field: Field = 0,
+  made_in: Plate? = none,
+}
 
 // The radius of its bend with the magnet at full strength, which tightens as it slows.
 fn Particle.stiffness(self) -> F32 {

@@ -10,7 +10,9 @@ pub const weakest_useful_field = 20
 pub type Curl = clockwise | counterclockwise
 
 // How the same curve turns for whoever goes along it the other way.
-pub fn Curl.reversed(self) -> Curl { if self == :clockwise { :counterclockwise } else { :clockwise } }
+pub fn Curl.reversed(self) -> Curl {
+  if self == :clockwise { :counterclockwise } else { :clockwise }
+}
 
 // A trail that looks straight may still have a bend too gentle to see over its length. The bend is
 // `unknown` if too little of the trail shows in one piece.

@@ -66,7 +66,9 @@ pub fn winding(points: [Vec2]) -> F32 {
 // How far the apex is from the chord. It's positive if the arc turns clockwise.
 fn Arc.bulge(self) -> F32 { (@apex - @from).cross((@to - @from).normalize_or_zero()) }
 
-pub fn Arc.curl(self) -> Curl { if @bulge() > 0 { :clockwise } else { :counterclockwise } }
+pub fn Arc.curl(self) -> Curl {
+  if @bulge() > 0 { :clockwise } else { :counterclockwise }
+}
 
 fn Arc.looks_straight(self) -> Bool { not @is_coiled and @bulge().abs() < least_visible_bulge }
 

@@ -40,8 +40,12 @@ pub fn falling_alpha(height: F32) -> Particle {
 }
 
 // Lead stops this one.
-pub const falling_electron =
-  Particle { kind: :electron, at: vec2(140, 55), heading: vec2(-0.6, 0.8), range: 400 }
+pub const falling_electron = Particle {
+  kind: :electron,
+  at: vec2(140, 55),
+  heading: vec2(-0.6, 0.8),
+  range: 400,
+}
 
 pub fn chamber_with(metal: Metal, seed: Int = 1) -> Chamber {
   var chamber = Chamber(seed)

@@ -46,5 +46,9 @@ pub fn crossing_copper(bends: Bends) -> Spine {
   }
 
   history = History { passages: [Passage { entry, left: 51 }] }
-  Spine { trail: Trail { id: 1, particle, born: 0, length: 99, is_cut: true, history }, knots, bench }
+  Spine {
+    trail: Trail { id: 1, particle, born: 0, length: 99, is_cut: true, history },
+    knots,
+    bench,
+  }
 }

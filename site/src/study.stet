@@ -2,6 +2,7 @@
 import shading { Vec2 }
 import ./chamber { Chamber }
 import ./examiner
+import ./experiments { Evidence, Experiment, is_evidence }
 import ./kinds { Kind }
 import ./photo { Measurement, Spine }
 import ./quiz { Question }
@@ -15,11 +16,21 @@ pub type Study {
   pub readonly pen: Tracing? = none,
   pub readonly measured: Measurement? = none,
   pub readonly card: Scorecard = Scorecard(),
+  evidence: Evidence = Evidence(),
 }
   // What's measured is always part of a trail in this frame, and never of an earlier one.
   claim if @measured is some(found) { @frame is some(spines) and found.is_from(spines) }
   claim every pub method except [freeze, thaw] { identical(@frame, old @frame) }
   claim every pub method except [guess] { identical(@card, old @card) }
+  // Whatever a finished trace shows is kept as evidence, and nothing else is.
+  claim if @pen is none and @measured is some(found) {
+    every experiment: Experiment {
+      if is_evidence(found, found.trail.id, experiment) {
+        @evidence.has(found.trail.id, experiment)
+      }
+    }
+  }
+  claim every pub method { @has_only_gathered(old self) }
 
 pub fn Study.new() -> Study { Study {} }
 
@@ -47,7 +58,10 @@ pub fn Study.trace_to(edit self, at: Vec2) {
   }
 }
 
-pub fn Study.end_trace(edit self) { @pen = none }
+pub fn Study.end_trace(edit self) {
+  @pen = none
+  if @measured is some(found) { @evidence.note(found) }
+}
 
 // Traces a trail for the visitor. If no whole trail makes a new question, she keeps what she had
 // traced. Returns whether she now has a question.
@@ -58,7 +72,11 @@ pub fn Study.pick_trail(edit self) -> Bool {
 
   @end_trace()
   spines = @frame else return false
-  if examiner.pick(spines, @card) is some(picked) { @measured = picked }
+  if examiner.pick(spines, @card) is some(picked) {
+    @evidence.note(picked)
+    @measured = picked
+  }
+
   @question() is not none
 }
 
@@ -112,4 +130,40 @@ pub spec fn Study.has_scored(self, guess: Kind, earlier: Study) -> Bool {
   } else {
     identical(self, earlier)
   }
+}
+
+pub fn Study.experiments_done(self) -> List<Experiment> {
+  claim every experiment: Experiment { result.has(experiment) == @has_done(experiment) }
+
+  @evidence.done(@card)
+}
+
+pub spec fn Study.has_done(self, experiment: Experiment) -> Bool {
+  @evidence.completes(experiment, @card)
+}
+
+// No evidence has been lost, and any that's new is shown by the earlier trace or by this one.
+pub spec fn Study.has_only_gathered(self, earlier: Study) -> Bool {
+  every trail: u32 {
+    every experiment: Experiment {
+      if earlier.evidence.has(trail, experiment) {
+        @evidence.has(trail, experiment)
+      } else {
+        not @evidence.has(trail, experiment)
+          or earlier.shows(trail, experiment)
+          or @shows(trail, experiment)
+      }
+    }
+  }
+}
+
+spec fn Study.shows(self, trail: u32, experiment: Experiment) -> Bool {
+  @measured is some(found) and is_evidence(found, trail, experiment)
+}
+
+// Whether the trace is of a trail that she has named rightly.
+pub spec fn Study.is_on_named_trail(self) -> Bool {
+  @measured is some(found)
+    and @card.answers.get(found.trail.id) is some(given)
+    and given.guess == given.maker
 }

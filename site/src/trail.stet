@@ -10,7 +10,14 @@ import ./particle { Particle, stride }
 
 // It has gone `length` millimeters since it was `born`. It `is_cut` once it has met a wall or a
 // plate.
-pub data Trail { id: u32, particle: Particle, born: Tick, length: F32 = 0, is_cut: Bool = false, history: History = History {} }
+pub data Trail {
+  id: u32,
+  particle: Particle,
+  born: Tick,
+  length: F32 = 0,
+  is_cut: Bool = false,
+  history: History = History {},
+}
 
 // Particles are slowed enough that the eye can follow a trail as it's drawn.
 table strides_per_tick(kind: Kind) -> Int {

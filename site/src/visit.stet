@@ -4,6 +4,7 @@ import shading { Vec2 }
 import ./bench { Hold, Tool }
 import ./chamber { Chamber }
 import ./dial
+import ./experiments { Experiment }
 import ./gas
 import ./kinds { Kind }
 import ./photo
@@ -33,6 +34,21 @@ pub type Visit {
   }
   // Only a guess changes the score.
   claim every pub method except [guess] { identical(@study.card, old @study.card) }
+  claim every pub method { @study.has_only_gathered(old @study) }
+  // An experiment stays done.
+  claim every pub method {
+    every experiment: Experiment {
+      if (old @study).has_done(experiment) { @study.has_done(experiment) }
+    }
+  }
+  // No tick appears over a trail that she hasn't named rightly, so none gives an answer away.
+  claim every pub method {
+    every experiment: Experiment {
+      if @study.has_done(experiment) and not (old @study).has_done(experiment) {
+        (old @study).is_on_named_trail() or @study.is_on_named_trail()
+      }
+    }
+  }
 
 pub fn Visit.new(seed: Int) -> Visit { Visit { chamber: Chamber.opening(seed) } }
 

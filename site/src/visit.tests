@@ -1,5 +1,8 @@
 import shading { vec2 }
 import ./bench { Bench }
+import ./particle { Particle }
+import ./setups { chamber_with, falling_alpha, falling_electron, fast_muon, middle, send }
+import ./views/wording
 
 fn stroke(edit visit: Visit, from: Vec2, to: Vec2) {
   visit.press(from)
@@ -64,4 +67,185 @@ test "Quiz me doesn't take away a question about part of a trail, when it has no
   stroke(edit visit, vec2(202, 87), vec2(208, 51))
   asked = visit.study.question() else panic("the stroke made no question")
   expect visit.quiz_me() and visit.study.question() == asked
+}
+
+// ## Plates and experiments
+
+fn frozen_after(take chamber: Chamber, particles: [Particle]) -> Visit {
+  var visit = Visit { chamber }
+  freeze_after(edit visit, particles)
+  visit
+}
+
+fn freeze_after(edit visit: Visit, particles: [Particle]) {
+  visit.study.thaw()
+  send(edit visit.chamber, particles)
+  visit.toggle_freeze()
+}
+
+// Draws the pen along the newest trail of this kind, for as long as that stays above `floor`.
+fn draw_along(edit visit: Visit, kind: Kind, floor: F32 = 180) {
+  spines = copy visit.study.frame else panic("it isn't frozen")
+  spine = spines.last_where(one => one.trail.particle.kind == kind and one.trail.length > 15)
+    else panic("there's no such trail")
+  visit.press(spine.knots[0].at)
+  for knot in spine.knots {
+    if knot.at.y > floor { break }
+    visit.move(knot.at)
+  }
+}
+
+fn trace_trail(edit visit: Visit, kind: Kind, floor: F32 = 180) {
+  draw_along(edit visit, kind, floor: floor)
+  visit.release()
+}
+
+fn traced(visit: Visit) -> photo.Measurement {
+  visit.study.measured else panic("nothing is traced")
+}
+
+fn plate_line(visit: Visit) -> Text { wording.plates(traced(visit).clues) }
+
+fn verdict(visit: Visit) -> List<Text> {
+  wording.plate_story(traced(visit).clues, visit.study.answer() else panic("it isn't answered"))
+}
+
+fn done(visit: Visit) -> List<Experiment> { visit.study.experiments_done() }
+
+fn score(visit: Visit) -> (Int, Int) {
+  (visit.study.card.right_count(), visit.study.card.answers.size)
+}
+
+test "a muon through lead pierces it once it's named, and a second one adds nothing" {
+  var visit = frozen_after(chamber_with(:lead), [fast_muon])
+  trace_trail(edit visit, :muon)
+  expect plate_line(visit) == "Through lead" and traced(visit).sides is none
+  expect done(visit).is_empty()
+
+  visit.guess(:muon)
+  expect done(visit) == [:pierce_the_lead] and score(visit) == (1, 1)
+
+  visit.call_shower()
+  for _ in 0..600 { visit.chamber.settle() }
+  freeze_after(edit visit, [fast_muon])
+  trace_trail(edit visit, :muon)
+  visit.guess(:muon)
+  expect plate_line(visit) == "Through lead"
+  expect done(visit) == [:pierce_the_lead] and score(visit) == (2, 2)
+}
+
+test "the evidence may come after the name, and counts when the pen is lifted" {
+  var visit = frozen_after(chamber_with(:lead), [fast_muon])
+  trace_trail(edit visit, :muon, floor: 57)
+  visit.guess(:muon)
+  expect plate_line(visit) == "" and done(visit).is_empty() and score(visit) == (1, 1)
+
+  draw_along(edit visit, :muon)
+  expect done(visit).is_empty()
+  visit.release()
+  expect done(visit) == [:pierce_the_lead] and score(visit) == (1, 1)
+}
+
+test "evidence is kept for a later trace of the same trail, even in another frame, but not of another" {
+  var visit = frozen_after(chamber_with(:lead), [fast_muon])
+  trace_trail(edit visit, :muon)
+
+  is_another = each(false, true)
+  freeze_after(
+    edit visit,
+    if is_another { [Particle { ..fast_muon, at: vec2(120, 0) }] } else { [] },
+  )
+  trace_trail(edit visit, :muon, floor: 57)
+  visit.guess(:muon)
+  expect plate_line(visit) == "" and score(visit) == (1, 1)
+  expect done(visit) == if is_another { [] } else { [:pierce_the_lead] }
+}
+
+test "a muon that was called a proton hears of the lead, and never ticks anything" {
+  var visit = frozen_after(chamber_with(:lead), [fast_muon])
+  trace_trail(edit visit, :muon)
+  visit.guess(:proton)
+  expect verdict(visit) == ["The lead would have stopped a proton."]
+
+  trace_trail(edit visit, :muon)
+  visit.guess(:muon)
+  expect done(visit).is_empty() and score(visit) == (0, 1)
+}
+
+test "lead that's dragged across a muon's trail, or moved by 1 mm, is just a break in it" {
+  was_there = each(false, true)
+  var visit = Visit { chamber: if was_there { chamber_with(:lead) } else { Chamber(1) } }
+  send(edit visit.chamber, [fast_muon])
+  stroke(edit visit, if was_there { middle } else { vec2(112, 236) }, middle + vec2(1, 0))
+  visit.toggle_freeze()
+  trace_trail(edit visit, :muon)
+  expect plate_line(visit) == "" and traced(visit).knots.any(knot => knot.is_past_cover)
+
+  visit.guess(:muon)
+  expect done(visit).is_empty() and score(visit) == (1, 1)
+}
+
+fn with_alpha_from(height: F32) -> Visit {
+  var chamber = chamber_with(:aluminum)
+  chamber.field = 100
+  var visit = frozen_after(chamber, [falling_alpha(height)])
+  trace_trail(edit visit, :alpha)
+  visit
+}
+
+test "an alpha from 40 mm above the aluminum is stopped by it, and one from 20 makes no question" {
+  var far = with_alpha_from(40), near = with_alpha_from(20)
+  expect plate_line(far) == "Ends at aluminum" and traced(far).reading.length is 33..=37
+  far.guess(:alpha)
+  expect verdict(far) == ["The aluminum stopped it."] and done(far) == [:stop_an_alpha]
+
+  expect plate_line(near) == "Ends at aluminum" and near.study.question() is none
+  near.guess(:alpha)
+  expect done(near).is_empty() and score(near) == (0, 0)
+}
+
+test "an alpha that began in a plate ends at it too, but wasn't stopped" {
+  var chamber = chamber_with(:aluminum)
+  chamber.field = 100
+  var visit = frozen_after(chamber, [Particle { ..falling_alpha(-0.5), range: 55 }])
+  trace_trail(edit visit, :alpha)
+  visit.guess(:alpha)
+  expect plate_line(visit) == "Ends at aluminum" and verdict(visit) == ["It began in the aluminum."]
+  expect done(visit).is_empty() and score(visit) == (1, 1)
+}
+
+test "a positron with its arrow is Anderson's photograph, and its mirror image isn't" {
+  (kind, start, heading) = each(
+    (Kind.positron, vec2(130, 40), vec2(0.85, 0.53)),
+    (Kind.electron, vec2(130, 140), vec2(0.85, -0.53)),
+  )
+
+  var visit =
+    frozen_after(chamber_with(:copper), [Particle { kind, at: start, heading, range: 420 }])
+  expect visit.quiz_me() and plate_line(visit).starts_with("Through copper")
+  expect traced(visit).sides?.arrow is some(arrow) and (arrow.to.y > 90) == (kind == :positron)
+  expect done(visit).is_empty()
+
+  visit.guess(kind)
+  expect done(visit) == if kind == :positron { [:andersons_photograph] } else { [] }
+  expect score(visit) == (1, 1)
+}
+
+test "either of a pair from the lead is matter from light" {
+  var visit = frozen_after(chamber_with(:lead), setups.escaping_pair())
+  kind = each(Kind.electron, Kind.positron)
+  trace_trail(edit visit, kind)
+  expect plate_line(visit) == "Ends at lead" and done(visit).is_empty()
+
+  visit.guess(kind)
+  expect verdict(visit) == ["A gamma ray made it in the lead."]
+  expect done(visit) == [:matter_from_light]
+}
+
+test "an electron that the lead stopped has the same Plate line, and ticks nothing" {
+  var visit = frozen_after(chamber_with(:lead), [falling_electron])
+  trace_trail(edit visit, :electron)
+  visit.guess(:electron)
+  expect plate_line(visit) == "Ends at lead" and verdict(visit) == ["The lead stopped it."]
+  expect done(visit).is_empty() and score(visit) == (1, 1)
 }

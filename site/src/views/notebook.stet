@@ -8,7 +8,9 @@ pub view Notebook() {
   <section class="notebook" aria-label="Notebook">
     if lab.measured is some(measurement) {
       <Figures measurement={measurement}/>
-      if lab.pen is none { <Quiz reading={measurement.reading} clues={measurement.clues}/> }
+      if lab.pen is none {
+        <Quiz reading={measurement.reading} clues={measurement.clues}/>
+      }
     } else if lab.is_frozen {
       <h2>"Trace a trail"</h2>
       <p>"Drag along one from end to end, to measure its length and its bend."</p>
