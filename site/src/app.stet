@@ -13,6 +13,7 @@ import ./quiz
 import ./scorecard { Scorecard }
 import ./stage
 import ./study { Study }
+import ./views/checklist { Checklist }
 import ./views/controls { Controls }
 import ./views/guide { Guide }
 import ./views/labels { Labels }
@@ -137,6 +138,7 @@ view Page() {
       <Notebook/>
       <Guide/>
       <Ledger tally={lab.tally}/>
+      <Checklist/>
     </aside>
     <toasts.ToastList/>
     <tooltips.Tooltips/>

@@ -1,7 +1,9 @@
 // The page's state. Its rules are in visit.stet.
 import shading { Vec2 }
 import widgets/toasts
+import ./experiments { Experiment }
 import ./kinds { Kind }
+import ./portraits { title_of }
 import ./reading { Field }
 import ./visit { Visit }
 
@@ -24,6 +26,25 @@ pub live question = @visit.study.question()
 pub live answer = @visit.study.answer()
 pub live card = @visit.study.card
 pub live named = @card.named()
+pub live done = @visit.study.experiments_done()
+pub live are_all_done = @done.size == Experiment.all.size
+
+var announced: List<Experiment> = []
+
+// An answer or a trace may finish an experiment, whichever comes last.
+task announce {
+  restart on @done
+
+  news = @done.filter(experiment => not @announced.has(experiment))
+  @announced = @done
+  for experiment in news {
+    toasts.show("Experiment done: {title_of(experiment)}", kind: :success)
+  }
+
+  if @are_all_done and not news.is_empty() {
+    toasts.show("That's all four experiments. Congratulations!", kind: :success, duration: 10s)
+  }
+}
 
 pub fn tick() {
   if @is_frozen { return }

@@ -1,0 +1,132 @@
+import test_tabs { BrowserTab, css, open_tab }
+import ./kinds { Kind, Millimeters }
+import ./reading { Reading }
+import ./visitor { drag, open_chamber, skip }
+
+with test_tabs
+
+fn first_number(words: Str) -> Millimeters {
+  words.words().list().filter_map(word => Millimeters.of(try word.to_int()))[0]
+}
+
+// Holds the notebook's figures up to the guide, with the magnet toward her.
+fn right_answer(tab: BrowserTab) -> Kind {
+  [length, radius, turning, ..] = tab.texts(css(".figures dd")) else panic("there are too few")
+  size = first_number(radius)
+  seen = Reading {
+    length: first_number(length),
+    is_whole: length.ends_with("end to end"),
+    bend: if radius.starts_with("over") { :wider_than(size) } else { :radius(size) },
+    field: 100,
+    curl: reading.Curl.from_name(turning.cut(' ').0),
+  }
+
+  listed = tab.texts(css(".choices button"))
+  [only] = Kind.all.filter(kind => listed.has(kind.title) and seen.fits(kind))
+    else panic("just one listed answer should fit")
+  only
+}
+
+fn plate_line(tab: BrowserTab) -> Text { tab.texts(css(".figures .plate")).join("") }
+
+fn ticked(tab: BrowserTab) -> List<Text> { tab.texts(css(".experiments .done strong")) }
+
+fn progress(tab: BrowserTab) -> Text { tab.texts(css(".experiments .count"))[0] }
+
+fn announcements(tab: BrowserTab, title: Str) -> Int {
+  tab.texts(css(".toast")).count(text => text.contains("Experiment done: {title}"))
+}
+
+// Has Quiz me trace trails, and names each rightly, until it asks about one that `is_wanted`.
+fn quiz_until(tab: BrowserTab, is_wanted: fn() -> Bool) {
+  loop {
+    tab.press("q")
+    expect tab.is_visible("What made it?")
+    if is_wanted() { return }
+    tab.click(right_answer(tab).title)
+  }
+}
+
+fn after_shower_on(plate_home: F64, height: F64) -> BrowserTab {
+  tab = open_chamber()
+  drag(tab, [(112, plate_home), (150, height)])
+  tab.click("Shower")
+  skip(tab, 900ms)
+  tab
+}
+
+fn is_muon_through_lead(tab: BrowserTab) -> Bool {
+  plate_line(tab) == "Through lead" and right_answer(tab) == :muon
+}
+
+test "four experiments are listed, each with a hint, under a count" {
+  tab = open_tab("/")
+  expect tab.texts(css(".experiments strong"))
+    == ["Stop an alpha", "Pierce the lead", "Anderson's photograph", "Matter from light"]
+  hints = tab.texts(css(".experiments small"))
+  expect hints.size == 4 and hints[0].contains("about 40 mm between americium and a plate")
+  expect progress(tab) == "0 of 4" and ticked(tab).is_empty()
+}
+
+test "piercing the lead takes a right answer, is announced once, and stays ticked" {
+  set_time_limit(8m)
+  tab = after_shower_on(236, 90)
+  quiz_until(tab, () => is_muon_through_lead(tab))
+  tab.click("Proton")
+  expect tab.is_visible("The lead would have stopped a proton.")
+
+  quiz_until(tab, () => is_muon_through_lead(tab))
+  before = ticked(tab)
+  expect not before.has("Pierce the lead") and announcements(tab, "Pierce the lead") == 0
+  tab.click("Muon")
+  expect ticked(tab).has("Pierce the lead") and progress(tab) == "{before.size + 1} of 4"
+  expect announcements(tab, "Pierce the lead") == 1
+
+  skip(tab, 20s)
+  tab.click("Shower")
+  skip(tab, 900ms)
+  quiz_until(tab, () => is_muon_through_lead(tab))
+  count = progress(tab)
+  tab.click("Muon")
+  expect ticked(tab).has("Pierce the lead") and progress(tab) == count
+  expect announcements(tab, "Pierce the lead") == 0
+}
+
+table evidence_for(title: Str) -> Str {
+  "Stop an alpha"         => "The lead stopped it."
+  "Pierce the lead"       => "Through lead"
+  "Anderson's photograph" => "The plate slowed it, so the arrow points to the tighter side."
+  else                    => "A gamma ray made it in the"
+}
+
+test "whoever follows the hints and goes by the figures does all four, and is congratulated" {
+  set_time_limit(8m)
+  tab = open_chamber()
+  drag(tab, [(112, 222), (80, 40)])
+  drag(tab, [(112, 236), (210, 90)])
+  drag(tab, [(243, 208), (210, 133)])
+
+  for _ in 0..8 {
+    tab.click("Shower")
+    skip(tab, 900ms)
+    loop {
+      before = ticked(tab)
+      tab.press("q")
+      expect ticked(tab) == before
+      if before.size == 4 or not tab.is_visible("What made it?") { break }
+      expect tab.count(css(".plate-story")) == 0 and tab.count(css(".celebration")) == 0
+
+      tab.click(right_answer(tab).title)
+      for title in ticked(tab).filter(one => not before.has(one)) {
+        expect announcements(tab, title) == 1
+        expect tab.has_text(css(".notebook"), evidence_for(title))
+      }
+    }
+
+    if ticked(tab).size == 4 { break }
+    skip(tab, 3s)
+  }
+
+  expect progress(tab) == "4 of 4" and tab.has_text(css(".celebration"), "You've done all four.")
+  expect tab.has_text(css(".toasts"), "That's all four experiments.")
+}
