@@ -36,6 +36,9 @@ aside p { margin: 0; color: var(--muted-foreground); }
   main { display: block; height: auto; }
   .stage { width: 100%; max-height: 80dvh; aspect-ratio: 328 / 262; }
   aside { border-left: 0; }
+
+  /* At the bottom, the news of an experiment would cover the verdict that came with it. */
+  .toasts { --toasts-inset: 0.5rem 1rem auto auto; }
 }
 
 @media (max-height: 740px) {

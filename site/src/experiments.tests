@@ -1,7 +1,7 @@
 import test_tabs { BrowserTab, css, open_tab }
 import ./kinds { Kind, Millimeters }
 import ./reading { Reading }
-import ./visitor { drag, open_chamber, skip }
+import ./visitor { color, drag, open_chamber, redraw, skip }
 
 with test_tabs
 
@@ -129,4 +129,48 @@ test "whoever follows the hints and goes by the figures does all four, and is co
 
   expect progress(tab) == "4 of 4" and tab.has_text(css(".celebration"), "You've done all four.")
   expect tab.has_text(css(".toasts"), "That's all four experiments.")
+}
+
+// A pair's positron dips under the copper, and comes back up through it 111 mm from the left.
+fn asked_about_an_arrow() -> BrowserTab {
+  tab = after_shower_on(222, 40)
+  quiz_until(tab, () => plate_line(tab).contains("arrow"))
+  tab
+}
+
+fn is_blue(seen: visitor.Color) -> Bool { seen.b > 240 and seen.r < 130 }
+
+test "an arrow is drawn across the plate, both before and after the answer" {
+  set_time_limit(8m)
+  tab = asked_about_an_arrow()
+  expect plate_line(tab).starts_with("Through copper · Ends at copper")
+  expect plate_line(tab).contains("24 mm and 7 mm at full magnet")
+  redraw(tab)
+  expect is_blue(color(tab, 111, 39.5)) and is_blue(color(tab, 107.4, 35.5))
+
+  tab.click("Positron")
+  expect tab.is_visible("A gamma ray made it in the copper. The copper stopped it.")
+  redraw(tab)
+  expect is_blue(color(tab, 111, 39.5))
+
+  drag(tab, [(10, 170)])
+  redraw(tab)
+  expect not is_blue(color(tab, 111, 39.5))
+}
+
+test "a full notebook fits a window of 1354 by 786 with the guide, and its verdict shows on a phone" {
+  set_time_limit(8m)
+  tab = asked_about_an_arrow()
+  tab.resize(1354, 786)
+  for part in ["h1", ".figures", ".choices", ".guide ul"] {
+    box = tab.bounding_box(css(part))
+    expect box.y >= 0 and box.y + box.height <= 786
+  }
+
+  tab.resize(390, 800)
+  tab.click("Positron")
+  notebook = tab.bounding_box(css(".notebook"))
+  expect tab.bounding_boxes(css(".toast")).map(toast => toast.overlaps(notebook)) == [false, false]
+  tab.resize(320, 568)
+  expect not tab.overflows_horizontally(css("html, aside"))
 }
