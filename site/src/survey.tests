@@ -2,17 +2,29 @@
 // and drift, so some readings mislead. Each limit here is a little beyond today's rate, so that a
 // change that makes it worse is noticed.
 import random
+import shading { vec2 }
 import ./arrivals
+import ./bench { Metal }
 import ./chamber { Chamber }
+import ./dice { any_direction }
 import ./droplet { seconds_in, ticks_per_second }
 import ./examiner
 import ./kinds { Kind }
 import ./particle { Particle }
 import ./photo { Measurement }
 import ./reading { Field, Reading }
-import ./setups { drawn_chamber }
+import ./setups { drawn_chamber, lay }
 
 data Sighting { kind: Kind, seconds_old: F32, reading: Reading, makes_question: Bool }
+
+fn sighting_of(found: Measurement, chamber: Chamber) -> Sighting {
+  Sighting {
+    kind: found.trail.particle.kind,
+    seconds_old: seconds_in(chamber.mist.now - found.trail.born),
+    reading: found.reading,
+    makes_question: examiner.question_about(found) is not none,
+  }
+}
 
 // Every trail that shows enough for a radius, with the magnet at 20% or more.
 fn survey() -> List<Sighting> {
@@ -21,12 +33,7 @@ fn survey() -> List<Sighting> {
     chamber = drawn_chamber(seed)
     for found in photo.spines_in(chamber).filter_map(spine => spine.measure_all()) {
       if chamber.field.abs() < 20 or found.reading.bend == :unknown { continue }
-      sightings.push(Sighting {
-        kind: found.trail.particle.kind,
-        seconds_old: seconds_in(chamber.mist.now - found.trail.born),
-        reading: found.reading,
-        makes_question: examiner.question_about(found) is not none,
-      })
+      sightings.push(sighting_of(found, chamber))
     }
   }
 
@@ -106,6 +113,48 @@ test "the field guide describes real trails of every kind and age, among plates 
       expect percent_of(group, seen => seen.makes_question) >= asked
     }
   }
+}
+
+// Few trails of the drawn set-ups have an arrow. These have a plate at any angle, with a source 25
+// mm from each face, and a shower at some time in their seven seconds.
+fn chamber_for_arrows(seed: Int) -> Chamber {
+  var chamber = Chamber(seed), rng = random.stream(seed, 9)
+  chamber.field = reading.Field.of((20 + rng.below(17) * 5) * (rng.below(2) * 2 - 1))
+    else panic("it's too strong")
+  (heading, shower_tick) = (any_direction(edit rng), rng.below(420))
+  lay(edit chamber, :plate(Metal.all[seed % 3]), vec2(150, 90), heading: heading)
+  lay(edit chamber, :source(:sodium), vec2(150, 90) + heading.perpendicular() * 25)
+  lay(edit chamber, :source(:strontium), vec2(150, 90) - heading.perpendicular() * 25)
+  for tick in 0..420 {
+    if tick == shower_tick { chamber.call_shower() }
+    chamber.tick()
+  }
+
+  chamber
+}
+
+test "an arrow seldom points backwards, even on an old trail, and then makes no question" {
+  set_time_limit(5m)
+  var all = List<Sighting>(), backward = List<Sighting>()
+  for seed in 0..600 {
+    chamber = chamber_for_arrows(seed)
+    for found in photo.spines_in(chamber).filter_map(spine => spine.measure_all()) {
+      arrow = found.sides?.arrow else continue
+      all.push(sighting_of(found, chamber))
+
+      // Knots are in the order that the particle went.
+      if arrow.from == found.knots[found.clues.crossings[0].after].at {
+        backward.push(sighting_of(found, chamber))
+      }
+    }
+  }
+
+  for (age, most_percent) in [(Age.fresh, 0.5), (Age.sinking, 1.2), (Age.fading, 4.5)] {
+    of_age = all.filter(seen => age.from <= seen.seconds_old < age.to)
+    expect percent_of(of_age, seen => backward.has(seen)) <= most_percent
+  }
+
+  expect not backward.any(seen => seen.makes_question)
 }
 
 // What's read of all of a particle's trail, this many ticks after it came into an empty box.
