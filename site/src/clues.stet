@@ -66,6 +66,12 @@ fn metal_beside(end: Knot, met: Plate?, bench: Bench) -> Metal? {
 }
 
 fn crossing_of(passage: Passage, knots: [Knot], bench: Bench) -> Crossing? {
+  claim match result {
+    some(crossing) => crossing.metal == passage.entry.plate.metal
+      and shows_passage(knots, crossing.after, passage, bench)
+    none => every after in 1..knots.size { not shows_passage(knots, after, passage, bench) }
+  }
+
   if not bench.still_has(passage.entry.plate) { return none }
   for after in 1..knots.size {
     if lies_between(passage, knots[after - 1], knots[after]) {
@@ -105,17 +111,25 @@ pub spec fn Clues.are_true_to(self, spine: Spine, first: Int, last: Int) -> Bool
   }
 
   none_is_missing = every passage in history.passages {
-    if any after in 1..knots.size { shows_passage(knots, after, passage, bench) } {
+    if is_shown(passage, knots, bench) {
       any crossing in @crossings { crossing.metal == passage.entry.plate.metal }
     }
   }
 
+  each_counts_once =
+    @crossings.size == history.passages.count(passage => is_shown(passage, knots, bench))
+
   none_is_made_up
     and none_is_missing
+    and each_counts_once
     and @made_in == end_shown(first == 0, spine.knots[first], spine.trail.particle.made_in, bench)
     and @began_in == end_shown(first == 0, spine.knots[first], history.began_in, bench)
     and @stopped_in
       == end_shown(last == spine.knots.size - 1, spine.knots[last], history.stopped_in, bench)
+}
+
+spec fn is_shown(passage: Passage, knots: [Knot], bench: Bench) -> Bool {
+  any after in 1..knots.size { shows_passage(knots, after, passage, bench) }
 }
 
 spec fn shows_passage(knots: [Knot], after: Int, passage: Passage, bench: Bench) -> Bool {

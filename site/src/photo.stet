@@ -139,6 +139,9 @@ pub type Measurement {
   // arrow.
   claim sides.are_the_sides(@sides, @knots, @clues.crossings, @reading.field)
   claim if @sides?.arrow is some(arrow) { @reading.curl == arrow.curl }
+  // As one side of a longer trace, these knots would have just the radius that they have alone.
+  claim sides.side_of(@knots, @reading.field)?.radius
+    == if @reading.bend is :radius(_) { some(@reading.full_field_radius()) } else { none }
 
 // Measures from one knot to another. It takes three to show a bend.
 pub fn Spine.measure(self, first: Size, last: Int) -> Measurement? {
@@ -153,6 +156,10 @@ pub fn Spine.measure(self, first: Size, last: Int) -> Measurement? {
   arc = arc_through(knots)
   seen = clues_in(self, first, last)
   compared = sides_of(knots, seen.crossings, @trail.particle.field)
+  if compared is not none {
+    proof a_bend_in_the_first_part_shows(knots, seen.crossings[0].after)
+  }
+
   reading = Reading {
     length: ruler.millimeters(visible_length(knots)),
     is_whole: @is_covered_by(knots),
@@ -166,6 +173,12 @@ pub fn Spine.measure(self, first: Size, last: Int) -> Measurement? {
 
 // The arc by which these knots are measured, if enough of them shows in one piece.
 pub fn arc_through(knots: [Knot]) -> Arc? {
+  claim (result is not none) == show_a_bend(knots)
+  claim result is none or show_15_mm_in_one_piece(knots)
+  claim if result is some(arc) and ruler.winding(places_of(knots)) >= pi {
+    arc.bend() is :radius(_)
+  }
+
   if has_long_piece(knots) { ruler.arc_of(places_of(knots)) } else { none }
 }
 
@@ -336,6 +349,25 @@ spec fn start_of_piece(knots: [Knot], last: Int) -> Int {
 
   if last == 0 or is_broken(knots[last - 1], knots[last]) { return last }
   start_of_piece(knots, last - 1)
+}
+
+// So a trace whose sides can be compared has a bend of its own, and can have a turning.
+proof fn a_bend_in_the_first_part_shows(knots: [Knot], size: Int) {
+  require 0 <= size <= knots.size
+  claim if show_a_bend(knots[..size]) { show_a_bend(knots) }
+
+  prove every last in 0..size {
+    ends_long_piece(knots[..size], last) == ends_long_piece(knots, last)
+  } by {
+    later_knots_change_no_piece(knots, size, last)
+  }
+}
+
+proof fn later_knots_change_no_piece(knots: [Knot], size: Int, last: Int) {
+  require 0 <= last < size <= knots.size
+  claim start_of_piece(knots[..size], last) == start_of_piece(knots, last)
+
+  if last > 0 { later_knots_change_no_piece(knots, size, last - 1) }
 }
 
 spec fn is_broken(from: Knot, to: Knot) -> Bool {
