@@ -355,19 +355,6 @@ spec fn start_of_piece(knots: [Knot], last: Int) -> Int {
 proof fn a_bend_in_the_first_part_shows(knots: [Knot], size: Int) {
   require 0 <= size <= knots.size
   claim if show_a_bend(knots[..size]) { show_a_bend(knots) }
-
-  prove every last in 0..size {
-    ends_long_piece(knots[..size], last) == ends_long_piece(knots, last)
-  } by {
-    later_knots_change_no_piece(knots, size, last)
-  }
-}
-
-proof fn later_knots_change_no_piece(knots: [Knot], size: Int, last: Int) {
-  require 0 <= last < size <= knots.size
-  claim start_of_piece(knots[..size], last) == start_of_piece(knots, last)
-
-  if last > 0 { later_knots_change_no_piece(knots, size, last - 1) }
 }
 
 spec fn is_broken(from: Knot, to: Knot) -> Bool {

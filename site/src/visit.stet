@@ -85,6 +85,9 @@ pub fn Visit.quiz_me(edit self) -> Bool {
   claim @study.is_frozen() and @study.has_picked(old @study)
 
   if not @study.is_frozen() { @toggle_freeze() }
+
+  // Without this step, the proof that her ink stays takes a long search.
+  prove identical(@study.measured, old @study.measured)
   @study.pick_trail()
 }
 
