@@ -84,11 +84,14 @@ pub fn Plate.holds(self, place: Vec2) -> Bool { is_in_slab(@piece.local(place), 
 // Its rings don't count.
 pub fn Plate.distance_to(self, place: Vec2) -> F32 { distance_to_slab(@piece.local(place), @metal) }
 
+// The side that a place is on, as if the plate went on forever.
+pub fn Plate.side_of(self, place: Vec2) -> Face {
+  if @piece.local(place).y < 0 { :upper } else { :lower }
+}
+
 // The long face that a place lies over. There's none for a place that's beyond one of the ends.
 pub fn Plate.face_toward(self, place: Vec2) -> Face? {
-  offset = @piece.local(place)
-  if offset.x.abs() > half_length { return none }
-  if offset.y < 0 { :upper } else { :lower }
+  if @piece.local(place).x.abs() > half_length { none } else { @side_of(place) }
 }
 
 // A piece that's held by its middle slides, and one that's held by an end turns. `side` is 1 or -1.

@@ -74,7 +74,10 @@ fn crossing_of(passage: Passage, knots: [Knot], bench: Bench) -> Crossing? {
 
   if not bench.still_has(passage.entry.plate) { return none }
   for after in 1..knots.size {
-    if lies_between(passage, knots[after - 1], knots[after]) {
+    invariant every earlier in 1..after { not shows_passage(knots, earlier, passage, bench) }
+
+    if lies_between(passage, knots[after - 1], knots[after])
+        and shows_both_sides(passage, knots, after) {
       return Crossing { metal: passage.entry.plate.metal, after }
     }
   }
@@ -93,6 +96,14 @@ fn lies_between(passage: Passage, before: Knot, after: Knot) -> Bool {
     and plate.face_toward(after.at) != way_in
     and is_at(before, plate)
     and is_at(after, plate)
+}
+
+// A knot that's beyond the plate's end is over neither face, and may have sunk past it. So the
+// trace also has to come from the one side, and get to the other.
+fn shows_both_sides(passage: Passage, knots: [Knot], after: Size) -> Bool {
+  (plate, way_in) = (passage.entry.plate, passage.entry.face)
+  knots[..after].any(knot => plate.side_of(knot.at) == way_in)
+    and knots[after..].any(knot => plate.side_of(knot.at) != way_in)
 }
 
 // ## What the claims mean
@@ -142,6 +153,8 @@ spec fn shows_passage(knots: [Knot], after: Int, passage: Passage, bench: Bench)
     and plate.distance_to(to.at) <= 15
     and (plate.face_toward(from.at) is none or plate.face_toward(from.at) == passage.entry.face)
     and plate.face_toward(to.at) != passage.entry.face
+    and (any knot in knots[..after] { plate.side_of(knot.at) == passage.entry.face })
+    and (any knot in knots[after..] { plate.side_of(knot.at) != passage.entry.face })
 }
 
 spec fn end_shown(is_last_point: Bool, end: Knot, met: Plate?, bench: Bench) -> Metal? {

@@ -139,24 +139,42 @@ test "a loop through a plate and back doesn't count if nothing shows on the far 
   expect above.measure_all()?.clues.through().is_empty() == true
 }
 
-// Where the droplets of a trail formed, in order, as a plate sees them. They're a witness to the
-// particle's path that owes nothing to its history.
-fn origins(chamber: Chamber, trail: u32, plate: Plate) -> List<Vec2> {
-  chamber.mist.alcohol.droplets
-    .filter(droplet => droplet.trail == trail)
-    .map(droplet => plate.piece.local(droplet.origin.place()))
+fn expect_points_on_both_sides(chamber: Chamber) {
+  for found in photo.spines_in(chamber).filter_map(spine => spine.measure_all()) {
+    for plate in chamber.bench.plates().filter(one => found.clues.through().has(one.metal)) {
+      across = found.knots.map(knot => plate.piece.heading.cross(knot.at - plate.piece.at))
+      expect across.any(y => y < 0) and across.any(y => y >= 0)
+    }
+  }
 }
 
-test "in drawn set-ups, what goes through a plate has left droplets on both sides of it" (
+// In each of these, all that's left of a trail is on one side of a plate, and runs past its end.
+test "a trail that went through a plate doesn't read so once it only shows on one side" {
+  expect_points_on_both_sides(setups.drawn_chamber(each(5799, 6203, 6297, 20220, 23223, 49962)))
+}
+
+// Where a trail's droplets formed is a witness to its particle's path that owes nothing to its
+// history.
+test "in drawn set-ups, what goes through a plate made droplets on both sides, and shows on both" (
   seed: u16,
 ) {
-  set_time_limit(2m)
-  chamber = setups.drawn_chamber(seed)
+  set_time_limit(3m)
+  var chamber = setups.drawn_setup(seed), origins = Map<u32, List<Vec2>>()
+  for _ in 0..420 {
+    chamber.tick()
+    for droplet in chamber.mist.alcohol.droplets {
+      if droplet.born == chamber.mist.now {
+        origins.get_or_insert(droplet.trail, []).push(droplet.origin.place())
+      }
+    }
+  }
+
+  expect_points_on_both_sides(chamber)
   for found in photo.spines_in(chamber).filter_map(spine => spine.measure_all()) {
-    for plate in chamber.bench.plates() {
-      if not found.clues.through().has(plate.metal) { continue }
-      formed = origins(chamber, found.trail.id, plate)
-      expect formed.any(place => place.y < 0) and formed.any(place => place.y > 0)
+    for plate in chamber.bench.plates().filter(one => found.clues.through().has(one.metal)) {
+      formed = origins.get(found.trail.id) else panic("it has no droplets")
+      across = formed.map(place => plate.piece.heading.cross(place - plate.piece.at))
+      expect across.any(y => y < 0) and across.any(y => y > 0)
 
       // The verdict relies on these.
       kind = found.trail.particle.kind

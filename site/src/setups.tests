@@ -21,11 +21,17 @@ pub fn strew_tools(edit chamber: Chamber, edit rng: Rng) {
   }
 }
 
-// It has the magnet at any setting, and has run for seven seconds, so its trails are of all ages.
-pub fn drawn_chamber(seed: Int) -> Chamber {
+// It has the magnet at any setting, and hasn't begun to run.
+pub fn drawn_setup(seed: Int) -> Chamber {
   var chamber = Chamber(seed), rng = random.stream(seed, 9)
   chamber.field = (rng.below(41) - 20) * 5
   strew_tools(edit chamber, edit rng)
+  chamber
+}
+
+// It has run for seven seconds, so its trails are of all ages.
+pub fn drawn_chamber(seed: Int) -> Chamber {
+  var chamber = drawn_setup(seed)
   for _ in 0..420 { chamber.tick() }
   chamber
 }
