@@ -5,10 +5,14 @@ pub data Answer { guess: Kind, maker: Kind }
 
 pub fn Answer.is_right(self) -> Bool { @guess == @maker }
 
-// Answers are kept by their trail's id.
-pub type Scorecard { pub readonly answers: Map<u32, Answer> = Map() }
+// Answers about this chamber are kept by their trail's id. Those that were `carried` over a reload
+// are about trails that are gone.
+pub type Scorecard {
+  pub readonly carried: List<Answer>,
+  pub readonly answers: Map<u32, Answer> = Map(),
+}
 
-pub fn Scorecard.new() -> Scorecard { Scorecard {} }
+pub fn Scorecard.new(take carried: List<Answer> = []) -> Scorecard { Scorecard { carried } }
 
 // Only the first guess at a trail counts.
 pub fn Scorecard.record(edit self, trail: u32, answer: Answer) {
@@ -19,15 +23,20 @@ pub fn Scorecard.record(edit self, trail: u32, answer: Answer) {
   if not @answers.has(trail) { @answers[trail] = answer }
 }
 
-pub fn Scorecard.right_count(self) -> Int { @answers.count((_, answer) => answer.is_right()) }
+pub fn Scorecard.all(self) -> List<Answer> { @carried + @answers.values() }
+
+pub fn Scorecard.total(self) -> Int { @carried.size + @answers.size }
+
+pub fn Scorecard.right_count(self) -> Int { @all().count(answer => answer.is_right()) }
 
 // The kinds that she has named correctly at least once.
 pub fn Scorecard.named(self) -> List<Kind> {
   claim every kind: Kind {
-    result.has(kind) == any _, answer in @answers { answer.guess == kind and answer.maker == kind }
+    result.has(kind) == any answer in @all() { answer.guess == kind and answer.maker == kind }
   }
 
-  Kind.all.filter(kind => @answers.any((_, answer) => answer.is_right() and answer.maker == kind))
+  given = @all()
+  Kind.all.filter(kind => given.any(answer => answer.is_right() and answer.maker == kind))
 }
 
 test "a second guess at a trail changes nothing" {

@@ -5,18 +5,20 @@ import ./examiner
 import ./experiments { Evidence, Experiment, is_evidence }
 import ./kinds { Kind }
 import ./photo { Measurement, Spine }
+import ./progress { Progress }
 import ./quiz { Question }
 import ./scorecard { Answer, Scorecard }
 import ./tracing { Tracing }
 
 // `frame` has the frozen trails, or none while the chamber runs. `pen` is the stroke that's under
-// way.
+// way. `carried` has the experiments that were done before a reload.
 pub type Study {
   pub readonly frame: List<Spine>? = none,
   pub readonly pen: Tracing? = none,
   pub readonly measured: Measurement? = none,
-  pub readonly card: Scorecard = Scorecard(),
+  pub readonly card: Scorecard,
   evidence: Evidence = Evidence(),
+  carried: List<Experiment>,
 }
   // What's measured is always part of a trail in this frame, and never of an earlier one.
   claim if @measured is some(found) { @frame is some(spines) and found.is_from(spines) }
@@ -32,7 +34,13 @@ pub type Study {
   }
   claim every pub method { @has_only_gathered(old self) }
 
-pub fn Study.new() -> Study { Study {} }
+pub fn Study.new(kept: Progress) -> Study {
+  Study { card: Scorecard(kept.answers), carried: kept.done }
+}
+
+pub fn Study.progress(self) -> Progress {
+  Progress { answers: @card.all(), done: @experiments_done() }
+}
 
 pub fn Study.is_frozen(self) -> Bool { @frame is not none }
 
@@ -135,11 +143,12 @@ pub spec fn Study.has_scored(self, guess: Kind, earlier: Study) -> Bool {
 pub fn Study.experiments_done(self) -> List<Experiment> {
   claim every experiment: Experiment { result.has(experiment) == @has_done(experiment) }
 
-  @evidence.done(@card)
+  done_here = @evidence.done(@card)
+  Experiment.all.filter(experiment => @carried.has(experiment) or done_here.has(experiment))
 }
 
 pub spec fn Study.has_done(self, experiment: Experiment) -> Bool {
-  @evidence.completes(experiment, @card)
+  @carried.has(experiment) or @evidence.completes(experiment, @card)
 }
 
 // No evidence has been lost, and any that's new is shown by the earlier trace or by this one.

@@ -8,6 +8,7 @@ import ./experiments { Experiment }
 import ./gas
 import ./kinds { Kind }
 import ./photo
+import ./progress { Progress }
 import ./reading { Field }
 import ./study { Study }
 
@@ -16,7 +17,7 @@ type Grip = knob | piece(Tool, Hold) | pen | glass(Vec2)
 
 pub type Visit {
   pub readonly chamber: Chamber,
-  pub readonly study: Study = Study(),
+  pub readonly study: Study = Study(progress.nothing),
   grip: Grip? = none,
 }
   // The frame that she measures is the chamber that she sees, and she can hold only the pen over
@@ -50,7 +51,9 @@ pub type Visit {
     }
   }
 
-pub fn Visit.new(seed: Int) -> Visit { Visit { chamber: Chamber.opening(seed) } }
+pub fn Visit.new(seed: Int, kept: Progress = progress.nothing) -> Visit {
+  Visit { chamber: Chamber.opening(seed), study: Study(kept) }
+}
 
 pub fn Visit.tick(edit self) {
   if @study.is_frozen() { return }

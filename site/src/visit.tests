@@ -112,9 +112,7 @@ fn verdict(visit: Visit) -> List<Text> {
 
 fn done(visit: Visit) -> List<Experiment> { visit.study.experiments_done() }
 
-fn score(visit: Visit) -> (Int, Int) {
-  (visit.study.card.right_count(), visit.study.card.answers.size)
-}
+fn score(visit: Visit) -> (Int, Int) { (visit.study.card.right_count(), visit.study.card.total()) }
 
 test "a muon through lead pierces it once it's named, and a second one adds nothing" {
   var visit = frozen_after(chamber_with(:lead), [fast_muon])
@@ -247,5 +245,71 @@ test "an electron that the lead stopped has the same Plate line, and ticks nothi
   trace_trail(edit visit, :electron)
   visit.guess(:electron)
   expect plate_line(visit) == "Ends at lead" and verdict(visit) == ["The lead stopped it."]
+  expect done(visit).is_empty() and score(visit) == (1, 1)
+}
+
+// ## Carrying on
+
+fn reloaded(visit: Visit) -> Visit { Visit(2, kept: visit.study.progress()) }
+
+fn asked_about(edit visit: Visit) -> Kind {
+  expect visit.quiz_me()
+  visit.study.question()?.maker else panic("it didn't ask")
+}
+
+test "a new chamber's trails are all open, though they have the ids of those that she answered" {
+  var visit = Visit(1)
+  for round in 1..=3 {
+    for _ in Kind.all {
+      maker = asked_about(edit visit)
+      visit.guess(maker)
+    }
+
+    visit = reloaded(visit)
+    expect score(visit) == (5 * round, 5 * round) and visit.study.card.named() == Kind.all
+  }
+}
+
+test "Quiz me leaves a kind that was named before the reload until last" {
+  var visit = Visit(1)
+  first = asked_about(edit visit)
+  visit.guess(first)
+
+  visit = reloaded(visit)
+  for turn in 1..=5 {
+    maker = asked_about(edit visit)
+    expect (maker == first) == (turn == 5)
+    visit.guess(maker)
+  }
+}
+
+test "an experiment is carried over a reload, and counts once beside those that come after" {
+  var visit = with_alpha_from(40)
+  visit.guess(:alpha)
+  visit = reloaded(visit)
+  expect done(visit) == [:stop_an_alpha] and score(visit) == (1, 1)
+
+  for right in 2..=3 {
+    visit.chamber = chamber_with(:lead)
+    freeze_after(edit visit, [fast_muon])
+    trace_trail(edit visit, :muon)
+    visit.guess(:muon)
+    expect done(visit) == [:stop_an_alpha, :pierce_the_lead] and score(visit) == (right, right)
+    visit = reloaded(visit)
+  }
+}
+
+test "evidence and a right answer don't add up across a reload, though the trails share an id" {
+  is_named_first = each(false, true)
+  var visit = Visit(1)
+  for is_named in [is_named_first, not is_named_first] {
+    visit.chamber = chamber_with(:lead)
+    freeze_after(edit visit, [fast_muon])
+    trace_trail(edit visit, :muon, floor: if is_named { 57 } else { 180 })
+    if is_named { visit.guess(:muon) }
+    expect traced(visit).trail.id == 1 and done(visit).is_empty()
+    visit = reloaded(visit)
+  }
+
   expect done(visit).is_empty() and score(visit) == (1, 1)
 }

@@ -9,8 +9,8 @@ pub view Guide() {
   <section class="guide" aria-label="Field guide">
     <header>
       <h2>"Field guide"</h2>
-      if lab.card.answers.size > 0 {
-        <span class="score">"{lab.card.right_count()} of {lab.card.answers.size} right"</span>
+      if lab.card.total() > 0 {
+        <span class="score">"{lab.card.right_count()} of {lab.card.total()} right"</span>
       }
     </header>
     <ul>
