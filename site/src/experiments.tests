@@ -1,31 +1,7 @@
 import test_tabs { BrowserTab, css, open_tab }
-import ./kinds { Kind, Millimeters }
-import ./reading { Reading }
-import ./visitor { color, drag, open_chamber, redraw, skip }
+import ./visitor { color, drag, open_chamber, redraw, right_answer, skip }
 
 with test_tabs
-
-fn first_number(words: Str) -> Millimeters {
-  words.words().list().filter_map(word => Millimeters.of(try word.to_int()))[0]
-}
-
-// Holds the notebook's figures up to the guide, with the magnet toward her.
-fn right_answer(tab: BrowserTab) -> Kind {
-  [length, radius, turning, ..] = tab.texts(css(".figures dd")) else panic("there are too few")
-  size = first_number(radius)
-  seen = Reading {
-    length: first_number(length),
-    is_whole: length.ends_with("end to end"),
-    bend: if radius.starts_with("over") { :wider_than(size) } else { :radius(size) },
-    field: 100,
-    curl: reading.Curl.from_name(turning.cut(' ').0),
-  }
-
-  listed = tab.texts(css(".choices button"))
-  [only] = Kind.all.filter(kind => listed.has(kind.title) and seen.fits(kind))
-    else panic("just one listed answer should fit")
-  only
-}
 
 fn plate_line(tab: BrowserTab) -> Text { tab.texts(css(".figures .plate")).join("") }
 
@@ -129,6 +105,11 @@ test "whoever follows the hints and goes by the figures does all four, and is co
 
   expect progress(tab) == "4 of 4" and tab.has_text(css(".celebration"), "You've done all four.")
   expect tab.has_text(css(".toasts"), "That's all four experiments.")
+
+  score = tab.texts(css(".score"))
+  visitor.reload(tab)
+  expect progress(tab) == "4 of 4" and tab.has_text(css(".celebration"), "You've done all four.")
+  expect tab.texts(css(".score")) == score and tab.count(css(".toast")) == 0
 }
 
 // A pair's positron dips under the copper, and comes back up through it 111 mm from the left.

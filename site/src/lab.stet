@@ -1,16 +1,21 @@
 // The page's state. Its rules are in visit.stet.
 import shading { Vec2 }
+import storage
 import widgets/toasts
 import ./experiments { Experiment }
 import ./kinds { Kind }
 import ./portraits { title_of }
+import ./progress
 import ./reading { Field }
 import ./visit { Visit }
 
+live saved = storage.slot("progress", progress.nothing, area: :tab, shows_notice: false)
+
 pub var visit = first_visit()
 
-// A claim in app.stet lets only this make a Visit. Calling it again would wipe the score.
-fn first_visit() -> Visit { Visit(Random.below(1_000_000_000)) }
+// A claim in app.stet lets only this make a Visit. Calling it again would wipe whatever the
+// browser wouldn't save.
+fn first_visit() -> Visit { Visit(Random.below(1_000_000_000), kept: @saved.value) }
 
 // This is counted four times a second, since figures that change on every frame can't be read.
 pub var tally = @visit.chamber.mist.alcohol.tally()
@@ -29,7 +34,15 @@ pub live named = @card.named()
 pub live done = @visit.study.experiments_done()
 pub live are_all_done = @done.size == Experiment.all.size
 
-var announced: List<Experiment> = []
+task save {
+  restart on @card, @done
+
+  earned = @visit.study.progress()
+  if earned != @saved.value { @saved.set(earned) }
+}
+
+// What she did before a reload was announced then.
+var announced = @done
 
 // An answer or a trace may finish an experiment, whichever comes last.
 task announce {

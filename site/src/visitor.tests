@@ -1,5 +1,7 @@
 // Helpers for the page's tests, which take places in the chamber's millimeters.
 import test_tabs { BrowserTab, css, open_blank_tab, wait }
+import ./kinds { Kind, Millimeters }
+import ./reading { Reading }
 
 // In this window a millimeter is two pixels, and the gas begins 28 pixels from each edge.
 pub fn open_chamber() -> BrowserTab {
@@ -10,6 +12,12 @@ pub fn open_chamber() -> BrowserTab {
   tab.set_gpu_drawing(false)
   wait(17ms)
   tab
+}
+
+pub fn reload(tab: BrowserTab) {
+  tab.reload()
+  tab.set_gpu_drawing(false)
+  wait(17ms)
 }
 
 fn pixels(millimeters: F64) -> F64 { millimeters * 2.0 + 28.0 }
@@ -54,4 +62,26 @@ pub fn drag(tab: BrowserTab, places: [(F64, F64)]) {
   }
 
   tab.pointer_up()
+}
+
+fn first_number(words: Str) -> Millimeters {
+  words.words().list().filter_map(word => Millimeters.of(try word.to_int()))[0]
+}
+
+// Holds the notebook's figures up to the guide, with the magnet toward her.
+pub fn right_answer(tab: BrowserTab) -> Kind {
+  [length, radius, turning, ..] = tab.texts(css(".figures dd")) else panic("there are too few")
+  size = first_number(radius)
+  seen = Reading {
+    length: first_number(length),
+    is_whole: length.ends_with("end to end"),
+    bend: if radius.starts_with("over") { :wider_than(size) } else { :radius(size) },
+    field: 100,
+    curl: reading.Curl.from_name(turning.cut(' ').0),
+  }
+
+  listed = tab.texts(css(".choices button"))
+  [only] = Kind.all.filter(kind => listed.has(kind.title) and seen.fits(kind))
+    else panic("just one listed answer should fit")
+  only
 }

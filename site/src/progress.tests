@@ -1,0 +1,147 @@
+import test_tabs { BrowserTab, css, open_tab }
+import ./visitor { brightest, color, drag, open_chamber, redraw, reload, right_answer, skip }
+
+with test_tabs
+
+// All that the panel shows of her progress.
+data Shown { score: Text = "", named: List<Text> = [], count: Text = "0 of 4" }
+
+fn shown(tab: BrowserTab) -> Shown {
+  Shown {
+    score: tab.texts(css(".score")).join(""),
+    named: tab.texts(css(".named strong")),
+    count: tab.texts(css(".experiments .count"))[0],
+  }
+}
+
+fn trace_muon(tab: BrowserTab) { drag(tab, [(131, 3), (180, 160)]) }
+
+fn trace_alpha(tab: BrowserTab) { drag(tab, [(90, 150), (136, 150)]) }
+
+// Returns the kind that she named.
+fn answer_rightly(tab: BrowserTab) -> Text {
+  tab.click("Quiz me")
+  right = right_answer(tab).title
+  tab.click(right)
+  right
+}
+
+fn answer_wrongly(tab: BrowserTab) {
+  tab.click("Quiz me")
+  right = right_answer(tab).title
+  tab.click(tab.texts(css(".choices button")).filter(choice => choice != right)[0])
+}
+
+test "the score, the ticks and the colors outlast a reload" {
+  set_time_limit(8m)
+  tab = open_chamber()
+  tab.click("Freeze")
+  trace_muon(tab)
+  tab.click("Muon")
+  trace_alpha(tab)
+  tab.click("Proton")
+  reload(tab)
+  expect shown(tab) == Shown { score: "1 of 2 right", named: ["Muon"] }
+
+  redraw(tab)
+  (muon, alpha) = (brightest(tab, 139, 24, 38), color(tab, 110, 149))
+  expect muon.g > muon.r + 30 and muon.g > muon.b + 30
+  expect alpha.b >= alpha.g >= alpha.r > 200
+}
+
+test "new answers add to the score, about a shower's muon or the opening's again" {
+  set_time_limit(8m)
+  tab = open_chamber()
+  tab.click("Freeze")
+  trace_muon(tab)
+  tab.click("Muon")
+  trace_alpha(tab)
+  tab.click("Proton")
+  reload(tab)
+
+  skip(tab, 30s)
+  tab.click("Shower")
+  skip(tab, 900ms)
+  tab.click("Freeze")
+  drag(tab, [(212, 4), (246, 88), (288, 178)])
+  tab.click("Muon")
+  for _ in 0..3 {
+    expect shown(tab) == Shown { score: "2 of 3 right", named: ["Muon"] }
+    reload(tab)
+  }
+
+  tab.click("Freeze")
+  trace_muon(tab)
+  tab.click("Muon")
+  expect shown(tab) == Shown { score: "3 of 4 right", named: ["Muon"] }
+}
+
+test "the bench still says what a source gives off" {
+  set_time_limit(8m)
+  tab = open_chamber()
+  tab.click("Freeze")
+  drag(tab, [(280, 146), (256, 155), (236, 148), (223, 125), (232, 104)])
+  tab.click("Positron")
+  reload(tab)
+  expect tab.texts(css("svg text", showing: "gives off"))
+    == ["Americiumgives off what?", "Strontium-90gives off what?", "Sodium-22gives off positrons"]
+}
+
+test "an experiment that a trace finished is kept and isn't announced again, but the chamber is new" {
+  set_time_limit(8m)
+  tab = open_chamber()
+  drag(tab, [(112, 236), (150, 90)])
+  tab.type("Magnet", "100")
+  tab.click("Shower")
+  skip(tab, 900ms)
+  tab.click("Freeze")
+  drag(tab, [(170, 4), (177, 50), (181, 70)])
+  tab.click("Muon")
+  expect shown(tab) == Shown { score: "1 of 1 right", named: ["Muon"] }
+  drag(tab, [(170, 4), (177, 50), (184, 86), (205, 178)])
+  expect tab.count(css(".toast")) == 1 and tab.count(css(".figures, .verdict")) == 2
+
+  reload(tab)
+  expect shown(tab) == Shown { score: "1 of 1 right", named: ["Muon"], count: "1 of 4" }
+  expect tab.texts(css(".experiments .done strong")) == ["Pierce the lead"]
+  expect tab.count(css(".toast, .figures, .verdict")) == 0
+  expect tab.is_visible("Freeze") and tab.is_visible("Magnet 80% toward you")
+
+  // The lead is back on the bench, where its slot would be black.
+  redraw(tab)
+  expect color(tab, 112, 236).r > 60
+}
+
+// This is the text that a tab holds today, which later versions have to read.
+const all_four = """
+  \{"answers":[\{"guess":"alpha","maker":"alpha"},\{"guess":"proton","maker":"muon"},
+  \{"guess":"muon","maker":"muon"},\{"guess":"positron","maker":"positron"}],
+  "done":["stop_an_alpha","pierce_the_lead","andersons_photograph","matter_from_light"]}
+  """
+
+test "all four experiments are celebrated in the panel after a reload, with no notice" {
+  tab = test_tabs.open_blank_tab()
+  tab.store(:tab, "progress", all_four)
+  tab.visit("/")
+  expect shown(tab)
+    == Shown { score: "3 of 4 right", named: ["Positron", "Muon", "Alpha"], count: "4 of 4" }
+  expect tab.count(css(".celebration")) == 1 and tab.count(css(".toast")) == 0
+
+  _ = answer_rightly(tab)
+  expect shown(tab).score == "4 of 5 right" and tab.count(css(".toast")) == 0
+}
+
+test "a new tab starts from nothing, and each tab keeps its own progress" {
+  first = open_tab("/")
+  kind = answer_rightly(first)
+  second = open_tab("/")
+  expect shown(second) == Shown {}
+
+  answer_wrongly(second)
+  for _ in 0..2 {
+    expect shown(first) == Shown { score: "1 of 1 right", named: [kind] }
+    expect shown(second) == Shown { score: "0 of 1 right" }
+    first.reload()
+    second.reload()
+  }
+}
