@@ -34,11 +34,17 @@ pub live named = @card.named()
 pub live done = @visit.study.experiments_done()
 pub live are_all_done = @done.size == Experiment.all.size
 
+var has_warned = false
+
 task save {
   restart on @card, @done
 
   earned = @visit.study.progress()
   if earned != @saved.value { @saved.set(earned) }
+  if @saved.has_failed and not @has_warned {
+    @has_warned = true
+    toasts.show("This browser won't save your progress, so a reload may lose it.", kind: :warning)
+  }
 }
 
 // What she did before a reload was announced then.

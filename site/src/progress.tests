@@ -145,3 +145,76 @@ test "a new tab starts from nothing, and each tab keeps its own progress" {
     second.reload()
   }
 }
+
+// ## When storage fails
+
+fn notices(tab: BrowserTab) -> List<Text> { tab.texts(css(".toast, [role=alert]")) }
+
+test "with storage full she still scores, and is told just once" {
+  set_time_limit(8m)
+  tab = open_chamber()
+  tab.set_storage_full(true)
+  tab.click("Freeze")
+  trace_muon(tab)
+  tab.click("Muon")
+  expect notices(tab) is [only] and only.contains("won't save your progress")
+
+  skip(tab, 10s)
+  trace_alpha(tab)
+  tab.click("Alpha")
+  expect shown(tab) == Shown { score: "2 of 2 right", named: ["Muon", "Alpha"] }
+  expect notices(tab).is_empty()
+}
+
+test "what couldn't be saved lasts while she's in another app, and is saved once there's room" {
+  tab = open_tab("/")
+  _ = answer_rightly(tab)
+  tab.set_storage_full(true)
+  tab.reload()
+  expect shown(tab).score == "1 of 1 right" and notices(tab).is_empty()
+
+  answer_wrongly(tab)
+  tab.hide()
+  tab.show()
+  expect shown(tab).score == "1 of 2 right"
+
+  tab.set_storage_full(false)
+  _ = answer_rightly(tab)
+  tab.reload()
+  expect shown(tab).score == "2 of 3 right"
+}
+
+test "if what was saved can't be read, she starts from nothing, and is saved again from there" {
+  nonsense = each(
+    "",
+    "nonsense",
+    "null",
+    "[]",
+    `{}`,
+    `{"answers":7,"done":["stop_an_alpha"]}`,
+    all_four.replace("proton", "pion"),
+    all_four.first_bytes(80),
+  )
+
+  tab = open_tab("/")
+  answer_wrongly(tab)
+  expect tab.stored_keys(:tab) == ["progress"]
+  tab.store(:tab, "progress", nonsense)
+  expect shown(tab) == Shown { score: "0 of 1 right" }
+  tab.reload()
+  expect shown(tab) == Shown {} and notices(tab).is_empty()
+
+  kind = answer_rightly(tab)
+  for _ in 0..2 {
+    expect shown(tab) == Shown { score: "1 of 1 right", named: [kind] }
+    tab.reload()
+  }
+}
+
+test "an experiment that was saved four times is still only one" {
+  tab = test_tabs.open_blank_tab()
+  repeated = List.filled(4, `"stop_an_alpha"`).join(",")
+  tab.store(:tab, "progress", `{"answers":[],"done":[` + repeated + "]}")
+  tab.visit("/")
+  expect shown(tab).count == "1 of 4" and tab.count(css(".celebration")) == 0
+}
