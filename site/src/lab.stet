@@ -9,7 +9,7 @@ import ./progress
 import ./reading { Field }
 import ./visit { Visit }
 
-live saved = storage.slot("progress", progress.nothing, area: :tab, shows_notice: false)
+live saved = storage.slot("progress", progress.nothing, area: :tab, shows_notice: false, on.outside_change: catch_up())
 
 pub var visit = first_visit()
 
@@ -49,6 +49,22 @@ task save {
 
 // What she did before a reload was announced then.
 var announced = @done
+
+// Back can bring out a page that the browser had put away, after she has earned more on a later one
+// in the same tab. It then opens as a reload would, or its next save would wipe that out.
+fn catch_up() {
+  if @saved.found is none { return }
+  @visit = first_visit()
+  @announced = @done
+}
+
+// The slot also looks by itself when Back brings the page out, but no test can make that happen.
+task look_on_return {
+  loop {
+    await Window.wait_for(["visibilitychange"])
+    @saved.read_again()
+  }
+}
 
 // An answer or a trace may finish an experiment, whichever comes last.
 task announce {

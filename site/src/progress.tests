@@ -176,7 +176,7 @@ test "what couldn't be saved lasts while she's in another app, and is saved once
   answer_wrongly(tab)
   tab.hide()
   tab.show()
-  expect shown(tab).score == "1 of 2 right"
+  expect shown(tab).score == "1 of 2 right" and tab.is_visible("Resume")
 
   tab.set_storage_full(false)
   _ = answer_rightly(tab)
@@ -185,6 +185,7 @@ test "what couldn't be saved lasts while she's in another app, and is saved once
 }
 
 test "if what was saved can't be read, she starts from nothing, and is saved again from there" {
+  set_time_limit(3m)
   nonsense = each(
     "",
     "nonsense",
@@ -200,6 +201,8 @@ test "if what was saved can't be read, she starts from nothing, and is saved aga
   answer_wrongly(tab)
   expect tab.stored_keys(:tab) == ["progress"]
   tab.store(:tab, "progress", nonsense)
+  tab.hide()
+  tab.show()
   expect shown(tab) == Shown { score: "0 of 1 right" }
   tab.reload()
   expect shown(tab) == Shown {} and notices(tab).is_empty()
@@ -217,4 +220,28 @@ test "an experiment that was saved four times is still only one" {
   tab.store(:tab, "progress", `{"answers":[],"done":[` + repeated + "]}")
   tab.visit("/")
   expect shown(tab).count == "1 of 4" and tab.count(css(".celebration")) == 0
+}
+
+test "coming back from another app leaves her frozen frame as it was" {
+  tab = open_tab("/")
+  answer_wrongly(tab)
+  before = tab.texts(css(".notebook"))
+  tab.hide()
+  tab.show()
+  expect tab.texts(css(".notebook")) == before and tab.is_visible("Resume")
+}
+
+// Back can bring out a page that the browser had put away, while a later one in the same tab saved.
+test "a page that was put away catches up with its tab, so a reload still changes nothing" {
+  tab = open_tab("/")
+  answer_wrongly(tab)
+  tab.hide()
+  tab.store(:tab, "progress", all_four, is_heard: false)
+  tab.show()
+  expect shown(tab).score == "3 of 4 right" and shown(tab).count == "4 of 4"
+  expect notices(tab).is_empty()
+
+  answer_wrongly(tab)
+  tab.reload()
+  expect shown(tab).score == "3 of 5 right" and shown(tab).count == "4 of 4"
 }
