@@ -44,6 +44,32 @@ test "four experiments are listed, each with a hint, under a count" {
   expect progress(tab) == "0 of 4" and ticked(tab).is_empty()
 }
 
+fn is_in_view(tab: BrowserTab, target: Str, height: Int) -> Bool {
+  tab.bounding_boxes(target).all(box => box.y >= 0 and box.y + box.height <= F64(height))
+}
+
+test "the opening list's last line brings the experiments into view, and the chamber runs on" {
+  set_time_limit(8m)
+  (line, items) = ("Try the four experiments.", css(".experiments li"))
+  for (width, height) in [(1354, 786), (390, 800)] {
+    tab = open_chamber()
+    tab.resize(width, height)
+    for key in [none, some("enter"), some("space")] {
+      tab.focus("Freeze")
+      expect is_in_view(tab, line, height) and not is_in_view(tab, items, height)
+      if key is some(name) { tab.press_in(line, name) } else { tab.click(line) }
+      amounts = tab.texts(css(".ledger dd"))
+      skip(tab, 300ms)
+      expect tab.count(items) == 4 and is_in_view(tab, items, height)
+      expect tab.is_focused(css(".experiments")) and tab.texts(css(".ledger dd")) != amounts
+    }
+
+    tab.press("f")
+    expect tab.is_visible("Trace a trail")
+    tab.close()
+  }
+}
+
 test "piercing the lead takes a right answer, is announced once, and stays ticked" {
   set_time_limit(8m)
   tab = after_shower_on(236, 90)

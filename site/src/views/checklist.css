@@ -1,3 +1,4 @@
+.experiments { scroll-margin: 1rem; }
 header { display: flex; align-items: baseline; justify-content: space-between; }
 ul { display: grid; gap: 0.5rem; margin: 0.5rem 0 0; padding: 0; }
 li { display: flex; gap: 0.6rem; margin: 0; line-height: 1.3; }

@@ -5,8 +5,14 @@ import ../experiments { Experiment }
 import ../lab
 import ../portraits { hint_for, title_of }
 
+// The focus goes too, so that a screen reader follows.
+pub fn bring_into_view() {
+  Window.scroll_into_view("experiments")
+  Window.focus("experiments")
+}
+
 pub view Checklist() {
-  <section class="experiments" aria-label="Experiments">
+  <section id="experiments" class="experiments" aria-label="Experiments" tabindex="-1">
     <header>
       <h2>"Experiments"</h2>
       <span class="count">"{lab.done.size} of {Experiment.all.size}"</span>

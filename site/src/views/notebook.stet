@@ -1,6 +1,7 @@
 // What to do next, and what has been measured.
 import ../lab
 import ../photo { Measurement }
+import ./checklist
 import ./question { Quiz }
 import ./wording
 
@@ -22,6 +23,11 @@ pub view Notebook() {
         <li>"Drag in a plate or a source from the bench. A plate turns by its rings."</li>
         <li>"Press on the glass to use up the vapor."</li>
         <li>"Freeze a frame with " <kbd>"F"</kbd> ", and trace a trail."</li>
+        <li>
+          <button class="link" on.click={checklist.bring_into_view()}>
+            "Try the four experiments."
+          </button>
+        </li>
       </ul>
     }
   </section>
