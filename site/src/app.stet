@@ -31,6 +31,9 @@ claim never uses Scorecard.record except [Visit.guess]
 claim never uses Visit.guess except [question.Choices]
 claim never uses Visit.new except [lab.first_visit]
 
+// Nothing is saved but her progress, which goes in the tab's own slot.
+claim never uses Storage.set except [lab.save]
+
 const tick_ms = 1000.0 / F64(ticks_per_second)
 
 var screen: HTMLCanvasElement? = none

@@ -9,7 +9,13 @@ import ./progress
 import ./reading { Field }
 import ./visit { Visit }
 
-live saved = storage.slot("progress", progress.nothing, area: :tab, shows_notice: false, on.outside_change: catch_up())
+live saved = storage.slot(
+  "progress",
+  progress.nothing,
+  area: :tab,
+  shows_notice: false,
+  on.outside_change: catch_up(),
+)
 
 pub var visit = first_visit()
 

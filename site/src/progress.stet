@@ -9,3 +9,7 @@ pub data Progress { answers: List<Answer>, done: List<Experiment> }
 pub Progress is Json
 
 pub const nothing = Progress { answers: [], done: [] }
+
+pub proof fn reads_back(earned: Progress) {
+  claim if json.encode(earned) returns text { json.spells(text, earned) }
+}

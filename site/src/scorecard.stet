@@ -19,13 +19,18 @@ pub fn Scorecard.record(edit self, trail: u32, answer: Answer) {
   claim every id, earlier in old @answers { @answers.get(id) == earlier }
   claim if not (old @answers).has(trail) { @answers.get(trail) == answer }
   claim @answers.size == old @answers.size + if (old @answers).has(trail) { 0 } else { 1 }
+  claim identical(@carried, old @carried)
 
   if not @answers.has(trail) { @answers[trail] = answer }
 }
 
 pub fn Scorecard.all(self) -> List<Answer> { @carried + @answers.values() }
 
-pub fn Scorecard.total(self) -> Int { @carried.size + @answers.size }
+pub fn Scorecard.total(self) -> Int {
+  claim result == @all().size
+
+  @carried.size + @answers.size
+}
 
 pub fn Scorecard.right_count(self) -> Int { @all().count(answer => answer.is_right()) }
 

@@ -24,6 +24,7 @@ pub type Study {
   claim if @measured is some(found) { @frame is some(spines) and found.is_from(spines) }
   claim every pub method except [freeze, thaw] { identical(@frame, old @frame) }
   claim every pub method except [guess] { identical(@card, old @card) }
+  claim every pub method { identical(@carried, old @carried) }
   // Whatever a finished trace shows is kept as evidence, and nothing else is.
   claim if @pen is none and @measured is some(found) {
     every experiment: Experiment {
@@ -134,6 +135,7 @@ pub spec fn Study.has_scored(self, guess: Kind, earlier: Study) -> Bool {
       and asked.choices().has(guess) {
     @card.answers.get(found.trail.id) == Answer { guess, maker: found.trail.particle.kind }
       and @card.answers.size == earlier.card.answers.size + 1
+      and identical(@card.carried, earlier.card.carried)
       and every id, answer in earlier.card.answers { @card.answers.get(id) == answer }
   } else {
     identical(self, earlier)

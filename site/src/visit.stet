@@ -52,7 +52,26 @@ pub type Visit {
   }
 
 pub fn Visit.new(seed: Int, kept: Progress = progress.nothing) -> Visit {
+  // She has just what was kept, and no trail of the new chamber counts as answered.
+  claim result.study.card.all() == kept.answers and result.study.card.answers.is_empty()
+  claim every experiment: Experiment {
+    result.study.has_done(experiment) == kept.done.has(experiment)
+  }
+
   Visit { chamber: Chamber.opening(seed), study: Study(kept) }
+}
+
+pub proof fn reload_changes_no_progress(was: Study, seed: Int) {
+  claim if was.progress() returns kept and Visit(seed, kept: kept) returns now {
+    now.study.card.right_count() == was.card.right_count()
+      and now.study.card.total() == was.card.total()
+      and (every kind: Kind {
+        now.study.card.named().has(kind) == was.card.named().has(kind)
+      })
+      and every experiment: Experiment {
+        now.study.has_done(experiment) == was.has_done(experiment)
+      }
+  }
 }
 
 pub fn Visit.tick(edit self) {
