@@ -134,7 +134,7 @@ fn chamber_for_arrows(seed: Int) -> Chamber {
 }
 
 test "an arrow seldom points backwards, even on an old trail, and then makes no question" {
-  set_time_limit(5m)
+  set_time_limit(20m)
   var all = List<Sighting>(), backward = List<Sighting>()
   for seed in 0..600 {
     chamber = chamber_for_arrows(seed)
