@@ -37,7 +37,9 @@ pub fn Scorecard.right_count(self) -> Int { @all().count(answer => answer.is_rig
 // The kinds that she has named correctly at least once.
 pub fn Scorecard.named(self) -> List<Kind> {
   claim every kind: Kind {
-    result.has(kind) == any answer in @all() { answer.guess == kind and answer.maker == kind }
+    result.has(kind)
+      == ((any answer in @carried { answer.guess == kind and answer.maker == kind })
+        or any _, answer in @answers { answer.guess == kind and answer.maker == kind })
   }
 
   given = @all()
