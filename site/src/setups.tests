@@ -1,6 +1,7 @@
 // Chambers as a visitor might leave them, for the tests that need real trails.
+import math { pi }
 import random { Rng }
-import shading { Vec2, vec2 }
+import shading { Vec2, direction, vec2 }
 import ./bench { Metal, Tool }
 import ./chamber { Chamber }
 import ./dice { any_direction, between }
@@ -36,7 +37,7 @@ pub fn drawn_chamber(seed: Int) -> Chamber {
   chamber
 }
 
-// ## One plate, level in the middle of the box
+// ## One plate, which is level in the middle of the box unless it's said otherwise
 
 pub const middle = vec2(150, 90)
 pub const fast_muon = Particle { kind: :muon, at: vec2(150, 0), heading: vec2(0, 1), range: 9000 }
@@ -59,6 +60,13 @@ pub fn chamber_with(metal: Metal, seed: Int = 1) -> Chamber {
   chamber
 }
 
+// Its middle is `depth` under the middle of the lid, and it's tilted by so many degrees.
+pub fn chamber_under_lid(metal: Metal, depth: F32, tilt: F32 = 0, seed: Int = 1) -> Chamber {
+  var chamber = Chamber(seed)
+  lay(edit chamber, :plate(metal), vec2(150, depth), heading: direction(tilt * pi / 180))
+  chamber
+}
+
 // Lets these particles in, and waits for a second.
 pub fn send(edit chamber: Chamber, particles: [Particle]) {
   for particle in particles { chamber.admit(particle) }
@@ -66,7 +74,7 @@ pub fn send(edit chamber: Chamber, particles: [Particle]) {
 }
 
 // The first electron and positron that a gamma ray makes in a plate, for this seed.
-fn pair_from_plate(chamber: Chamber, seed: Int) -> List<Particle> {
+pub fn pair_from_plate(chamber: Chamber, seed: Int) -> List<Particle> {
   var rng = random.new(seed)
   loop {
     made = rays.from_sky(edit rng, chamber.bench)

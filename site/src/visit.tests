@@ -1,7 +1,9 @@
 import shading { vec2 }
 import ./bench { Bench }
 import ./particle { Particle }
-import ./setups { chamber_with, falling_alpha, falling_electron, fast_muon, middle, send }
+import ./setups {
+  chamber_under_lid, chamber_with, falling_alpha, falling_electron, fast_muon, middle, send,
+}
 import ./views/wording
 
 fn stroke(edit visit: Visit, from: Vec2, to: Vec2) {
@@ -246,6 +248,53 @@ test "an electron that the lead stopped has the same Plate line, and ticks nothi
   visit.guess(:electron)
   expect plate_line(visit) == "Ends at lead" and verdict(visit) == ["The lead stopped it."]
   expect done(visit).is_empty() and score(visit) == (1, 1)
+}
+
+// ## Where it came from
+
+test "a muon from the sky has no Plate line at lead that reaches the lid, and goes through lower lead" {
+  for (depth, line) in [(2, ""), (30, "Through lead")] {
+    var visit = frozen_after(chamber_under_lid(:lead, F32(depth)), [fast_muon])
+    trace_trail(edit visit, :muon)
+    expect visit.study.question() is not none and plate_line(visit) == line
+
+    visit.guess(:muon)
+    expect verdict(visit).is_empty()
+  }
+}
+
+test "in 100 showers on lead that reaches the lid, nothing from the sky is said to begin in it" {
+  set_time_limit(5m)
+  (depth, tilt) = each((2, 0), (10, 17), (40, 90))
+  var traced_from_lead = 0
+  for seed in 0..100 {
+    var chamber = chamber_under_lid(:lead, F32(depth), tilt: F32(tilt), seed: seed)
+    chamber.call_shower()
+    from_sky = chamber.trails.filter(trail => trail.particle.at.y == 0)
+    expect from_sky.size == 15
+
+    send(edit chamber, [])
+    for spine in photo.spines_in(chamber) {
+      entering = from_sky.first_where(trail => trail.id == spine.trail.id) else continue
+      found = spine.measure_all() else continue
+      expect found.clues.began_in is none and found.clues.made_in is none
+      if chamber.bench.metal_at(entering.particle.at) == :lead { traced_from_lead += 1 }
+    }
+  }
+
+  expect traced_from_lead >= 15
+}
+
+test "a pair that's made in lead at the lid is still matter from light" {
+  chamber = chamber_under_lid(:lead, 2)
+  var visit = frozen_after(chamber, setups.pair_from_plate(chamber, 748))
+  kind = each(Kind.electron, Kind.positron)
+  trace_trail(edit visit, kind)
+  expect plate_line(visit) == "Ends at lead"
+
+  visit.guess(kind)
+  expect verdict(visit).first() == "A gamma ray made it in the lead."
+  expect done(visit) == [:matter_from_light]
 }
 
 // ## Carrying on
