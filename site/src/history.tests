@@ -1,10 +1,12 @@
 import random { Rng }
 import shading { vec2 }
+import ./arrivals
 import ./bench { Metal }
 import ./chamber { Chamber }
 import ./dice { any_direction, between, scatter }
 import ./gas
 import ./kinds { Kind }
+import ./rays
 import ./setups
 import ./trail { Trail }
 
@@ -56,6 +58,56 @@ test "a plate that's moved or dropped while the particle is in it isn't passed t
   setups.lay(edit chamber, :plate(:lead), vec2(151, 90))
   for _ in 0..10 { chamber.settle() }
   expect chamber.trails[0].history.passages.is_empty()
+}
+
+// ## Where it began
+
+// Each way that a particle can turn up, and whether it then came in from the sky. That goes by what
+// sent it, and not by where it is.
+fn newcomers(edit rng: Rng, chamber: Chamber) -> List<(Particle, Bool)> {
+  var all = List<(Particle, Bool)>()
+  for kind in Kind.all {
+    all.push((arrivals.stray(edit rng, kind, 80), kind == :muon))
+  }
+
+  for _ in 0..60 {
+    for emitted in arrivals.from_sources(edit rng, chamber.bench) { all.push((emitted, false)) }
+  }
+
+  // A gamma ray's two start from one spot.
+  shower = rays.shower(edit rng, chamber.bench)
+  for one in shower {
+    all.push((one, shower.count(other => other.at == one.at) == 1))
+  }
+
+  // A muon knocks out an electron, as little as one stride under the lid.
+  var spent = arrivals.stray(edit rng, :muon, 80)
+  for _ in 0..=rng.below(8) { spent.advance(edit rng) }
+  spent.range = 0
+  all.push((spent.offspring(edit rng) else panic("it should decay"), false))
+  all
+}
+
+test "wherever the plates lie, a particle began in the top one that it started in, unless it's from the sky" {
+  var rng = random.new(each(0..10)), entered_by_plate = 0, began = 0
+  for seed in 0..10 {
+    empty = setups.drawn_setup(seed)
+    for (particle, is_from_sky) in newcomers(edit rng, empty) {
+      var chamber = copy empty
+      for metal in Metal.all {
+        at = particle.at + scatter(edit rng) * 3
+        setups.lay(edit chamber, :plate(metal), at, heading: any_direction(edit rng))
+      }
+
+      chamber.admit(particle)
+      (around, recorded) = (chamber.bench.metal_at(particle.at), chamber.trails[0].history.began_in)
+      expect recorded?.metal == if is_from_sky { none } else { around }
+      if is_from_sky and around is not none { entered_by_plate += 1 }
+      if recorded is not none { began += 1 }
+    }
+  }
+
+  expect entered_by_plate >= 50 and began >= 50
 }
 
 // ## A slow model, which looks at the whole path at once
