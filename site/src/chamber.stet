@@ -41,7 +41,7 @@ pub fn Chamber.admit(edit self, particle: Particle) {
     id: @last_trail_id,
     particle: Particle { ..particle, field: @field },
     born: @mist.now,
-    history: History { began_in: @bench.plate_at(particle.at) },
+    history: History(particle, @bench),
   })
 }
 

@@ -17,6 +17,12 @@ pub data History {
   stopped_in: Plate? = none,
 }
 
+// Takes the particle as it first appears. One that's at the lid has come in from above, so it
+// didn't begin in a plate that reaches there.
+pub fn History.new(particle: Particle, bench: Bench) -> History {
+  History { began_in: if particle.at.y > 0 { bench.plate_at(particle.at) } else { none } }
+}
+
 // Takes the particle as it is after a stride, when it has gone `along` millimeters.
 pub fn History.note_stride(edit self, from: Vec2, particle: Particle, along: F32, bench: Bench) {
   // The stride that uses up its range may end beyond a thin plate, but leaves no trail there.
