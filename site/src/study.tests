@@ -65,6 +65,27 @@ test "a wrong answer is explained, and can't be taken back by tracing again" {
   expect tab.is_visible("0 of 1 right")
 }
 
+// A second after the page opens, a stray proton starts 239 mm from the left and 49 mm down.
+test "a proton's verdict has one origin, whether that's a plate or the vapor" {
+  set_time_limit(3m)
+  tab = open_chamber()
+  drag(tab, [(112, 208), (239, 49.3)])
+  skip(tab, 1500ms)
+  tab.click("Freeze")
+  drag(tab, [(238, 46), (231, 25), (225, 2)])
+  expect tab.texts(css(".figures .plate")) == ["Ends at aluminum"]
+  tab.click("Proton")
+  expect tab.texts(css(".quiz p")) == [
+    "It began in the aluminum.",
+    "It's the nucleus of a hydrogen atom, knocked loose by an unseen neutron.",
+  ]
+
+  drag(tab, [(170, 62), (200, 43), (220, 34)])
+  tab.click("Proton")
+  expect tab.texts(css(".quiz p"))
+    == ["It's the nucleus of a hydrogen atom, knocked out of the vapor by an unseen neutron."]
+}
+
 test "a scrap of trail gets no question" {
   set_time_limit(3m)
   tab = open_frozen()

@@ -1,6 +1,7 @@
 import shading { vec2 }
 import ./bench { Bench }
 import ./particle { Particle }
+import ./portraits
 import ./setups {
   chamber_under_lid, chamber_with, falling_alpha, falling_electron, fast_muon, middle, send,
 }
@@ -295,6 +296,24 @@ test "a pair that's made in lead at the lid is still matter from light" {
   visit.guess(kind)
   expect verdict(visit).first() == "A gamma ray made it in the lead."
   expect done(visit) == [:matter_from_light]
+}
+
+const falling_proton = Particle {
+  kind: :proton,
+  at: vec2(150, 60),
+  heading: vec2(0, 1),
+  range: 110,
+}
+
+fn story(visit: Visit) -> Str { portraits.story_of(traced(visit).trail.particle.kind) }
+
+test "a proton that began in the aluminum is said to, and didn't come out of the vapor" {
+  var visit = frozen_after(chamber_under_lid(:aluminum, 60), [falling_proton])
+  trace_trail(edit visit, :proton)
+  expect plate_line(visit) == "Ends at aluminum"
+
+  visit.guess(:proton)
+  expect verdict(visit) == ["It began in the aluminum."] and not story(visit).contains("vapor")
 }
 
 // ## Carrying on
