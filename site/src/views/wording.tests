@@ -1,7 +1,15 @@
+import random
+import shading { vec2 }
+import ../arrivals
 import ../bench { Metal }
+import ../chamber { Chamber }
 import ../clues { Crossing }
+import ../dice { scatter }
+import ../photo
+import ../portraits { story_of }
 import ../quiz
 import ../reading { Bend, Curl }
+import ../setups { lay, send }
 
 const spiral = Reading {
   length: 300,
@@ -170,4 +178,42 @@ test "a wrong guess hears of a plate that would have stopped it" {
     == if metal == :aluminum { [] } else { ["The {metal.name} would have stopped a proton."] }
   expect said_after([metal], each(:electron, :positron, :muon)).is_empty()
   expect said_after([:lead, :aluminum], :proton) == ["The lead would have stopped a proton."]
+}
+
+// Each origin that these words give.
+fn origins_in(words: Str) -> List<Text> {
+  var origins = Metal.all
+    .filter(metal => words.contains("in the {metal.name}") or words.contains("of the {metal.name}"))
+    .map(metal => Text(metal.name))
+  if words.contains("vapor") { origins.push("vapor") }
+  if words.contains("roof") { origins.push("sky") }
+  origins
+}
+
+test "whatever part of a stray is traced, and though its plate has moved, a verdict has no false origin" {
+  set_time_limit(2m)
+  (kind, metal) = (each(Kind.all), each(Metal.all))
+  var rng = random.new(Int(kind) * 3 + Int(metal)), read_from_plate = 0
+  for seed in 0..20 {
+    var chamber = Chamber(seed)
+    stray = arrivals.stray(edit rng, kind, 80)
+    (at, heading) = (stray.at + scatter(edit rng) * metal.thickness / 2, stray.heading)
+    lay(edit chamber, :plate(metal), at, heading: vec2(-heading.y, heading.x))
+    around = chamber.bench.metal_at(stray.at)
+    origin: Str = if kind == :muon { "sky" } else { around?.name else "vapor" }
+
+    send(edit chamber, [stray])
+    if rng.chance(0.3) { lay(edit chamber, :plate(metal), at + 1) }
+    spine = photo.spines_in(chamber)[0]
+    for first in [0, 3] {
+      found = spine.measure(first, spine.knots.size - 1) else continue
+      told = plate_story(found.clues, Answer { guess: kind, maker: kind })
+      words = "{told.join(" ")} {story_of(kind)}"
+      expect origins_in(words).all(given => given == origin)
+      if kind == :proton and around is none { expect origins_in(words) == ["vapor"] }
+      if around is not none { read_from_plate += 1 }
+    }
+  }
+
+  expect read_from_plate > 0
 }
