@@ -3,6 +3,7 @@
 import shading { Rgb, rgb }
 import ./experiments { Experiment }
 import ./kinds { Kind }
+import ./trail { Trail }
 
 // style.css has the same colors, for text.
 pub table color_of(kind: Kind) -> Rgb {
@@ -27,12 +28,19 @@ pub table remark_on(kind: Kind) -> Str? {
   else  => none
 }
 
-pub table story_of(kind: Kind) -> Str {
-  :electron => "It's so light that the magnet winds it up, and every atom nudges it."
-  :positron => "It's antimatter. Carl Anderson found it in 1932, with a cloud chamber and a lead plate."
-  :muon     => "A cosmic ray made it high in the air, and it came straight through the roof."
-  :proton   => "It's the nucleus of a hydrogen atom, knocked out of the vapor by an unseen neutron."
-  :alpha    => "It's a helium nucleus, so heavy and slow that a few centimeters of air stop it."
+// This goes by where the particle really began, so it's true whatever the trace shows. It names no
+// plate, since only the Plate line's sentences do that.
+pub fn story_of(trail: Trail) -> Str {
+  story(trail.particle.kind, trail.history.began_in is not none)
+}
+
+table story(kind: Kind, began_in_plate: Bool) -> Str {
+  :electron | _     => "It's so light that the magnet winds it up, and every atom nudges it."
+  :positron | _     => "It's antimatter. Carl Anderson found it in 1932, with a cloud chamber and a lead plate."
+  :muon     | _     => "A cosmic ray made it high in the air, and it came straight through the roof."
+  :proton   | false => "It's the nucleus of a hydrogen atom, knocked out of the vapor by an unseen neutron."
+  :proton   | true  => "It's the nucleus of a hydrogen atom, knocked loose by an unseen neutron."
+  :alpha    | _     => "It's a helium nucleus, so heavy and slow that a few centimeters of air stop it."
 }
 
 pub table title_of(experiment: Experiment) -> Str {

@@ -305,15 +305,14 @@ const falling_proton = Particle {
   range: 110,
 }
 
-fn story(visit: Visit) -> Str { portraits.story_of(traced(visit).trail.particle.kind) }
-
 test "a proton that began in the aluminum is said to, and didn't come out of the vapor" {
   var visit = frozen_after(chamber_under_lid(:aluminum, 60), [falling_proton])
   trace_trail(edit visit, :proton)
   expect plate_line(visit) == "Ends at aluminum"
 
   visit.guess(:proton)
-  expect verdict(visit) == ["It began in the aluminum."] and not story(visit).contains("vapor")
+  expect verdict(visit) == ["It began in the aluminum."]
+  expect not portraits.story_of(traced(visit).trail).contains("vapor")
 }
 
 // ## Carrying on

@@ -10,7 +10,7 @@ pub view Notebook() {
     if lab.measured is some(measurement) {
       <Figures measurement={measurement}/>
       if lab.pen is none {
-        <Quiz reading={measurement.reading} clues={measurement.clues}/>
+        <Quiz measurement={measurement}/>
       }
     } else if lab.is_frozen {
       <h2>"Trace a trail"</h2>

@@ -1,21 +1,20 @@
 // The question about a traced trail, and then its answer.
-import ../clues { Clues }
 import ../lab
+import ../photo { Measurement }
 import ../portraits { story_of }
 import ../quiz { Question }
-import ../reading { Reading }
 import ../scorecard { Answer }
 import ./wording
 
-pub view Quiz(reading: Reading, clues: Clues) {
+pub view Quiz(measurement: Measurement) {
   <div class="quiz" aria-live="polite" tabindex="-1">
     if lab.answer is some(answer) {
-      <Verdict answer={answer} reading={reading} clues={clues}/>
+      <Verdict answer={answer} measurement={measurement}/>
     } else if lab.question is some(question) {
       <Choices question={question}/>
     } else {
       <h2>"Not enough to go on"</h2>
-      <p>{wording.advice(reading)}</p>
+      <p>{wording.advice(measurement.reading)}</p>
     }
   </div>
 }
@@ -29,15 +28,15 @@ view Choices(question: Question) {
   </div>
 }
 
-view Verdict(answer: Answer, reading: Reading, clues: Clues) {
-  (maker, told) = (answer.maker, wording.plate_story(clues, answer))
+view Verdict(answer: Answer, measurement: Measurement) {
+  (maker, told) = (answer.maker, wording.plate_story(measurement.clues, answer))
 
   <h2 class="verdict kind-{maker.name}">
     "{if answer.is_right() { "Yes," } else { "No, it was" }} {wording.one(maker)}"
   </h2>
-  if not answer.is_right() and reading.objection_to(answer.guess) is some(objection) {
+  if not answer.is_right() and measurement.reading.objection_to(answer.guess) is some(objection) {
     <p class="objection">{wording.objection(objection, answer.guess)}</p>
   }
   if not told.is_empty() { <p class="plate-story">{told.join(" ")}</p> }
-  <p>{story_of(maker)}</p>
+  <p>{story_of(measurement.trail)}</p>
 }

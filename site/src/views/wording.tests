@@ -194,11 +194,13 @@ test "whatever part of a stray is traced, and though its plate has moved, a verd
   set_time_limit(2m)
   (kind, metal) = (each(Kind.all), each(Metal.all))
   var rng = random.new(Int(kind) * 3 + Int(metal)), read_from_plate = 0
-  for seed in 0..20 {
+  for seed in 0..40 {
     var chamber = Chamber(seed)
     stray = arrivals.stray(edit rng, kind, 80)
-    (at, heading) = (stray.at + scatter(edit rng) * metal.thickness / 2, stray.heading)
-    lay(edit chamber, :plate(metal), at, heading: vec2(-heading.y, heading.x))
+
+    // It starts just inside a face or just outside, since an alpha that's deep in lead stays there.
+    at = stray.at - stray.heading * metal.thickness / 2 + scatter(edit rng) * 0.4
+    lay(edit chamber, :plate(metal), at, heading: vec2(-stray.heading.y, stray.heading.x))
     around = chamber.bench.metal_at(stray.at)
     origin: Str = if kind == :muon { "sky" } else { around?.name else "vapor" }
 
@@ -208,7 +210,7 @@ test "whatever part of a stray is traced, and though its plate has moved, a verd
     for first in [0, 3] {
       found = spine.measure(first, spine.knots.size - 1) else continue
       told = plate_story(found.clues, Answer { guess: kind, maker: kind })
-      words = "{told.join(" ")} {story_of(kind)}"
+      words = "{told.join(" ")} {story_of(found.trail)}"
       expect origins_in(words).all(given => given == origin)
       if kind == :proton and around is none { expect origins_in(words) == ["vapor"] }
       if around is not none { read_from_plate += 1 }
