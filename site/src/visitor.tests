@@ -64,6 +64,14 @@ pub fn drag(tab: BrowserTab, places: [(F64, F64)]) {
   tab.pointer_up()
 }
 
+pub fn touch(tab: BrowserTab, finger: Int, x: F64, y: F64) {
+  tab.finger_down(css("canvas"), pixels(x), pixels(y), finger: finger)
+}
+
+pub fn slide(tab: BrowserTab, finger: Int, x: F64, y: F64) {
+  tab.finger_move(css("canvas"), pixels(x), pixels(y), finger: finger)
+}
+
 fn first_number(words: Str) -> Millimeters {
   words.words().list().filter_map(word => Millimeters.of(try word.to_int()))[0]
 }
