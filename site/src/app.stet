@@ -39,9 +39,6 @@ const tick_ms = 1000.0 / F64(ticks_per_second)
 var screen: HTMLCanvasElement? = none
 var has_gpu: Bool? = none
 
-// The pointer that was pressed last, while it's down.
-var pointer_id: Int? = none
-
 // A browser may take its GPU away, as after a long sleep, and then have none for a while.
 task find_gpu {
   loop {
@@ -102,20 +99,6 @@ fn place_of(event: PointerEvent) -> Vec2 {
   camera.top_left + vec2(F32(event.x), F32(event.y)) / picture * camera.size
 }
 
-fn is_heeded(event: PointerEvent) -> Bool { @pointer_id is none or @pointer_id == event.id }
-
-fn press(event: PointerEvent) {
-  if event.button != 0 { return }
-  @pointer_id = event.id
-  lab.press(place_of(event))
-}
-
-fn release(event: PointerEvent) {
-  if not is_heeded(event) { return }
-  @pointer_id = none
-  lab.release()
-}
-
 view Page() {
   <main class="dark" on.keydown={controls.press_key(event)}>
     <div class="stage">
@@ -125,10 +108,10 @@ view Page() {
         class.frozen={lab.is_frozen}
         class.grab={lab.can_grab}
         on.mount={@screen = element}
-        on.pointerdown={press(event)}
-        on.pointermove={if is_heeded(event) { lab.move(place_of(event)) }}
-        on.pointerup={release(event)}
-        on.pointercancel={release(event)}
+        on.pointerdown={if event.button == 0 { lab.press(event.id, place_of(event)) }}
+        on.pointermove={lab.move(event.id, place_of(event))}
+        on.pointerup={lab.release(event.id)}
+        on.pointercancel={lab.release(event.id)}
       ></canvas>
       if @has_gpu == true { <Labels/> }
       if @has_gpu == false {

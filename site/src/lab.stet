@@ -115,10 +115,10 @@ pub action call_shower() {
   await sleep(3s)
 }
 
-pub fn press(at: Vec2) { @visit.press(at) }
+pub fn press(pointer: Int, at: Vec2) { @visit.press(pointer, at) }
 
-pub fn move(to: Vec2) {
-  if @visit.is_holding() { @visit.move(to) } else { @can_grab = @visit.can_grab_at(to) }
+pub fn move(pointer: Int, to: Vec2) {
+  if @visit.is_holding() { @visit.move(pointer, to) } else { @can_grab = @visit.can_grab_at(to) }
 }
 
-pub fn release() { @visit.release() }
+pub fn release(pointer: Int) { @visit.release(pointer) }

@@ -15,10 +15,12 @@ import ./study { Study }
 // What the pointer has hold of.
 type Grip = knob | piece(Tool, Hold) | pen | glass(Vec2)
 
+// `holder` is the id of the pointer whose press was last heeded, and any `grip` is that one's.
 pub type Visit {
   pub readonly chamber: Chamber,
   pub readonly study: Study = Study(progress.nothing),
   grip: Grip? = none,
+  holder: Int = 0,
 }
   // The frame that she measures is the chamber that she sees, and she can hold only the pen over
   // it.
@@ -33,6 +35,8 @@ pub type Visit {
   claim every pub method except [toggle_freeze, set_field, call_shower, press] {
     if old @study.is_frozen() { @study.is_frozen() }
   }
+  // A pointer can only take over by pressing.
+  claim every pub method except [press] { @holder == old @holder }
   // Only a guess changes the score.
   claim every pub method except [guess] { identical(@study.card, old @study.card) }
   claim every pub method { @study.has_only_gathered(old @study) }
@@ -94,7 +98,7 @@ pub fn Visit.call_shower(edit self) {
 pub fn Visit.toggle_freeze(edit self) {
   claim @study.is_frozen() != old @study.is_frozen()
 
-  @release()
+  @release(@holder)
   if @study.is_frozen() { @study.thaw() } else { @study.freeze(@chamber) }
 }
 
@@ -132,10 +136,18 @@ pub fn Visit.is_holding(self) -> Bool { @grip is not none }
 
 pub fn Visit.can_grab_at(self, at: Vec2) -> Bool { @grip_at(at) is some(:knob | :piece(_, _)) }
 
-pub fn Visit.press(edit self, at: Vec2) {
+pub fn Visit.press(edit self, pointer: Int, at: Vec2) {
   claim if old @study.is_frozen() and gas.contains(at) { @study.is_frozen() }
 
-  @release()
+  // While one pointer has hold of something, another's press does nothing. Any other press counts.
+  claim if old @grip is not none and pointer != old @holder {
+    identical(self, old self)
+  } else {
+    @holder == pointer and (@grip is not none or not gas.contains(at))
+  }
+
+  @release(@holder)
+  @holder = pointer
   grip = @grip_at(at) else return
   match grip {
     :knob => @set_field(dial.field_toward(at))
@@ -147,7 +159,10 @@ pub fn Visit.press(edit self, at: Vec2) {
   @grip = grip
 }
 
-pub fn Visit.move(edit self, to: Vec2) {
+pub fn Visit.move(edit self, pointer: Int, to: Vec2) {
+  claim pointer == old @holder or identical(self, old self)
+
+  if pointer != @holder { return }
   match @grip {
     none => return
     some(:knob) => @set_field(dial.drag(@chamber.field, to))
@@ -158,7 +173,10 @@ pub fn Visit.move(edit self, to: Vec2) {
 }
 
 // The bench was tidied as the frame was frozen.
-pub fn Visit.release(edit self) {
+pub fn Visit.release(edit self, pointer: Int) {
+  claim if pointer == old @holder { @grip is none } else { identical(self, old self) }
+
+  if pointer != @holder { return }
   @grip = none
   if not @study.is_frozen() { @chamber.bench.tidy() }
   @study.end_trace()

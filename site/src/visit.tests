@@ -7,10 +7,12 @@ import ./setups {
 }
 import ./views/wording
 
+const finger = 1
+
 fn stroke(edit visit: Visit, from: Vec2, to: Vec2) {
-  visit.press(from)
-  visit.move(to)
-  visit.release()
+  visit.press(finger, from)
+  visit.move(finger, to)
+  visit.release(finger)
 }
 
 test "an answer that isn't listed isn't scored, and leaves the question open" {
@@ -27,24 +29,24 @@ test "an answer that isn't listed isn't scored, and leaves the question open" {
 test "nothing is asked or scored until the pen is lifted" {
   var visit = Visit(1)
   visit.toggle_freeze()
-  visit.press(vec2(90, 150))
-  visit.move(vec2(136, 150))
+  visit.press(finger, vec2(90, 150))
+  visit.move(finger, vec2(136, 150))
   visit.guess(:alpha)
   expect visit.study.question() is none and visit.study.card.answers.size == 0
 
-  visit.release()
+  visit.release(finger)
   visit.guess(:alpha)
   expect visit.study.card.named() == [:alpha]
 }
 
 test "freezing lets go of a plate, which goes home if it was outside the box" {
   var visit = Visit(1)
-  visit.press(vec2(112, 222))
-  visit.move(vec2(-10, 90))
+  visit.press(finger, vec2(112, 222))
+  visit.move(finger, vec2(-10, 90))
   expect visit.chamber.bench.pieces != Bench().pieces
 
   visit.toggle_freeze()
-  visit.move(vec2(150, 90))
+  visit.move(finger, vec2(150, 90))
   expect visit.chamber.bench.pieces == Bench().pieces and visit.study.is_frozen()
 }
 
@@ -55,7 +57,7 @@ test "in a frozen frame a plate in the box is traced over, and one on the bench 
   stroke(edit visit, vec2(158, 90), vec2(139, 31))
   expect visit.study.measured?.trail.particle.kind == :muon
 
-  visit.press(vec2(112, 236))
+  visit.press(finger, vec2(112, 236))
   expect not visit.study.is_frozen() and visit.study.measured is none
 }
 
@@ -91,16 +93,16 @@ fn draw_along(edit visit: Visit, kind: Kind, floor: F32 = 180) {
   spines = copy visit.study.frame else panic("it isn't frozen")
   spine = spines.last_where(one => one.trail.particle.kind == kind and one.trail.length > 15)
     else panic("there's no such trail")
-  visit.press(spine.knots[0].at)
+  visit.press(finger, spine.knots[0].at)
   for knot in spine.knots {
     if knot.at.y > floor { break }
-    visit.move(knot.at)
+    visit.move(finger, knot.at)
   }
 }
 
 fn trace_trail(edit visit: Visit, kind: Kind, floor: F32 = 180) {
   draw_along(edit visit, kind, floor: floor)
-  visit.release()
+  visit.release(finger)
 }
 
 fn traced(visit: Visit) -> photo.Measurement {
@@ -143,7 +145,7 @@ test "the evidence may come after the name, and counts when the pen is lifted" {
 
   draw_along(edit visit, :muon)
   expect done(visit).is_empty()
-  visit.release()
+  visit.release(finger)
   expect done(visit) == [:pierce_the_lead] and score(visit) == (1, 1)
 }
 
