@@ -92,3 +92,17 @@ test "a second finger on the slider neither loses a trace nor fights the knob, a
   drag_slider(tab)
   expect tab.value("Magnet").starts_with("-")
 }
+
+test "a finger that lands short of a trail is already tracing, so a second doesn't take over" {
+  set_time_limit(3m)
+  tab = open_chamber()
+  tab.click("Freeze")
+  touch(tab, 1, 75, 150)
+  touch(tab, 2, 131, 3)
+  slide(tab, 2, 155, 82)
+  expect tab.is_visible("Trace a trail")
+
+  slide(tab, 1, 136, 150)
+  tab.finger_up(finger: 1)
+  expect visitor.right_answer(tab) == :alpha
+}

@@ -31,6 +31,7 @@ pub var can_grab = false
 
 pub live field = @visit.chamber.field
 pub live is_frozen = @visit.study.is_frozen()
+pub live needs_magnet_left_alone = @visit.needs_magnet_left_alone()
 pub live pen = @visit.study.pen
 pub live measured = @visit.study.measured
 pub live question = @visit.study.question()

@@ -166,10 +166,10 @@ test "no order of clicks makes the page panic" {
   test_tabs.open_tab("/").run_random_steps(40)
 }
 
-test "a finger that was already resting on the glass doesn't spoil a trace" {
+test "a finger that was already resting on an empty part of the bench doesn't spoil a trace" {
   set_time_limit(3m)
   (tab, canvas) = (open_frozen(), css("canvas"))
-  tab.finger_down(canvas, 60, 360, finger: 1)
+  tab.finger_down(canvas, 420, 470, finger: 1)
   tab.finger_down(canvas, 208, 328, finger: 2)
   tab.finger_up(finger: 1)
   tab.finger_move(canvas, 300, 328, finger: 2)

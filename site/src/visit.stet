@@ -134,6 +134,9 @@ fn Visit.grip_at(self, at: Vec2) -> Grip? {
 
 pub fn Visit.is_holding(self) -> Bool { @grip is not none }
 
+// Setting the magnet some other way would end her trace, or fight her for the knob.
+pub fn Visit.needs_magnet_left_alone(self) -> Bool { @grip is some(:pen | :knob) }
+
 pub fn Visit.can_grab_at(self, at: Vec2) -> Bool { @grip_at(at) is some(:knob | :piece(_, _)) }
 
 pub fn Visit.press(edit self, pointer: Int, at: Vec2) {
@@ -146,6 +149,7 @@ pub fn Visit.press(edit self, pointer: Int, at: Vec2) {
     @holder == pointer and (@grip is not none or not gas.contains(at))
   }
 
+  if @is_holding() and pointer != @holder { return }
   @release(@holder)
   @holder = pointer
   grip = @grip_at(at) else return

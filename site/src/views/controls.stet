@@ -48,7 +48,7 @@ pub view Controls() {
       "Shower"
     </button>
   </div>
-  <label class="magnet">
+  <label class="magnet" class.untouchable={lab.needs_magnet_left_alone}>
     "Magnet"
     <input
       type="range"
