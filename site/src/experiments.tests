@@ -1,5 +1,5 @@
 import test_tabs { BrowserTab, css, open_tab }
-import ./visitor { color, drag, open_chamber, redraw, right_answer, skip }
+import ./visitor { color, drag, is_in_view, open_chamber, redraw, right_answer, skip }
 
 with test_tabs
 
@@ -42,10 +42,6 @@ test "four experiments are listed, each with a hint, under a count" {
   hints = tab.texts(css(".experiments small"))
   expect hints.size == 4 and hints[0].contains("about 40 mm between americium and a plate")
   expect progress(tab) == "0 of 4" and ticked(tab).is_empty()
-}
-
-fn is_in_view(tab: BrowserTab, target: Str, height: Int) -> Bool {
-  tab.bounding_boxes(target).all(box => box.y >= 0 and box.y + box.height <= F64(height))
 }
 
 test "the opening list's last line brings the experiments into view, and the chamber runs on" {

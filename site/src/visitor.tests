@@ -72,6 +72,11 @@ pub fn slide(tab: BrowserTab, finger: Int, x: F64, y: F64) {
   tab.finger_move(css("canvas"), pixels(x), pixels(y), finger: finger)
 }
 
+// Whether every match is wholly inside a window of this height.
+pub fn is_in_view(tab: BrowserTab, target: Str, height: Int) -> Bool {
+  tab.bounding_boxes(target).all(box => box.y >= 0 and box.y + box.height <= F64(height))
+}
+
 fn first_number(words: Str) -> Millimeters {
   words.words().list().filter_map(word => Millimeters.of(try word.to_int()))[0]
 }
