@@ -1,3 +1,4 @@
+import random
 import test_tabs { BrowserTab, css, open_tab, wait }
 import ../visitor { is_in_view, open_chamber, point_at, right_answer }
 
@@ -42,4 +43,72 @@ test "a trace by hand scrolls nothing until the pen is lifted, and then shows it
 
   tab.pointer_up()
   expect right_answer(tab) == :muon and is_in_view(tab, css(".figures, .choices button"), 524)
+}
+
+// ## Any window, scrolled anywhere
+
+// Where the page is scrolled to, and so where the top of the panel is.
+fn panel_top(tab: BrowserTab) -> F64 { top_of(tab, "h1") }
+
+// She has just been asked, or has lifted the pen, with the panel's top at `was_at`.
+fn expect_figures_in_view(tab: BrowserTab, height: Int, was_at: F64) {
+  (picture, quiz) = (tab.bounding_box(css("canvas")), tab.bounding_box(css(".quiz")))
+  (is_beside, bottom) = (quiz.x > picture.width, quiz.y + quiz.height)
+  has_room = is_beside or bottom - picture.y <= F64(height)
+  expect is_in_view(tab, css(".figures, .quiz"), height)
+  expect is_in_view(tab, css("canvas"), height) or not has_room
+
+  moved = panel_top(tab) - was_at
+  top = if has_room and not is_beside { picture.y } else { top_of(tab, ".figures") }
+  was_in_view = top - moved >= 0 and bottom - moved <= F64(height)
+  expect moved == 0 or not was_in_view
+}
+
+// Draws a stroke up the opening's muon as far as `depth`, and leaves the pen down.
+fn expect_still_stroke(tab: BrowserTab, depth: F64) {
+  picture = tab.bounding_box(css("canvas"))
+  scale = min(picture.width / 328.0, picture.height / 262.0)
+  var canvas_top = 0.0, heading_top = 0.0, last_top = 0.0
+  for step, y in [176.0, (176.0 + depth) / 2.0, depth] {
+    x = 130.0 + y * 0.31
+    (across, down) = ((x - 150.0) * scale, (y - 117.0) * scale)
+    tab.point_at(css("canvas"), picture.width / 2.0 + across, picture.height / 2.0 + down)
+    if step == 0 {
+      (canvas_top, heading_top) = (top_of(tab, "canvas"), panel_top(tab))
+      last_top = top_of(tab, ".experiments")
+      tab.pointer_down()
+    }
+
+    // What she can see stays put, whether that's above the notebook or below it.
+    expect top_of(tab, "canvas") == canvas_top
+    expect panel_top(tab) == heading_top
+      or (top_of(tab, ".notebook") < 0 and is_still_at(tab, ".experiments", last_top))
+  }
+}
+
+test "in any window, however it's scrolled, figures come into view and nothing scrolls needlessly" {
+  set_time_limit(5m)
+  (width, height) = each((1354, 786), (1026, 524), (640, 360), (1024, 1366), (390, 800), (320, 568))
+  tab = open_tab("/")
+  tab.resize(width, height)
+  tab.press("f")
+
+  var rng = random.new(width), shown = 0
+  for _ in 0..24 {
+    tab.scroll_by(css(".notebook"), 0, [-2000.0, -30.0, 30.0, 150.0, 2000.0][rng.below(5)])
+    is_by_hand = rng.chance(0.5)
+    if is_by_hand { expect_still_stroke(tab, [3.0, 165.0][rng.below(2)]) }
+    was_at = panel_top(tab)
+    if is_by_hand { tab.pointer_up() } else { tab.press("q") }
+
+    choices = tab.texts(css(".choices button"))
+    if is_by_hand or not choices.is_empty() {
+      expect_figures_in_view(tab, height, was_at)
+      shown += 1
+    }
+
+    if not choices.is_empty() and rng.chance(0.3) { tab.click(choices[rng.below(choices.size)]) }
+  }
+
+  expect shown >= 12
 }
