@@ -20,6 +20,7 @@ import ./views/labels { Labels }
 import ./views/ledger { Ledger }
 import ./views/notebook { Notebook }
 import ./views/question
+import ./views/scrolling
 import ./visit { Visit }
 
 // No part of the page sets a question or keeps a score of its own.
@@ -99,16 +100,22 @@ fn place_of(event: PointerEvent) -> Vec2 {
   camera.top_left + vec2(F32(event.x), F32(event.y)) / picture * camera.size
 }
 
+fn press(event: PointerEvent) {
+  if event.button != 0 { return }
+  scrolling.note_press()
+  lab.press(event.id, place_of(event))
+}
+
 view Page() {
   <main class="dark" on.keydown={controls.press_key(event)}>
-    <div class="stage">
+    <div id="picture" class="stage">
       <canvas
         role="img"
         aria-label="A cloud chamber, in which passing particles leave trails of mist."
         class.frozen={lab.is_frozen}
         class.grab={lab.can_grab}
         on.mount={@screen = element}
-        on.pointerdown={if event.button == 0 { lab.press(event.id, place_of(event)) }}
+        on.pointerdown={press(event)}
         on.pointermove={lab.move(event.id, place_of(event))}
         on.pointerup={lab.release(event.id)}
         on.pointercancel={lab.release(event.id)}
@@ -119,7 +126,7 @@ view Page() {
       }
     </div>
     <aside>
-      <h1>"Trails in the Cloud Chamber"</h1>
+      <h1 id="title">"Trails in the Cloud Chamber"</h1>
       <Controls/>
       <Notebook/>
       <Guide/>

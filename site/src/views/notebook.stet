@@ -3,10 +3,25 @@ import ../lab
 import ../photo { Measurement }
 import ./checklist
 import ./question { Quiz }
+import ./scrolling
 import ./wording
 
 pub view Notebook() {
-  <section class="notebook" aria-label="Notebook">
+  live least_height = if lab.pen is none { 0.0 } else { scrolling.height_at_press }
+
+  task keep_in_view {
+    restart on lab.showings
+
+    await next_draw()
+    scrolling.show_figures()
+  }
+
+  <section
+    id="notebook"
+    class="notebook"
+    aria-label="Notebook"
+    style.min-height="{@least_height}px"
+  >
     if lab.measured is some(measurement) {
       <Figures measurement={measurement}/>
       if lab.pen is none {
@@ -36,7 +51,7 @@ pub view Notebook() {
 view Figures(measurement: Measurement) {
   (reading, plates) = (measurement.reading, wording.plates(measurement.clues))
 
-  <dl class="figures">
+  <dl id="figures" class="figures">
     <dt>"Length"</dt>
     <dd>{wording.length(reading)}</dd>
     <dt>"Radius"</dt>

@@ -112,3 +112,25 @@ test "in any window, however it's scrolled, figures come into view and nothing s
 
   expect shown >= 12
 }
+
+test "a phone that only just has room for the picture shows all of it" {
+  set_time_limit(3m)
+  tab = open_tab("/")
+  tab.resize(390, 700)
+  for _ in 0..4 {
+    tab.press("q")
+    tab.click(right_answer(tab).title)
+  }
+
+  // The last question stays, so each press asks it again.
+  tab.press("q")
+  quiz = tab.bounding_box(css(".quiz"))
+  needed = (quiz.y + quiz.height - top_of(tab, "canvas")).ceil().to_int_clamped(0, 700)
+  for height in [needed + 5, needed, needed - 5] {
+    tab.resize(390, height)
+    tab.scroll_by(css(".notebook"), 0, 2000)
+    tab.press("q")
+    expect is_in_view(tab, css(".figures, .choices button"), height)
+    expect is_in_view(tab, css("canvas"), height) == (height >= needed)
+  }
+}

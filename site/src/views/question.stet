@@ -7,7 +7,7 @@ import ../scorecard { Answer }
 import ./wording
 
 pub view Quiz(measurement: Measurement) {
-  <div class="quiz" aria-live="polite" tabindex="-1">
+  <div id="quiz" class="quiz" aria-live="polite" tabindex="-1">
     if lab.answer is some(answer) {
       <Verdict answer={answer} measurement={measurement}/>
     } else if lab.question is some(question) {
