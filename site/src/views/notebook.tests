@@ -122,7 +122,7 @@ test "a phone that only just has room for the picture shows all of it" {
     tab.click(right_answer(tab).title)
   }
 
-  // The last question stays, so each press asks it again.
+  // This question is left open, so each press asks it again.
   tab.press("q")
   quiz = tab.bounding_box(css(".quiz"))
   needed = (quiz.y + quiz.height - top_of(tab, "canvas")).ceil().to_int_clamped(0, 700)
@@ -133,4 +133,41 @@ test "a phone that only just has room for the picture shows all of it" {
     expect is_in_view(tab, css(".figures, .choices button"), height)
     expect is_in_view(tab, css("canvas"), height) == (height >= needed)
   }
+}
+
+// ## When Quiz me has nothing to ask
+
+fn notice() -> Text { css(".toast, .notice", showing: "No trail that's left") }
+
+// With the tests' seed, the opening has two more trails, of electrons that its muon knocked out.
+fn open_with_all_answered(width: Int, height: Int) -> BrowserTab {
+  tab = open_tab("/")
+  tab.resize(width, height)
+  for _ in 0..7 {
+    tab.click("Quiz me")
+    tab.click(right_answer(tab).title)
+  }
+
+  expect tab.is_visible("7 of 7 right") and tab.count(notice()) == 0
+  tab
+}
+
+fn expect_one_clear_notice(tab: BrowserTab, height: Int) {
+  expect tab.count(notice()) == 1 and is_in_view(tab, notice(), height)
+  box = tab.bounding_box(notice())
+  expect not tab.bounding_boxes(css("canvas, .figures, .quiz")).any(other => other.overlaps(box))
+}
+
+test "on a phone, three presses of Quiz me give one notice, which covers nothing and goes on Resume" {
+  set_time_limit(3m)
+  tab = open_with_all_answered(390, 800)
+  verdict = tab.texts(css(".figures, .quiz"))
+  for _ in 0..3 { tab.click("Quiz me") }
+  expect_one_clear_notice(tab, 800)
+  expect tab.texts(css(".figures, .quiz")) == verdict
+  expect is_in_view(tab, css("canvas, .figures, .quiz"), 800)
+  expect tab.has_text(css("[role=status], [aria-live]"), "No trail that's left")
+
+  tab.click("Resume")
+  expect tab.count(notice()) == 0
 }
