@@ -39,6 +39,7 @@ pub live pen = @visit.study.pen
 pub live measured = @visit.study.measured
 pub live question = @visit.study.question()
 pub live answer = @visit.study.answer()
+pub live misses = @visit.study.misses
 pub live card = @visit.study.card
 pub live named = @card.named()
 pub live done = @visit.study.experiments_done()
@@ -102,13 +103,8 @@ pub fn set_field(wanted: Field) { @visit.set_field(wanted) }
 pub fn toggle_freeze() { @visit.toggle_freeze() }
 
 pub fn quiz_me() {
-  if @visit.quiz_me() {
-    @showings += 1
-  } else {
-    toasts.show(
-      "No trail that's left in this frame makes a fair question as a whole. Trace part of one, or resume and catch some more."
-    )
-  }
+  _ = @visit.quiz_me()
+  @showings += 1
 }
 
 pub fn guess(kind: Kind) { @visit.guess(kind) }

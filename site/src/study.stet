@@ -11,17 +11,21 @@ import ./scorecard { Answer, Scorecard }
 import ./tracing { Tracing }
 
 // `frame` has the frozen trails, or none while the chamber runs. `pen` is the stroke that's under
-// way. `carried` has the experiments that were done before a reload.
+// way. `misses` counts the times that Quiz me has had nothing to ask, since she last froze the frame
+// or began a stroke. `carried` has the experiments that were done before a reload.
 pub type Study {
   pub readonly frame: List<Spine>? = none,
   pub readonly pen: Tracing? = none,
   pub readonly measured: Measurement? = none,
+  pub readonly misses: Int = 0,
   pub readonly card: Scorecard,
   evidence: Evidence = Evidence(),
   carried: List<Experiment>,
 }
   // What's measured is always part of a trail in this frame, and never of an earlier one.
   claim if @measured is some(found) { @frame is some(spines) and found.is_from(spines) }
+  // Quiz me's notice is gone once the chamber resumes.
+  claim if @misses > 0 { @frame is not none }
   claim every pub method except [freeze, thaw] { identical(@frame, old @frame) }
   claim every pub method except [guess] { identical(@card, old @card) }
   claim every pub method { identical(@carried, old @carried) }
@@ -52,10 +56,10 @@ pub fn Study.freeze(edit self, chamber: Chamber) {
   @frame = photo.spines_in(chamber)
 }
 
-pub fn Study.thaw(edit self) { (@frame, @pen, @measured) = (none, none, none) }
+pub fn Study.thaw(edit self) { (@frame, @pen, @measured, @misses) = (none, none, none, 0) }
 
 pub fn Study.begin_trace(edit self, at: Vec2) {
-  @pen = Tracing()
+  (@pen, @misses) = (Tracing(), 0)
   @trace_to(at)
 }
 
@@ -86,7 +90,9 @@ pub fn Study.pick_trail(edit self) -> Bool {
     @measured = picked
   }
 
-  @question() is not none
+  has_question = @question() is not none
+  @misses = if has_question { 0 } else { @misses + 1 }
+  has_question
 }
 
 // If the examiner has a trail to ask about, that's the question. If not, the ink stays as it was.

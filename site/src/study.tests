@@ -123,7 +123,7 @@ test "Quiz me freezes the frame, and asks about its trails until none is left" {
 
   expect asked >= 5 and tab.is_visible("Resume")
   expect tab.has_text(css(".score"), "of {asked} right")
-  expect tab.has_text(css(".toasts"), "No trail that's left")
+  expect tab.has_text(css(".notice"), "No trail that's left")
 }
 
 test "the guide gives the figures that the quiz goes by" {

@@ -14,7 +14,7 @@ test "a key that's held down does nothing more than its first press did" with te
   // Any key closes a tooltip, so the pointer and the focus leave the buttons.
   tab.click(css("h1"))
 
-  // By the end of the wait, any notice has gone, and another shower could be called.
+  // By the end of the wait, any toast has gone, and another shower could be called.
   tab.key_down(key)
   wait(10s)
   pressed = tab.screen()

@@ -123,10 +123,6 @@ test "a phone that only just has room for the picture shows all of it" {
   set_time_limit(3m)
   tab = open_tab("/")
   tab.resize(390, 700)
-  for _ in 0..4 {
-    tab.press("q")
-    tab.click(right_answer(tab).title)
-  }
 
   // This question is left open, so each press asks it again.
   tab.press("q")
@@ -198,6 +194,16 @@ test "in any window, however it's scrolled, there's one notice in view, which co
       expect tab.is_visible(css(".verdict")) == has_verdict
     }
   }
+}
+
+test "the notice makes way for a trace" {
+  set_time_limit(3m)
+  tab = open_with_all_answered(390, 800)
+  tab.press("q")
+  expect tab.count(notice()) == 1
+  expect_still_stroke(tab, 3)
+  tab.pointer_up()
+  expect tab.is_visible("Yes, a muon") and tab.count(notice()) == 0
 }
 
 test "the notice goes however she resumes, and doesn't come back with the next frozen frame" {

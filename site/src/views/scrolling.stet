@@ -14,17 +14,18 @@ pub fn note_press() {
   if lab.pen is none and page.rect("#notebook") is some(box) { @height_at_press = box.height }
 }
 
-pub fn show_figures() {
-  figures = page.rect("#figures") else return
-  last = page.rect("#quiz") else return
+// Shows the figures with what's under them, or just Quiz me's notice if nothing is traced.
+pub fn show_notebook() {
+  last = page.rect("#notice") else page.rect("#quiz") else return
+  first = page.rect("#figures") else last
   picture = page.rect("#picture") else panic("the picture is always there")
   (bottom, height) = (last.y + last.height, F64(Window.size().1))
 
   has_room = bottom - picture.y <= height
-  top = if has_room { min(picture.y, figures.y) } else { figures.y }
+  top = if has_room { min(picture.y, first.y) } else { first.y }
   if top >= -slack and bottom <= height + slack { return }
 
   // Each goes only as far as it must, so the later ones win, and the earlier get what room is left.
-  for id in ["title", "picture", "notebook", "quiz", "figures"] { Window.scroll_into_view(id) }
+  for id in ["title", "picture", "notebook", "quiz", "figures", "notice"] { Window.scroll_into_view(id) }
   if has_room { Window.scroll_into_view("picture") }
 }
