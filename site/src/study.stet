@@ -11,8 +11,8 @@ import ./scorecard { Answer, Scorecard }
 import ./tracing { Tracing }
 
 // `frame` has the frozen trails, or none while the chamber runs. `pen` is the stroke that's under
-// way. `misses` counts the times that Quiz me has had nothing to ask, since she last froze the frame
-// or began a stroke. `carried` has the experiments that were done before a reload.
+// way. `misses` counts the times that Quiz me has had nothing to ask, since she last froze the
+// frame or began a stroke. `carried` has the experiments that were done before a reload.
 pub type Study {
   pub readonly frame: List<Spine>? = none,
   pub readonly pen: Tracing? = none,

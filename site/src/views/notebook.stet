@@ -9,7 +9,7 @@ import ./wording
 pub view Notebook() {
   live least_height = if lab.pen is none { 0.0 } else { scrolling.height_at_press }
 
-  task keep_in_view {
+  task bring_into_view {
     restart on lab.showings
 
     await next_draw()

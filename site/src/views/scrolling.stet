@@ -1,5 +1,6 @@
-// Brings the notebook's figures into view, and keeps the page still while she traces. In a wide window the panel scrolls
-// beside the picture, and in a tall one the whole page scrolls, with the picture at its top.
+// Brings the notebook's figures into view, and keeps the page still while she traces. In a wide
+// window the panel scrolls beside the picture, and in a tall one the whole page scrolls, with the
+// picture at its top.
 import page
 import ../lab
 
@@ -26,6 +27,10 @@ pub fn show_notebook() {
   if top >= -slack and bottom <= height + slack { return }
 
   // Each goes only as far as it must, so the later ones win, and the earlier get what room is left.
-  for id in ["title", "picture", "notebook", "quiz", "figures", "notice"] { Window.scroll_into_view(id) }
+  for id in ["title", "picture", "notebook", "quiz", "figures", "notice"] {
+    Window.scroll_into_view(id)
+  }
+
+  // The notebook's padding mustn't cost the picture its top.
   if has_room { Window.scroll_into_view("picture") }
 }
