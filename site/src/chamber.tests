@@ -1,47 +1,40 @@
 import shading { vec2 }
-import ./bench { Metal, Tool }
+import ./bench { Metal }
 import ./droplet { Droplet }
 import ./kinds { Kind }
-import ./setups
+import ./setups { chamber_with, fast_muon, send, wait_ticks }
 
 const alpha = Particle { kind: :alpha, at: vec2(100, 52), heading: vec2(1, 0), range: 40 }
 
-fn wait_ticks(edit chamber: Chamber, ticks: Int) {
-  for _ in 0..ticks { chamber.settle() }
-}
-
-// Sends a particle in, and returns the droplets that it has left a second later.
-fn shoot(edit chamber: Chamber, particle: Particle) -> List<Droplet> {
-  chamber.admit(particle)
-  id = chamber.last_trail_id
-  wait_ticks(edit chamber, 60)
-  chamber.mist.alcohol.droplets.filter(droplet => droplet.trail == id)
+// The droplets of the newest trail of this kind.
+fn droplets_of(chamber: Chamber, kind: Kind) -> List<Droplet> {
+  newest = chamber.trails.last_where(trail => trail.particle.kind == kind)
+    else panic("there's no such trail")
+  chamber.mist.alcohol.droplets.filter(droplet => droplet.trail == newest.id)
 }
 
 test "an alpha's trail is short and thick, and a muon's is long and thin" {
   var chamber = Chamber(1)
-  thick = shoot(edit chamber, alpha)
+  send(edit chamber, [alpha])
+  thick = droplets_of(chamber, :alpha)
   expect thick.size > 800 and thick.all(droplet => 96 < droplet.origin.place().x < 144)
 
-  thin = shoot(edit chamber, Particle {
-    kind: :muon,
-    at: vec2(200, 0),
-    heading: vec2(0, 1),
-    range: 5000,
-  })
-
+  send(edit chamber, [Particle { ..fast_muon, at: vec2(200, 0), range: 5000 }])
+  thin = droplets_of(chamber, :muon)
   expect 400 < thin.size < 600 and thin.any(droplet => droplet.origin.place().y > 170)
 }
 
 test "a patch that many trails have used shows little of the next, and then recovers" {
   var chamber = Chamber(1)
-  fresh = shoot(edit chamber, alpha).size
-  for _ in 0..40 { chamber.admit(alpha) }
-  wait_ticks(edit chamber, 15)
-  expect shoot(edit chamber, alpha).size < fresh / 4
+  send(edit chamber, [alpha])
+  fresh = droplets_of(chamber, :alpha).size
+  send(edit chamber, List.filled(40, alpha), ticks: 15)
+  send(edit chamber, [alpha])
+  expect droplets_of(chamber, :alpha).size < fresh / 4
 
   wait_ticks(edit chamber, 600)
-  expect shoot(edit chamber, alpha).size > fresh * 9 / 10
+  send(edit chamber, [alpha])
+  expect droplets_of(chamber, :alpha).size > fresh * 9 / 10
 }
 
 test "a trail is remembered for as long as it has droplets, and no longer than twelve seconds" {
@@ -67,16 +60,10 @@ test "every kind arrives by itself within half a minute" {
   expect seen.size == 5
 }
 
-fn chamber_with(tool: Tool) -> Chamber {
-  var chamber = Chamber(1)
-  chamber.bench.drag(tool, :middle(vec2(0, 0)), vec2(150, 90))
-  chamber
-}
-
 fn gets_through(metal: Metal, kind: Kind, range: F32) -> Bool {
   var chamber = chamber_with(:plate(metal))
-  falling = Particle { kind, at: vec2(150, 82), heading: vec2(0, 1), range }
-  shoot(edit chamber, falling).any(droplet => droplet.origin.place().y > 96)
+  send(edit chamber, [Particle { kind, at: vec2(150, 82), heading: vec2(0, 1), range }])
+  droplets_of(chamber, kind).any(droplet => droplet.origin.place().y > 96)
 }
 
 test "each plate stops what its label says, and lets the rest through" {
@@ -92,13 +79,7 @@ test "a plate that's said to stop a kind does, even the fastest that arrive, at 
     for metal in Metal.all.filter(metal => bench.always_stops(metal, kind)) {
       var chamber = chamber_with(:plate(metal))
       at = vec2(150, 89.9 - metal.thickness / 2)
-      _ = shoot(edit chamber, Particle {
-        kind,
-        at,
-        heading: vec2(0, 1),
-        range: ranges.max() else 0,
-      })
-
+      send(edit chamber, [Particle { kind, at, heading: vec2(0, 1), range: ranges.max() else 0 }])
       expect chamber.trails[0].history.stopped_in?.metal == metal
     }
   }
@@ -117,13 +98,7 @@ test "a source gives off its own kind, but only in the box" {
 
 test "a muon that stops decays to one fast electron, at that place" {
   var chamber = Chamber(1)
-  _ = shoot(edit chamber, Particle {
-    kind: :muon,
-    at: vec2(150, 0),
-    heading: vec2(0, 1),
-    range: 90,
-  })
-
+  send(edit chamber, [Particle { ..fast_muon, range: 90 }])
   end = chamber.trails[0].particle.at
   [electron] = chamber.trails.filter(trail => trail.length + trail.particle.range > 300)
     else panic("there should be one")
@@ -139,20 +114,16 @@ test "chilling exhausts a patch, and a trail has a gap there" {
     chamber.chill(vec2(150, 90))
   }
 
-  heights = shoot(edit chamber, Particle {
-    kind: :muon,
-    at: vec2(150, 0),
-    heading: vec2(0, 1),
-    range: 9000,
-  }).map(droplet => droplet.origin.place().y)
-
+  send(edit chamber, [fast_muon])
+  heights = droplets_of(chamber, :muon).map(droplet => droplet.origin.place().y)
   expect heights.any(y => y < 60) and heights.any(y => y > 120)
   expect not heights.any(y => 80 < y < 100)
 }
 
 test "a trail that a plate has stopped lands on it, and doesn't sink through" {
   var chamber = chamber_with(:plate(:aluminum))
-  droplets = shoot(edit chamber, Particle { ..alpha, at: vec2(150, 70), heading: vec2(0, 1) })
+  send(edit chamber, [Particle { ..alpha, at: vec2(150, 70), heading: vec2(0, 1) }])
+  droplets = droplets_of(chamber, :alpha)
   expect droplets.size > 300
   for tick in 60..500 {
     now = u32(tick)
@@ -161,10 +132,10 @@ test "a trail that a plate has stopped lands on it, and doesn't sink through" {
 }
 
 test "a trail that an upright plate has stopped doesn't drift through it" {
-  var chamber = Chamber(1)
   height = F32(each(20, 50, 80, 110, 140))
-  setups.lay(edit chamber, :plate(each(Metal.all)), vec2(150, height), heading: vec2(0, 1))
-  droplets = shoot(edit chamber, Particle { ..alpha, at: vec2(125, height) })
+  var chamber = chamber_with(:plate(each(Metal.all)), at: vec2(150, height), heading: vec2(0, 1))
+  send(edit chamber, [Particle { ..alpha, at: vec2(125, height) }])
+  droplets = droplets_of(chamber, :alpha)
   expect droplets.size > 300
   for tick in 60..500 by 10 {
     now = u32(tick)

@@ -1,24 +1,20 @@
 import shading { Vec2, vec2 }
 import ./chamber { Chamber }
 import ./particle { Particle }
-import ./setups { chamber_with, falling_alpha, falling_electron, fast_muon, lay, middle, send }
+import ./setups {
+  chamber_with, falling_alpha, falling_electron, fast_muon, lay, middle, send, spine_after,
+  wait_ticks, whole,
+}
 import ./views/wording
 
-fn plate_line(spine: Spine) -> Text {
-  wording.plates(spine.measure_all()?.clues else panic("it doesn't show"))
-}
+fn plate_line(spine: Spine) -> Text { wording.plates(whole(spine).clues) }
 
 fn first_line(chamber: Chamber) -> Text { plate_line(photo.spines_in(chamber)[0]) }
 
-fn spine_at(metal: Metal, particle: Particle, seed: Int = 1) -> Spine {
-  var chamber = chamber_with(metal, seed: seed)
-  send(edit chamber, [particle])
-  photo.spines_in(chamber)[0]
-}
-
 test "a trace goes through a plate just when it has points on both sides, however thin that is" {
   (metal, start) = (each(Metal.all), each(0, 1, 2))
-  spine = spine_at(metal, Particle { ..fast_muon, at: vec2(150, F32(start)) })
+  spine =
+    spine_after(chamber_with(:plate(metal)), Particle { ..fast_muon, at: vec2(150, F32(start)) })
   for last, end in spine.knots {
     for first, begin in spine.knots[..last] {
       seen = clues_in(spine, first, last)
@@ -29,7 +25,7 @@ test "a trace goes through a plate just when it has points on both sides, howeve
 }
 
 test "a muon that falls through lead and then aluminum has them listed in the bench's order" {
-  var chamber = chamber_with(:lead)
+  var chamber = chamber_with(:plate(:lead))
   lay(edit chamber, :plate(:aluminum), middle + vec2(0, 40))
   send(edit chamber, [fast_muon])
   expect first_line(chamber) == "Through aluminum · Through lead"
@@ -37,7 +33,7 @@ test "a muon that falls through lead and then aluminum has them listed in the be
 
 test "a plate that's been put in, moved or turned since counts for nothing" {
   (particle, line) = each((fast_muon, "Through lead"), (falling_electron, "Ends at lead"))
-  var chamber = chamber_with(:lead), empty = Chamber(1)
+  var chamber = chamber_with(:plate(:lead)), empty = Chamber(1)
   send(edit chamber, [particle])
   lay(edit chamber, :plate(:copper), vec2(60, 160))
   expect first_line(chamber) == line
@@ -63,28 +59,33 @@ fn cleared(spine: Spine, above: F32, below: F32) -> Spine {
 }
 
 test "15 mm from the plate is near enough, and 15.1 mm isn't" {
-  muon = spine_at(:lead, fast_muon)
+  muon = spine_after(chamber_with(:plate(:lead)), fast_muon)
   expect plate_line(cleared(muon, 15, 15)) == "Through lead"
   expect plate_line(cleared(muon, 15.1, 5)) == "" and plate_line(cleared(muon, 5, 15.1)) == ""
 
-  stopped = spine_at(:lead, falling_electron)
+  stopped = spine_after(chamber_with(:plate(:lead)), falling_electron)
   expect plate_line(cleared(stopped, 15, 0)) == "Ends at lead"
   expect plate_line(cleared(stopped, 15.1, 0)) == ""
 }
 
 test "a trace ends at a plate only if it takes in the last point at that end" {
-  stopped = spine_at(:lead, falling_electron)
+  stopped = spine_after(chamber_with(:plate(:lead)), falling_electron)
   last = stopped.knots.size - 1
   expect clues_in(stopped, 3, last) == Clues { stopped_in: :lead }
   expect clues_in(stopped, 0, last - 1) == Clues {}
 
-  risen = spine_at(:aluminum, Particle { ..falling_electron, at: middle, heading: vec2(0, -1) })
+  risen = spine_after(chamber_with(:plate(:aluminum)), Particle {
+    ..falling_electron,
+    at: middle,
+    heading: vec2(0, -1),
+  })
+
   expect clues_in(risen, 0, 5) == Clues { began_in: :aluminum }
   expect clues_in(risen, 1, 5) == Clues {}
 }
 
 test "both of a gamma ray's pair end at the lead that it was made in" {
-  var chamber = chamber_with(:lead)
+  var chamber = chamber_with(:plate(:lead))
   send(edit chamber, setups.escaping_pair())
   for spine in photo.spines_in(chamber) {
     expect spine.measure_all()?.clues == Clues { made_in: :lead }
@@ -93,14 +94,14 @@ test "both of a gamma ray's pair end at the lead that it was made in" {
 }
 
 test "one that curls back into that lead ends at it twice, which is listed once" {
-  spine = spine_at(:lead, setups.returning_pair()[0])
+  spine = spine_after(chamber_with(:plate(:lead)), setups.returning_pair()[0])
   expect spine.measure_all()?.clues == Clues { made_in: :lead, stopped_in: :lead }
   expect plate_line(spine) == "Ends at lead"
 }
 
 test "a trail that merely starts or stops near a plate doesn't end at it" {
   alpha = each(falling_alpha(52), Particle { ..falling_alpha(4), heading: vec2(0, -1) })
-  expect plate_line(spine_at(:lead, alpha)) == ""
+  expect plate_line(spine_after(chamber_with(:plate(:lead)), alpha)) == ""
 }
 
 test "an alpha that clips a corner of the lead, or drifts round its end, never goes through" {
@@ -112,11 +113,10 @@ test "an alpha that clips a corner of the lead, or drifts round its end, never g
     (vec2(97.4, 68), vec2(0, 1)),
   )
 
-  var chamber = chamber_with(:lead), was_on_both_sides = false
-  chamber.field = 0
+  var chamber = chamber_with(:plate(:lead), field: 0), was_on_both_sides = false
   chamber.admit(Particle { kind: :alpha, at, heading, range: 50 })
   for _ in 0..45 {
-    for _ in 0..10 { chamber.settle() }
+    wait_ticks(edit chamber, 10)
     found = photo.spines_in(chamber)[0].measure_all() else continue
     expect found.clues.through().is_empty()
     heights = found.knots.map(knot => knot.at.y)
@@ -127,7 +127,7 @@ test "an alpha that clips a corner of the lead, or drifts round its end, never g
 }
 
 test "a loop through a plate and back doesn't count if nothing shows on the far side" {
-  spine = spine_at(:aluminum, Particle {
+  spine = spine_after(chamber_with(:plate(:aluminum)), Particle {
     ..falling_electron,
     at: vec2(130, 70),
     heading: vec2(0, 1),

@@ -2,8 +2,9 @@ import shading { direction, vec2 }
 import ./chamber { Chamber }
 import ./particle { Particle }
 import ./photo { Knot }
-import ./reading { Field, Reading }
+import ./reading { Reading }
 import ./scorecard { Answer }
+import ./setups { chamber_with, empty_chamber, fast_muon, spine_after, wait_ticks, whole }
 import ./tracing { Tracing }
 import ./trail { Trail }
 import ./views/wording
@@ -22,7 +23,7 @@ test "each of the opening's trails is offered once" {
 }
 
 test "a spiral is asked about with both of the light particles" {
-  spiral = photo.spines_in(Chamber.opening(1))[0].measure_all() else panic("it doesn't show")
+  spiral = whole(photo.spines_in(Chamber.opening(1))[0])
   expect question_about(spiral)?.choices() is some([:electron, :positron, _])
 }
 
@@ -30,19 +31,18 @@ test "an empty chamber has nothing to ask" {
   expect pick(photo.spines_in(Chamber(1)), Scorecard()) is none
 }
 
-// All of a trail that began at (150, 60), heading right, half a second ago.
-fn measure_fresh(kind: Kind, range: F32, field: Field, seed: Int) -> Measurement {
-  var chamber = Chamber(seed)
-  chamber.field = field
-  chamber.admit(Particle { kind, at: vec2(150, 60), heading: vec2(1, 0), range })
-  for _ in 0..30 { chamber.settle() }
-  photo.spines_in(chamber)[0].measure_all() else panic("it doesn't show")
+const slow_electron = Particle {
+  kind: :electron,
+  at: vec2(150, 60),
+  heading: vec2(1, 0),
+  range: 40,
 }
 
 test "a tight coil has a measured radius, and makes a question" {
   (kind, field) = each((Kind.electron, 80), (Kind.positron, -100))
   for seed in 0..100 {
-    coil = measure_fresh(kind, 40, field, seed)
+    chamber = empty_chamber(field: field, seed: seed)
+    coil = whole(spine_after(chamber, Particle { ..slow_electron, kind }, ticks: 30))
     expect coil.reading.bend is :radius(1..=10)
     expect question_about(coil) is some(question) and question.choices().has(kind)
   }
@@ -51,22 +51,24 @@ test "a tight coil has a measured radius, and makes a question" {
 test "a coil that plainly tightens isn't said to be as tight at one end as at the other" {
   var tightening = 0
   for seed in 0..100 {
-    coil = measure_fresh(:electron, 65, 90, seed)
-    (spine, size) = (Spine { trail: coil.trail, knots: coil.knots }, coil.knots.size)
+    chamber = empty_chamber(field: 90, seed: seed)
+    spine = spine_after(chamber, Particle { ..slow_electron, range: 65 }, ticks: 30)
+    size = spine.knots.size
     some(:radius(outer)) = spine.measure(0, size / 2)?.reading.bend else continue
     some(:radius(inner)) = spine.measure(size / 2, size - 1)?.reading.bend else continue
     if outer < inner * 2 { continue }
 
     tightening += 1
-    expect not wording.turning_hint(coil.reading).contains("Neither end")
+    expect not wording.turning_hint(whole(spine).reading).contains("Neither end")
   }
 
   expect tightening >= 10
 }
 
 test "an alpha looks straight, and makes a question" {
+  particle = Particle { kind: :alpha, at: vec2(150, 60), heading: vec2(1, 0), range: 46 }
   for seed in 0..100 {
-    alpha = measure_fresh(:alpha, 46, 80, seed)
+    alpha = whole(spine_after(Chamber(seed), particle, ticks: 30))
     expect alpha.reading.is_whole and 43 <= alpha.reading.length <= 45
     expect alpha.reading.bend is :wider_than(_) and question_about(alpha) is not none
   }
@@ -82,7 +84,7 @@ test "a trail that has all but faded makes no question" {
   set_time_limit(2m)
   for seed in 0..10 {
     var chamber = Chamber.opening(seed)
-    for _ in 0..330 { chamber.settle() }
+    wait_ticks(edit chamber, 330)
     for found in photo.spines_in(chamber).filter_map(spine => spine.measure_all()) {
       if found.reading.length < 15 { expect_too_little(found) }
     }
@@ -92,7 +94,7 @@ test "a trail that has all but faded makes no question" {
 test "three specks of a spiral make no question" {
   spiral = photo.spines_in(Chamber.opening(1))[1]
   specks = Spine { ..spiral, knots: spiral.knots.filter(knot => knot.stretch is 20 | 30 | 40) }
-  expect_too_little(specks.measure_all() else panic("they don't show"))
+  expect_too_little(whole(specks))
   expect pick([specks], Scorecard()) is none
 }
 
@@ -112,7 +114,7 @@ fn four_scraps() -> Spine {
 
 test "separate scraps add up to a length, but not to a question" {
   scraps = four_scraps()
-  found = scraps.measure_all() else panic("they don't show")
+  found = whole(scraps)
   expect wording.length(found.reading) == "at least 36 mm"
   expect_too_little(found)
   expect pick([scraps], Scorecard()) is none
@@ -141,14 +143,7 @@ test "only the traced part of a long trail counts toward a question" {
 
 // An electron's coil, with knots `step` millimeters apart in those stretches that show.
 fn coil_showing(stretches: [Bool], step: F32) -> Spine {
-  particle = Particle {
-    kind: :electron,
-    at: vec2(150, 60),
-    heading: vec2(1, 0),
-    range: 9,
-    field: 80,
-  }
-
+  particle = Particle { ..slow_electron, range: 9, field: 80 }
   var knots = List<Knot>(), at = particle.at
   for stretch, shows in stretches {
     if shows { knots.push(Knot { stretch, at }) }
@@ -185,23 +180,19 @@ test "exactly 15 mm is enough, by hand or by Quiz me, and 14.9 mm isn't" {
   expect pick([exact], Scorecard()) is not none
 
   short = coil_showing([true; 6], 2.98)
-  expect_too_little(short.measure_all() else panic("it doesn't show"))
+  expect_too_little(whole(short))
   expect pick([short], Scorecard()) is none
 }
 
 test "neighboring specks that have drifted far apart aren't a long piece" {
-  specks = coil_showing([true; 4], 6).measure_all() else panic("they don't show")
+  specks = whole(coil_showing([true; 4], 6))
   expect specks.reading.length == 18
   expect_too_little(specks)
 }
 
 test "even the thinnest plate is a break in a trail" {
-  var chamber = Chamber(1)
-  chamber.admit(Particle { kind: :muon, at: vec2(150, 0), heading: vec2(0, 1), range: 9000 })
-  chamber.bench.drag(:plate(:aluminum), :middle(vec2(0, 0)), vec2(150, each(59, 60, 61)))
-  for _ in 0..12 { chamber.settle() }
-
-  spine = photo.spines_in(chamber)[0]
+  chamber = chamber_with(:plate(:aluminum), at: vec2(150, each(59, 60, 61)))
+  spine = spine_after(chamber, fast_muon, ticks: 12)
   across = spine.measure(16, 23) else panic("it doesn't show")
   expect across.reading.length >= 15
   expect_too_little(across)

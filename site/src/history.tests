@@ -7,23 +7,16 @@ import ./dice { any_direction, between, scatter }
 import ./gas
 import ./kinds { Kind }
 import ./rays
-import ./setups
+import ./setups { chamber_with, lay, middle, send, spine_after, wait_ticks }
 import ./trail { Trail }
 
 const muon = Particle { kind: :muon, at: vec2(150, 70), heading: vec2(0, 1), range: 90_000 }
 
-// The plate lies level, from 98 to 202 mm across and 90 mm down.
-fn history_at(metal: Metal, particle: Particle) -> History {
-  var chamber = Chamber(1)
-  chamber.field = 0
-  setups.lay(edit chamber, :plate(metal), vec2(150, 90))
-  chamber.admit(particle)
-  for _ in 0..30 { chamber.settle() }
-  chamber.trails[0].history
-}
+// It lies level, from 98 to 202 mm across and 90 mm down. The magnet is off.
+fn level(metal: Metal) -> Chamber { chamber_with(:plate(metal), field: 0) }
 
 test "a passage runs from one long face to the other" {
-  history = history_at(:lead, Particle { ..muon, at: vec2(150, 70.25) })
+  history = spine_after(level(:lead), Particle { ..muon, at: vec2(150, 70.25) }).trail.history
   [passage] = history.passages else panic("there should be one")
   expect passage.entry.plate.metal == :lead and passage.entry.face == :upper
   expect passage.entry.along == 17 and passage.left == 23
@@ -37,26 +30,26 @@ test "clipping a corner, or running from end to end, is no passage" {
     (vec2(90, 90), vec2(1, 0)),
   )
 
-  expect history_at(:lead, Particle { ..muon, at, heading }) == History {}
+  expect spine_after(level(:lead), Particle { ..muon, at, heading }).trail.history == History {}
 }
 
 test "a particle that begins in a plate hasn't passed through it" {
-  history = history_at(:lead, Particle { ..muon, at: vec2(150, 87.1) })
+  history = spine_after(level(:lead), Particle { ..muon, at: vec2(150, 87.1) }).trail.history
   expect history.began_in?.metal == :lead and history.passages.is_empty()
 }
 
 test "an alpha whose last stride ends beyond the aluminum was stopped by it" {
-  history = history_at(:aluminum, Particle { ..muon, kind: :alpha, at: vec2(150, 86), range: 50 })
+  alpha = Particle { ..muon, kind: :alpha, at: vec2(150, 86), range: 50 }
+  history = spine_after(level(:aluminum), alpha).trail.history
   expect history.stopped_in?.metal == :aluminum and history.passages.is_empty()
 }
 
 test "a plate that's moved or dropped while the particle is in it isn't passed through" {
   var chamber = Chamber(1)
-  if each(false, true) { setups.lay(edit chamber, :plate(:lead), vec2(150, 90)) }
-  chamber.admit(muon)
-  chamber.settle()
-  setups.lay(edit chamber, :plate(:lead), vec2(151, 90))
-  for _ in 0..10 { chamber.settle() }
+  if each(false, true) { lay(edit chamber, :plate(:lead), middle) }
+  send(edit chamber, [muon], ticks: 1)
+  lay(edit chamber, :plate(:lead), vec2(151, 90))
+  wait_ticks(edit chamber, 10)
   expect chamber.trails[0].history.passages.is_empty()
 }
 
@@ -96,7 +89,7 @@ test "wherever the plates lie, a particle began in the top one that it started i
       var chamber = copy empty
       for metal in Metal.all {
         at = particle.at + scatter(edit rng) * 3
-        setups.lay(edit chamber, :plate(metal), at, heading: any_direction(edit rng))
+        lay(edit chamber, :plate(metal), at, heading: any_direction(edit rng))
       }
 
       chamber.admit(particle)
@@ -152,13 +145,13 @@ test "among any heap of plates, a history has just the passages and the stop of 
   for seed in 0..100 {
     var chamber = Chamber(seed), mist = copy chamber.mist
     for metal in Metal.all {
-      at = vec2(150, 90) + scatter(edit rng) * 20
-      setups.lay(edit chamber, :plate(metal), at, heading: any_direction(edit rng))
+      at = middle + scatter(edit rng) * 20
+      lay(edit chamber, :plate(metal), at, heading: any_direction(edit rng))
     }
 
     start = Particle {
       kind: Kind.all[rng.below(5)],
-      at: vec2(150, 90) + scatter(edit rng) * 20,
+      at: middle + scatter(edit rng) * 20,
       heading: any_direction(edit rng),
       range: between(edit rng, 30, 900),
       field: 80,

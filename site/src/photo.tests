@@ -6,51 +6,42 @@ import ./kinds { Kind }
 import ./particle { Particle }
 import ./quiz
 import ./reading { Field }
-import ./setups
+import ./setups { empty_chamber, lay, send, spine_after, wait_ticks, whole }
 
 const proton = Particle { kind: :proton, at: vec2(100, 52), heading: vec2(1, 0), range: 100 }
 
-// Sends a particle in, and reads all that shows of its trail some ticks later.
-fn read_after(edit chamber: Chamber, particle: Particle, ticks: Int) -> Reading? {
-  chamber.admit(particle)
-  id = chamber.trails.last()?.id
-  for _ in 0..ticks { chamber.settle() }
-  spine = try spines_in(chamber).first_where(other => other.trail.id == id)
-  spine.measure_all()?.reading
-}
-
-fn read_alone(particle: Particle, ticks: Int) -> Reading? {
-  var chamber = Chamber(1)
-  read_after(edit chamber, particle, ticks)
+// The reading of all that shows of the newest trail.
+fn newest(chamber: Chamber) -> Reading {
+  whole(spines_in(chamber).last() else panic("there's no trail")).reading
 }
 
 test "a fresh trail is read from end to end" {
-  reading = read_alone(proton, 40) else panic("nothing shows")
+  reading = whole(spine_after(Chamber(1), proton, ticks: 40)).reading
   expect reading.is_whole and 95 <= reading.length <= 102 and reading.field == 80
   expect reading.bend is :radius(170..=220)
 }
 
 test "a reading has the field that its particle met, however the magnet is turned afterward" {
   var chamber = Chamber(1)
-  _ = read_after(edit chamber, proton, 5)
+  send(edit chamber, [proton], ticks: 5)
   chamber.field = -30
-  for _ in 0..35 { chamber.settle() }
-  expect spines_in(chamber)[0].measure_all()?.reading == read_alone(proton, 40)
+  wait_ticks(edit chamber, 35)
+  expect newest(chamber) == whole(spine_after(Chamber(1), proton, ticks: 40)).reading
 }
 
 test "a trail isn't whole while it's growing or fading, and at last can't be read" {
-  expect read_alone(proton, 10)?.is_whole == false
-  expect read_alone(proton, 360)?.is_whole == false
-  expect read_alone(proton, 420) is none
+  expect not whole(spine_after(Chamber(1), proton, ticks: 10)).reading.is_whole
+  expect not whole(spine_after(Chamber(1), proton, ticks: 360)).reading.is_whole
+  expect spine_after(Chamber(1), proton, ticks: 420).measure_all() is none
 }
 
 test "a trail that starts or ends at a wall isn't whole" {
-  expect read_alone(Particle { ..proton, at: vec2(each(0, 250), 52) }, 40)?.is_whole == false
+  spine = spine_after(Chamber(1), Particle { ..proton, at: vec2(each(0, 250), 52) }, ticks: 40)
+  expect not whole(spine).reading.is_whole
 }
 
 test "the part of a trail that crosses an exhausted patch isn't counted" {
-  var chamber = Chamber(1)
-  chamber.field = 0
+  var chamber = empty_chamber(field: 0)
   for k in 0..180 {
     chamber.admit(Particle {
       ..proton,
@@ -60,29 +51,30 @@ test "the part of a trail that crosses an exhausted patch isn't counted" {
     })
   }
 
-  reading = read_after(edit chamber, Particle { ..proton, at: vec2(60, 52), range: 130 }, 40)
-    else panic("nothing shows")
+  send(edit chamber, [Particle { ..proton, at: vec2(60, 52), range: 130 }], ticks: 40)
+  reading = newest(chamber)
   expect not reading.is_whole and reading.length < 110
 }
 
 test "the part of a trail that a plate has been laid over isn't counted" {
-  var chamber = Chamber(1)
-  chamber.field = 0
-  expect read_after(edit chamber, proton, 40)?.is_whole == true
+  var chamber = empty_chamber(field: 0)
+  send(edit chamber, [proton], ticks: 40)
+  expect newest(chamber).is_whole
 
-  chamber.bench.drag(:plate(:lead), :middle(vec2(0, 0)), vec2(202, 53))
-  reading = spines_in(chamber)[0].measure_all()?.reading else panic("nothing shows")
+  lay(edit chamber, :plate(:lead), vec2(202, 53))
+  reading = newest(chamber)
   expect not reading.is_whole and 45 <= reading.length <= 50
 }
 
 test "a plate shows which way a particle was going" {
   rising = Particle { kind: :positron, at: vec2(170, 179), heading: vec2(-0.3, -0.95), range: 850 }
-  var chamber = Chamber(1)
-  chamber.field = 50
-  expect read_after(edit chamber, rising, 60) is some(alone) and alone.curl is none
+  var chamber = empty_chamber(field: 50)
+  send(edit chamber, [rising])
+  expect newest(chamber).curl is none
 
-  chamber.bench.drag(:plate(:lead), :middle(vec2(0, 0)), vec2(170, 90))
-  expect read_after(edit chamber, rising, 60) is some(slowed) and slowed.curl == :clockwise
+  lay(edit chamber, :plate(:lead), vec2(170, 90))
+  send(edit chamber, [rising])
+  expect newest(chamber).curl == :clockwise
 }
 
 test "nearly every fresh trail matches the field guide, and makes a question" {
@@ -90,10 +82,10 @@ test "nearly every fresh trail matches the field guide, and makes a question" {
   (kind, field) = (each(Kind.all), each(-100, 60))
   var rng = random.new(7), fair = 0
   for seed in 0..20 {
-    var chamber = Chamber(seed)
-    chamber.field = field
-    reading = read_after(edit chamber, arrivals.stray(edit rng, kind, field), 80) else continue
-    if quiz.ask(reading, kind, Kind.all) is not none { fair += 1 }
+    (chamber, stray) =
+      (empty_chamber(field: field, seed: seed), arrivals.stray(edit rng, kind, field))
+    found = spine_after(chamber, stray, ticks: 80).measure_all() else continue
+    if quiz.ask(found.reading, kind, Kind.all) is not none { fair += 1 }
   }
 
   expect fair >= 18
@@ -144,12 +136,8 @@ test "no part of a slow electron's trail that doubles back looks straight, fresh
   ticks: Age,
 ) {
   set_time_limit(2m)
-  var chamber = Chamber(seed)
-  chamber.field = field
-  chamber.admit(Particle { ..proton, kind: :electron, range: F32(range) })
-  for _ in 0..ticks { chamber.settle() }
-
-  spine = spines_in(chamber)[0]
+  electron = Particle { ..proton, kind: :electron, range: F32(range) }
+  spine = spine_after(empty_chamber(field: field, seed: seed), electron, ticks: ticks)
   for last in 0..spine.knots.size {
     for first in 0..last {
       part = spine.measure(first, last) else continue
@@ -233,19 +221,19 @@ test "the thinnest plate is found between knots that have drifted far apart" {
 
   var chamber = Chamber(1)
   for tenths in 810..1000 {
-    setups.lay(edit chamber, :plate(:aluminum), vec2(150, F32(tenths) / 10))
+    lay(edit chamber, :plate(:aluminum), vec2(150, F32(tenths) / 10))
     expect is_hidden_between(vec2(150, 80), vec2(150, 101), chamber.bench)
   }
 }
 
 test "a trail that any plate has been laid across is shorter by that much, and isn't whole" {
-  var chamber = Chamber(1)
-  chamber.field = 0
-  bare = read_after(edit chamber, proton, 40) else panic("nothing shows")
+  var chamber = empty_chamber(field: 0)
+  send(edit chamber, [proton], ticks: 40)
+  bare = newest(chamber)
 
   metal = each(Metal.all)
-  setups.lay(edit chamber, :plate(metal), vec2(each(150, 151, 152), 60), heading: vec2(0, 1))
-  covered = spines_in(chamber)[0].measure_all()?.reading else panic("nothing shows")
+  lay(edit chamber, :plate(metal), vec2(each(150, 151, 152), 60), heading: vec2(0, 1))
+  covered = newest(chamber)
   expect bare.is_whole and not covered.is_whole
 
   // The line may stop up to a stretch short of the plate on each side.

@@ -1,3 +1,5 @@
+import ./setups { chamber_with, middle }
+
 fn pairs_from_200_gammas(bench: Bench) -> List<List<Particle>> {
   var rng = random.new(1), pairs = List<List<Particle>>()
   for _ in 0..200 { pairs.push(gamma(edit rng, vec2(0, 1), bench)) }
@@ -5,23 +7,20 @@ fn pairs_from_200_gammas(bench: Bench) -> List<List<Particle>> {
 }
 
 test "gamma rays seldom split in the gas, and often in lead" {
-  var bench = Bench()
-  expect 5 < pairs_from_200_gammas(bench).size < 25
+  expect 5 < pairs_from_200_gammas(Bench()).size < 25
 
-  bench.drag(:plate(:lead), :middle(vec2(0, 0)), vec2(150, 90))
-  pairs = pairs_from_200_gammas(bench)
+  pairs = pairs_from_200_gammas(chamber_with(:plate(:lead)).bench)
   expect pairs.count(made => made[0].at.y == 93) > 45
   expect pairs.all(made => made.map(particle => particle.kind) == [:electron, :positron])
 }
 
 test "a pair knows the plate that it was made in, and one that was made in the gas has none" {
-  var bench = Bench()
-  bench.drag(:plate(:lead), :middle(vec2(0, 0)), vec2(150, 90))
+  bench = chamber_with(:plate(:lead)).bench
   pairs = pairs_from_200_gammas(bench)
   expect pairs.any(made => made[0].at.y != 93)
   for particle in pairs.flat_map(made => made) {
     is_just_below = particle.at.y == 93 and (particle.at.x - 150).abs() <= 52
-    expect particle.made_in == if is_just_below { bench.plate_at(vec2(150, 90)) } else { none }
+    expect particle.made_in == if is_just_below { bench.plate_at(middle) } else { none }
   }
 }
 

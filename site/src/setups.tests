@@ -1,17 +1,64 @@
 // Chambers as a visitor might leave them, for the tests that need real trails.
-import math { pi }
 import random { Rng }
-import shading { Vec2, direction, vec2 }
-import ./bench { Metal, Tool }
+import shading { Vec2, vec2 }
+import ./bench { Tool }
 import ./chamber { Chamber }
 import ./dice { any_direction, between }
 import ./particle { Particle }
+import ./photo { Measurement, Spine }
 import ./rays
+import ./reading { Field }
+
+pub const middle = vec2(150, 90)
 
 pub fn lay(edit chamber: Chamber, tool: Tool, at: Vec2, heading: Vec2 = vec2(1, 0)) {
   chamber.bench.drag(tool, :middle(vec2(0, 0)), at)
   if tool is :plate(_) { chamber.bench.drag(tool, :end(1), at + heading) }
 }
+
+pub fn empty_chamber(field: Field = 80, seed: Int = 1) -> Chamber {
+  var chamber = Chamber(seed)
+  chamber.field = field
+  chamber
+}
+
+// A chamber with just this tool in its box.
+pub fn chamber_with(
+  tool: Tool,
+  at: Vec2 = middle,
+  heading: Vec2 = vec2(1, 0),
+  field: Field = 80,
+  seed: Int = 1,
+) -> Chamber {
+  var chamber = empty_chamber(field: field, seed: seed)
+  lay(edit chamber, tool, at, heading: heading)
+  chamber
+}
+
+// ## Sending particles in
+
+// Nothing arrives by itself meanwhile.
+pub fn wait_ticks(edit chamber: Chamber, ticks: Int) {
+  for _ in 0..ticks { chamber.settle() }
+}
+
+// Lets these particles in, and waits for a second unless it's told otherwise.
+pub fn send(edit chamber: Chamber, particles: [Particle], ticks: Int = 60) {
+  for particle in particles { chamber.admit(particle) }
+  wait_ticks(edit chamber, ticks)
+}
+
+// What shows of a particle's trail, once it's been sent into a copy of a fresh chamber.
+pub fn spine_after(take chamber: Chamber, particle: Particle, ticks: Int = 60) -> Spine {
+  require chamber.trails.is_empty()
+
+  send(edit chamber, [particle], ticks: ticks)
+  photo.spines_in(chamber)[0]
+}
+
+pub fn whole(spine: Spine) -> Measurement { spine.measure_all() else panic("it doesn't show") }
+
+// ## Drawn at random
 
 // Moves about a third of the plates and sources, to anywhere in the box.
 pub fn strew_tools(edit chamber: Chamber, edit rng: Rng) {
@@ -37,9 +84,8 @@ pub fn drawn_chamber(seed: Int) -> Chamber {
   chamber
 }
 
-// ## One plate, which is level in the middle of the box unless it's said otherwise
+// ## Particles that meet a level plate in the middle of the box
 
-pub const middle = vec2(150, 90)
 pub const fast_muon = Particle { kind: :muon, at: vec2(150, 0), heading: vec2(0, 1), range: 9000 }
 
 pub fn falling_alpha(height: F32) -> Particle {
@@ -54,25 +100,6 @@ pub const falling_electron = Particle {
   range: 400,
 }
 
-pub fn chamber_with(metal: Metal, seed: Int = 1) -> Chamber {
-  var chamber = Chamber(seed)
-  lay(edit chamber, :plate(metal), middle)
-  chamber
-}
-
-// Its middle is `depth` under the middle of the lid, and it's tilted by so many degrees.
-pub fn chamber_under_lid(metal: Metal, depth: F32, tilt: F32 = 0, seed: Int = 1) -> Chamber {
-  var chamber = Chamber(seed)
-  lay(edit chamber, :plate(metal), vec2(150, depth), heading: direction(tilt * pi / 180))
-  chamber
-}
-
-// Lets these particles in, and waits for a second.
-pub fn send(edit chamber: Chamber, particles: [Particle]) {
-  for particle in particles { chamber.admit(particle) }
-  for _ in 0..60 { chamber.settle() }
-}
-
 // The first electron and positron that a gamma ray makes in a plate, for this seed.
 pub fn pair_from_plate(chamber: Chamber, seed: Int) -> List<Particle> {
   var rng = random.new(seed)
@@ -84,6 +111,6 @@ pub fn pair_from_plate(chamber: Chamber, seed: Int) -> List<Particle> {
 
 // With the magnet at 80%, most pairs from the lead curl back into it. The second of these is one of
 // the few that both stop in the gas.
-pub fn returning_pair() -> List<Particle> { pair_from_plate(chamber_with(:lead), 748) }
+pub fn returning_pair() -> List<Particle> { pair_from_plate(chamber_with(:plate(:lead)), 748) }
 
-pub fn escaping_pair() -> List<Particle> { pair_from_plate(chamber_with(:lead), 10573) }
+pub fn escaping_pair() -> List<Particle> { pair_from_plate(chamber_with(:plate(:lead)), 10573) }

@@ -1,13 +1,11 @@
 import shading { vec2 }
 import ./examiner
 import ./particle { Particle }
-import ./photo { Measurement, Spine }
+import ./photo { Measurement }
 import ./ruler
-import ./setups { chamber_with, fast_muon, lay, middle, send }
+import ./setups { chamber_with, fast_muon, lay, middle, spine_after, whole }
 import ./staged { Bends, anderson, crossing_copper }
 import ./views/wording
-
-fn whole(spine: Spine) -> Measurement { spine.measure_all() else panic("it doesn't show") }
 
 fn figures(found: Measurement) -> (Int, Int)? {
   found.sides.map(both => (both.wider, both.tighter))
@@ -83,18 +81,14 @@ test "there are no figures if either side has under 15 mm in one piece" {
 }
 
 test "a muon through two plates has no figures, nor one whose side looks straight" {
-  var chamber = chamber_with(:lead)
+  var chamber = chamber_with(:plate(:lead))
   lay(edit chamber, :plate(:aluminum), middle + vec2(0, 40))
-  send(edit chamber, [Particle { ..fast_muon, range: each(900, 9000) }])
-  expect whole(photo.spines_in(chamber)[0]).sides is none
+  expect whole(spine_after(chamber, Particle { ..fast_muon, range: each(900, 9000) })).sides is none
 }
 
 test "each side of a real trail is as if traced alone, and a second crossing ends the figures" {
-  var chamber = chamber_with(:aluminum)
-  send(edit chamber, [
-    Particle { kind: :positron, at: vec2(165, 65), heading: vec2(0.7, 0.7), range: 380 },
-  ])
-  spine = photo.spines_in(chamber)[0]
+  positron = Particle { kind: :positron, at: vec2(165, 65), heading: vec2(0.7, 0.7), range: 380 }
+  spine = spine_after(chamber_with(:plate(:aluminum)), positron)
   [down, up, ..] = whole(spine).clues.crossings else panic("it should come back")
   expect spine.measure(0, up.after)?.sides is none
 

@@ -30,7 +30,7 @@ pub fn crossing_copper(bends: Bends) -> Spine {
     knots.push(Knot { stretch, at, is_past_cover: stretch == 17 })
   }
 
-  bench = chamber_with(:copper).bench
+  bench = chamber_with(:plate(:copper)).bench
   entry = Entry {
     plate: bench.plate_at(middle) else panic("it isn't there"),
     face: if bends.is_mirrored { :lower } else { :upper },

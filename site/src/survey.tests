@@ -7,13 +7,13 @@ import ./arrivals
 import ./bench { Metal }
 import ./chamber { Chamber }
 import ./dice { any_direction }
-import ./droplet { seconds_in, ticks_per_second }
+import ./droplet { seconds_in }
 import ./examiner
 import ./kinds { Kind }
 import ./particle { Particle }
 import ./photo { Measurement }
-import ./reading { Field, Reading }
-import ./setups { drawn_chamber, lay }
+import ./reading { Reading }
+import ./setups { drawn_chamber, empty_chamber, lay, spine_after }
 
 data Sighting { kind: Kind, seconds_old: F32, reading: Reading, makes_question: Bool }
 
@@ -157,15 +157,6 @@ test "an arrow seldom points backwards, even on an old trail, and then makes no 
   expect not backward.any(seen => seen.makes_question)
 }
 
-// What's read of all of a particle's trail, this many ticks after it came into an empty box.
-fn measure_alone(particle: Particle, field: Field, seed: Int, ticks: Int) -> Measurement? {
-  var chamber = Chamber(seed)
-  chamber.field = field
-  chamber.admit(particle)
-  for _ in 0..ticks { chamber.settle() }
-  photo.spines_in(chamber)[0].measure_all()
-}
-
 test "with the box empty, 19 in 20 fresh trails make a question, however the magnet is set" {
   set_time_limit(2m)
   (kind, field) = (each(Kind.all), each(-100, -40, -20, 0, 15, 20, 60))
@@ -176,9 +167,9 @@ test "with the box empty, 19 in 20 fresh trails make a question, however the mag
     // In a weak field, a slow muon's wandering can outweigh its bend.
     if is_spent_muon(particle) and field.abs() is 20..=40 { continue }
 
-    measured = measure_alone(particle, field, sent, 80)
+    spine = spine_after(empty_chamber(field: field, seed: sent), particle, ticks: 80)
     sent += 1
-    found = measured else continue
+    found = spine.measure_all() else continue
     if examiner.question_about(found) is not none { asked += 1 }
   }
 
@@ -197,7 +188,8 @@ test "the field guide describes the fresh trails of each kind, however slow or f
     var fitting = 0
     for particle in alike {
       seed += 1
-      found = measure_alone(particle, field, seed, ticks_per_second) else continue
+      spine = spine_after(empty_chamber(field: field, seed: seed), particle)
+      found = spine.measure_all() else continue
       if found.reading.fits(kind) { fitting += 1 }
     }
 
@@ -223,7 +215,8 @@ test "with the box empty, nine in ten slow muons make a question at 80%, and few
     if not is_spent_muon(particle) { continue }
 
     sent += 1
-    found = measure_alone(particle, field, sent, ticks_per_second) else continue
+    spine = spine_after(empty_chamber(field: field, seed: sent), particle)
+    found = spine.measure_all() else continue
     if examiner.question_about(found) is not none { asked += 1 }
   }
 

@@ -1,9 +1,10 @@
-import shading { vec2 }
+import math { pi }
+import shading { direction, vec2 }
 import ./bench { Bench }
 import ./particle { Particle }
 import ./portraits
 import ./setups {
-  chamber_under_lid, chamber_with, falling_alpha, falling_electron, fast_muon, middle, send,
+  chamber_with, falling_alpha, falling_electron, fast_muon, middle, send, wait_ticks,
 }
 import ./views/wording
 
@@ -120,7 +121,7 @@ fn done(visit: Visit) -> List<Experiment> { visit.study.experiments_done() }
 fn score(visit: Visit) -> (Int, Int) { (visit.study.card.right_count(), visit.study.card.total()) }
 
 test "a muon through lead pierces it once it's named, and a second one adds nothing" {
-  var visit = frozen_after(chamber_with(:lead), [fast_muon])
+  var visit = frozen_after(chamber_with(:plate(:lead)), [fast_muon])
   trace_trail(edit visit, :muon)
   expect plate_line(visit) == "Through lead" and traced(visit).sides is none
   expect done(visit).is_empty()
@@ -129,7 +130,7 @@ test "a muon through lead pierces it once it's named, and a second one adds noth
   expect done(visit) == [:pierce_the_lead] and score(visit) == (1, 1)
 
   visit.call_shower()
-  for _ in 0..600 { visit.chamber.settle() }
+  wait_ticks(edit visit.chamber, 600)
   freeze_after(edit visit, [fast_muon])
   trace_trail(edit visit, :muon)
   visit.guess(:muon)
@@ -138,7 +139,7 @@ test "a muon through lead pierces it once it's named, and a second one adds noth
 }
 
 test "the evidence may come after the name, and counts when the pen is lifted" {
-  var visit = frozen_after(chamber_with(:lead), [fast_muon])
+  var visit = frozen_after(chamber_with(:plate(:lead)), [fast_muon])
   trace_trail(edit visit, :muon, floor: 57)
   visit.guess(:muon)
   expect plate_line(visit) == "" and done(visit).is_empty() and score(visit) == (1, 1)
@@ -150,7 +151,7 @@ test "the evidence may come after the name, and counts when the pen is lifted" {
 }
 
 test "evidence is kept for a later trace of the same trail, even in another frame, but not of another" {
-  var visit = frozen_after(chamber_with(:lead), [fast_muon])
+  var visit = frozen_after(chamber_with(:plate(:lead)), [fast_muon])
   trace_trail(edit visit, :muon)
 
   is_another = each(false, true)
@@ -165,7 +166,7 @@ test "evidence is kept for a later trace of the same trail, even in another fram
 }
 
 test "a muon that was called a proton hears of the lead, and never ticks anything" {
-  var visit = frozen_after(chamber_with(:lead), [fast_muon])
+  var visit = frozen_after(chamber_with(:plate(:lead)), [fast_muon])
   trace_trail(edit visit, :muon)
   visit.guess(:proton)
   expect verdict(visit) == ["The lead would have stopped a proton."]
@@ -177,7 +178,7 @@ test "a muon that was called a proton hears of the lead, and never ticks anythin
 
 test "lead that's dragged across a muon's trail, or moved by 1 mm, is just a break in it" {
   was_there = each(false, true)
-  var visit = Visit { chamber: if was_there { chamber_with(:lead) } else { Chamber(1) } }
+  var visit = Visit { chamber: if was_there { chamber_with(:plate(:lead)) } else { Chamber(1) } }
   send(edit visit.chamber, [fast_muon])
   stroke(edit visit, if was_there { middle } else { vec2(112, 236) }, middle + vec2(1, 0))
   visit.toggle_freeze()
@@ -189,8 +190,7 @@ test "lead that's dragged across a muon's trail, or moved by 1 mm, is just a bre
 }
 
 fn with_alpha_from(height: F32) -> Visit {
-  var chamber = chamber_with(:aluminum)
-  chamber.field = 100
+  chamber = chamber_with(:plate(:aluminum), field: 100)
   var visit = frozen_after(chamber, [falling_alpha(height)])
   trace_trail(edit visit, :alpha)
   visit
@@ -208,8 +208,7 @@ test "an alpha from 40 mm above the aluminum is stopped by it, and one from 20 m
 }
 
 test "an alpha that began in a plate ends at it too, but wasn't stopped" {
-  var chamber = chamber_with(:aluminum)
-  chamber.field = 100
+  chamber = chamber_with(:plate(:aluminum), field: 100)
   var visit = frozen_after(chamber, [Particle { ..falling_alpha(-0.5), range: 55 }])
   trace_trail(edit visit, :alpha)
   visit.guess(:alpha)
@@ -224,7 +223,7 @@ test "a positron with its arrow is Anderson's photograph, and its mirror image i
   )
 
   var visit =
-    frozen_after(chamber_with(:copper), [Particle { kind, at: start, heading, range: 420 }])
+    frozen_after(chamber_with(:plate(:copper)), [Particle { kind, at: start, heading, range: 420 }])
   expect visit.quiz_me() and plate_line(visit).starts_with("Through copper")
   expect traced(visit).sides?.arrow is some(arrow) and (arrow.to.y > 90) == (kind == :positron)
   expect done(visit).is_empty()
@@ -235,7 +234,7 @@ test "a positron with its arrow is Anderson's photograph, and its mirror image i
 }
 
 test "either of a pair from the lead is matter from light" {
-  var visit = frozen_after(chamber_with(:lead), setups.escaping_pair())
+  var visit = frozen_after(chamber_with(:plate(:lead)), setups.escaping_pair())
   kind = each(Kind.electron, Kind.positron)
   trace_trail(edit visit, kind)
   expect plate_line(visit) == "Ends at lead" and done(visit).is_empty()
@@ -246,7 +245,7 @@ test "either of a pair from the lead is matter from light" {
 }
 
 test "an electron that the lead stopped has the same Plate line, and ticks nothing" {
-  var visit = frozen_after(chamber_with(:lead), [falling_electron])
+  var visit = frozen_after(chamber_with(:plate(:lead)), [falling_electron])
   trace_trail(edit visit, :electron)
   visit.guess(:electron)
   expect plate_line(visit) == "Ends at lead" and verdict(visit) == ["The lead stopped it."]
@@ -257,7 +256,7 @@ test "an electron that the lead stopped has the same Plate line, and ticks nothi
 
 test "a muon from the sky has no Plate line at lead that reaches the lid, and goes through lower lead" {
   for (depth, line) in [(2, ""), (30, "Through lead")] {
-    var visit = frozen_after(chamber_under_lid(:lead, F32(depth)), [fast_muon])
+    var visit = frozen_after(chamber_with(:plate(:lead), at: vec2(150, F32(depth))), [fast_muon])
     trace_trail(edit visit, :muon)
     expect visit.study.question() is not none and plate_line(visit) == line
 
@@ -269,14 +268,15 @@ test "a muon from the sky has no Plate line at lead that reaches the lid, and go
 test "in 100 showers on lead that reaches the lid, nothing from the sky is said to begin in it" {
   set_time_limit(5m)
   (depth, tilt) = each((2, 0), (10, 17), (40, 90))
+  (at, heading) = (vec2(150, F32(depth)), direction(F32(tilt) * pi / 180))
   var traced_from_lead = 0
   for seed in 0..100 {
-    var chamber = chamber_under_lid(:lead, F32(depth), tilt: F32(tilt), seed: seed)
+    var chamber = chamber_with(:plate(:lead), at: at, heading: heading, seed: seed)
     chamber.call_shower()
     from_sky = chamber.trails.filter(trail => trail.particle.at.y == 0)
     expect from_sky.size == 15
 
-    send(edit chamber, [])
+    wait_ticks(edit chamber, 60)
     for spine in photo.spines_in(chamber) {
       entering = from_sky.first_where(trail => trail.id == spine.trail.id) else continue
       found = spine.measure_all() else continue
@@ -289,7 +289,7 @@ test "in 100 showers on lead that reaches the lid, nothing from the sky is said 
 }
 
 test "a pair that's made in lead at the lid is still matter from light" {
-  chamber = chamber_under_lid(:lead, 2)
+  chamber = chamber_with(:plate(:lead), at: vec2(150, 2))
   var visit = frozen_after(chamber, setups.pair_from_plate(chamber, 748))
   kind = each(Kind.electron, Kind.positron)
   trace_trail(edit visit, kind)
@@ -308,7 +308,7 @@ const falling_proton = Particle {
 }
 
 test "a proton that began in the aluminum is said to, and didn't come out of the vapor" {
-  var visit = frozen_after(chamber_under_lid(:aluminum, 60), [falling_proton])
+  var visit = frozen_after(chamber_with(:plate(:aluminum), at: vec2(150, 60)), [falling_proton])
   trace_trail(edit visit, :proton)
   expect plate_line(visit) == "Ends at aluminum"
 
@@ -359,7 +359,7 @@ test "an experiment is carried over a reload, and counts once beside those that 
   expect done(visit) == [:stop_an_alpha] and score(visit) == (1, 1)
 
   for right in 2..=3 {
-    visit.chamber = chamber_with(:lead)
+    visit.chamber = chamber_with(:plate(:lead))
     freeze_after(edit visit, [fast_muon])
     trace_trail(edit visit, :muon)
     visit.guess(:muon)
@@ -372,7 +372,7 @@ test "evidence and a right answer don't add up across a reload, though the trail
   is_named_first = each(false, true)
   var visit = Visit(1)
   for is_named in [is_named_first, not is_named_first] {
-    visit.chamber = chamber_with(:lead)
+    visit.chamber = chamber_with(:plate(:lead))
     freeze_after(edit visit, [fast_muon])
     trace_trail(edit visit, :muon, floor: if is_named { 57 } else { 180 })
     if is_named { visit.guess(:muon) }

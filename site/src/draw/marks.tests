@@ -2,11 +2,10 @@ import shading { vec2 }
 import ../chamber { Chamber }
 import ../kinds { Kind }
 import ../photo
+import ../setups { whole }
 import ../staged
 
-fn opening_proton() -> Measurement {
-  photo.spines_in(Chamber.opening(1))[3].measure_all() else panic("it doesn't show")
-}
+fn opening_proton() -> Measurement { whole(photo.spines_in(Chamber.opening(1))[3]) }
 
 test "the dashed circle lies along the trail that it measures" {
   proton = opening_proton()
@@ -30,8 +29,7 @@ test "a replayed particle runs the way that it really went" {
 test "the ink on a trail doesn't depend on what made it" {
   var spine = copy photo.spines_in(Chamber.opening(1))[3]
   spine.trail.particle.kind = each(Kind.all)
-  disguised = spine.measure_all() else panic("it doesn't show")
-  expect of_measurement(disguised) == of_measurement(opening_proton())
+  expect of_measurement(whole(spine)) == of_measurement(opening_proton())
 }
 
 test "an arrow crosses the plate, and has its head on the tighter side" {
