@@ -1,5 +1,8 @@
-import test_tabs { css, open_tab, wait }
-import ./visitor { brightest, color, drag, open_chamber, redraw, skip }
+import test_tabs { BrowserTab, css, open_tab }
+import ./visitor {
+  Color, amounts, brightest, color, drag, open_chamber, open_frozen, point_at, redraw, skip, tap,
+  trace_opening,
+}
 
 with test_tabs
 
@@ -37,8 +40,8 @@ test "the three amounts that the page shows add up to a million" {
   set_time_limit(8m)
   tab = open_chamber()
   for _ in 0..3 {
-    amounts = tab.texts(css(".ledger dd")).filter_map(text => text.replace(",", "").to_int())
-    [vapor, droplets, pool, total] = amounts else panic("there should be four amounts")
+    numbers = amounts(tab).filter_map(text => text.replace(",", "").to_int())
+    [vapor, droplets, pool, total] = numbers else panic("there should be four amounts")
     expect vapor > pool > droplets > 0
     expect vapor + droplets + pool == 1_000_000 and total == 1_000_000
     skip(tab, 500ms)
@@ -80,7 +83,7 @@ test "a plate is dragged into the box, turned, and put back" {
   expect is_copper(color(tab, 112, 222)) and not is_copper(color(tab, 150, 60))
 }
 
-fn is_copper(seen: visitor.Color) -> Bool { seen.r > 130 and seen.r > seen.b * 2 }
+fn is_copper(seen: Color) -> Bool { seen.r > 130 and seen.r > seen.b * 2 }
 
 test "a source is dragged into the box" {
   set_time_limit(8m)
@@ -93,9 +96,8 @@ test "a source is dragged into the box" {
 
 test "a frozen frame is drawn as a print, and a traced trail is inked" {
   set_time_limit(8m)
-  tab = open_chamber()
-  tab.click("Freeze")
-  drag(tab, [(90, 150), (136, 150)])
+  tab = open_frozen()
+  trace_opening(tab, :alpha)
   skip(tab, 300ms)
   redraw(tab)
   paper = color(tab, 113, 168)
@@ -116,7 +118,7 @@ test "a shower fills the box with droplets" {
   expect in_droplets(tab) > before + 15_000 and tab.is_disabled("Shower")
 }
 
-fn in_droplets(tab: test_tabs.BrowserTab) -> Int {
+fn in_droplets(tab: BrowserTab) -> Int {
   tab.texts(css(".droplets dd"))[0].replace(",", "").to_int() else panic("it isn't a number")
 }
 
@@ -126,7 +128,7 @@ test "pressing the glass makes fog, which leaves a dark patch" {
   redraw(tab)
   before = color(tab, 20, 20)
 
-  visitor.point_at(tab, 20, 20)
+  point_at(tab, 20, 20)
   tab.pointer_down()
   skip(tab, 1s)
   tab.pointer_up()
@@ -140,9 +142,8 @@ test "pressing the glass makes fog, which leaves a dark patch" {
 
 test "a kind that has been named is replayed in its color, and keeps it" {
   set_time_limit(8m)
-  tab = open_chamber()
-  tab.click("Freeze")
-  drag(tab, [(131, 3), (180, 160)])
+  tab = open_frozen()
+  trace_opening(tab, :muon)
   tab.click("Muon")
   redraw(tab)
   replayed = List.filled_by(12, k => color(tab, 137.0 + F64(k) / 2.0, 33))
@@ -157,7 +158,7 @@ test "a kind that has been named is replayed in its color, and keeps it" {
 }
 
 // The colors on a line down through each of the opening's muon, proton and alpha.
-fn across_heavy_trails(tab: test_tabs.BrowserTab) -> List<visitor.Color> {
+fn across_heavy_trails(tab: BrowserTab) -> List<Color> {
   redraw(tab)
   [(139.0, 28.0), (200.0, 36.0), (110.0, 145.0)].flat_map(((x, top)) => {
     List.filled_by(9, k => color(tab, x, top + F64(k)))
@@ -166,31 +167,29 @@ fn across_heavy_trails(tab: test_tabs.BrowserTab) -> List<visitor.Color> {
 
 test "a frozen frame doesn't show which kinds have been named, by their color or their brightness" {
   set_time_limit(8m)
-  tab = open_chamber()
-  tab.click("Freeze")
+  tab = open_frozen()
   skip(tab, 1s)
   unnamed = across_heavy_trails(tab)
   expect unnamed.chunks(9).all(line => line.any(seen => seen.g > 130))
   expect unnamed.all(seen => seen.r >= seen.g >= seen.b)
 
-  drag(tab, [(131, 3), (180, 160)])
+  trace_opening(tab, :muon)
   tab.click("Muon")
-  drag(tab, [(170, 60), (200, 40), (235, 26), (270, 20)])
+  trace_opening(tab, :proton)
   tab.click("Proton")
-  drag(tab, [(90, 150), (136, 150)])
+  trace_opening(tab, :alpha)
   tab.click("Alpha")
   expect tab.is_visible("3 of 3 right")
 
   // A tap on empty vapor clears the ink.
-  drag(tab, [(10, 170)])
+  tap(tab, 10, 170)
   expect across_heavy_trails(tab) == unnamed
 }
 
 test "a named kind's color is gone within half a second of freezing" {
   set_time_limit(8m)
-  tab = open_chamber()
-  tab.click("Freeze")
-  drag(tab, [(131, 3), (180, 160)])
+  tab = open_frozen()
+  trace_opening(tab, :muon)
   tab.click("Muon")
   tab.click("Resume")
   skip(tab, 200ms)

@@ -1,5 +1,7 @@
 import test_tabs { BrowserTab, css, open_tab }
-import ./visitor { color, drag, is_in_view, open_chamber, redraw, right_answer, skip }
+import ./visitor {
+  Color, amounts, color, drag, is_in_view, open_chamber, redraw, reload, right_answer, skip, tap,
+}
 
 with test_tabs
 
@@ -54,10 +56,10 @@ test "the opening list's last line brings the experiments into view, and the cha
       tab.focus("Freeze")
       expect is_in_view(tab, line, height) and not is_in_view(tab, items, height)
       if key is some(name) { tab.press_in(line, name) } else { tab.click(line) }
-      amounts = tab.texts(css(".ledger dd"))
+      before = amounts(tab)
       skip(tab, 300ms)
       expect tab.count(items) == 4 and is_in_view(tab, items, height)
-      expect tab.is_focused(css(".experiments")) and tab.texts(css(".ledger dd")) != amounts
+      expect tab.is_focused(css(".experiments")) and amounts(tab) != before
     }
 
     tab.press("f")
@@ -129,7 +131,7 @@ test "whoever follows the hints and goes by the figures does all four, and is co
   expect tab.has_text(css(".toasts"), "That's all four experiments.")
 
   score = tab.texts(css(".score"))
-  visitor.reload(tab)
+  reload(tab)
   expect progress(tab) == "4 of 4" and tab.has_text(css(".celebration"), "You've done all four.")
   expect tab.texts(css(".score")) == score and tab.count(css(".toast")) == 0
 }
@@ -141,7 +143,7 @@ fn asked_about_an_arrow() -> BrowserTab {
   tab
 }
 
-fn is_blue(seen: visitor.Color) -> Bool { seen.b > 240 and seen.r < 130 }
+fn is_blue(seen: Color) -> Bool { seen.b > 240 and seen.r < 130 }
 
 test "an arrow is drawn across the plate, both before and after the answer" {
   set_time_limit(8m)
@@ -156,7 +158,7 @@ test "an arrow is drawn across the plate, both before and after the answer" {
   redraw(tab)
   expect is_blue(color(tab, 111, 39.5))
 
-  drag(tab, [(10, 170)])
+  tap(tab, 10, 170)
   redraw(tab)
   expect not is_blue(color(tab, 111, 39.5))
 }

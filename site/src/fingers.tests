@@ -1,6 +1,6 @@
 // Two fingers on the page at once.
 import test_tabs { BrowserTab, css }
-import ./visitor { color, open_chamber, redraw, slide, touch }
+import ./visitor { color, open_chamber, open_frozen, redraw, right_answer, slide, touch }
 
 with test_tabs
 
@@ -16,10 +16,9 @@ fn trace_muon(tab: BrowserTab, halfway: fn()) -> List<Text> {
 
 test "a second finger on the box or the bench changes nothing about a trace" {
   set_time_limit(3m)
-  tab = open_chamber()
-  tab.click("Freeze")
+  tab = open_frozen()
   alone = trace_muon(tab, () => {})
-  expect tab.is_visible("What made it?") and visitor.right_answer(tab) == :muon
+  expect tab.is_visible("What made it?") and right_answer(tab) == :muon
 
   disturbed = trace_muon(tab, () => {
     for (x, y) in [(10.0, 170.0), (112.0, 236.0)] {
@@ -33,17 +32,16 @@ test "a second finger on the box or the bench changes nothing about a trace" {
 
 test "a second finger still does nothing once the first has lifted, but a new press works" {
   set_time_limit(3m)
-  tab = open_chamber()
-  tab.click("Freeze")
+  tab = open_frozen()
   muon = trace_muon(tab, () => touch(tab, 2, 90, 150))
   slide(tab, 2, 136, 150)
-  expect tab.texts(css(".notebook")) == muon and visitor.right_answer(tab) == :muon
+  expect tab.texts(css(".notebook")) == muon and right_answer(tab) == :muon
 
   touch(tab, 3, 90, 150)
   tab.finger_up(finger: 2)
   slide(tab, 3, 136, 150)
   tab.finger_up(finger: 3)
-  expect visitor.right_answer(tab) == :alpha
+  expect right_answer(tab) == :alpha
 }
 
 test "a second finger on the knob leaves the magnet alone, and the lead to the first" {
@@ -80,8 +78,7 @@ fn drag_slider(tab: BrowserTab) {
 
 test "a second finger on the slider neither loses a trace nor fights the knob, and works afterward" {
   set_time_limit(3m)
-  tab = open_chamber()
-  tab.click("Freeze")
+  tab = open_frozen()
   alone = trace_muon(tab, () => {})
   expect trace_muon(tab, () => drag_slider(tab)) == alone
 
@@ -95,8 +92,7 @@ test "a second finger on the slider neither loses a trace nor fights the knob, a
 
 test "a finger that lands short of a trail is already tracing, so a second doesn't take over" {
   set_time_limit(3m)
-  tab = open_chamber()
-  tab.click("Freeze")
+  tab = open_frozen()
   touch(tab, 1, 75, 150)
   touch(tab, 2, 131, 3)
   slide(tab, 2, 155, 82)
@@ -104,5 +100,5 @@ test "a finger that lands short of a trail is already tracing, so a second doesn
 
   slide(tab, 1, 136, 150)
   tab.finger_up(finger: 1)
-  expect visitor.right_answer(tab) == :alpha
+  expect right_answer(tab) == :alpha
 }

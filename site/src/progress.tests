@@ -1,5 +1,8 @@
-import test_tabs { BrowserTab, css, open_tab }
-import ./visitor { brightest, color, drag, open_chamber, redraw, reload, right_answer, skip }
+import test_tabs { BrowserTab, css, open_blank_tab, open_tab }
+import ./visitor {
+  brightest, color, drag, open_chamber, open_frozen, redraw, reload, right_answer, skip,
+  trace_opening,
+}
 
 with test_tabs
 
@@ -13,10 +16,6 @@ fn shown(tab: BrowserTab) -> Shown {
     count: tab.texts(css(".experiments .count"))[0],
   }
 }
-
-fn trace_muon(tab: BrowserTab) { drag(tab, [(131, 3), (180, 160)]) }
-
-fn trace_alpha(tab: BrowserTab) { drag(tab, [(90, 150), (136, 150)]) }
 
 // Returns the kind that she named.
 fn answer_rightly(tab: BrowserTab) -> Text {
@@ -34,11 +33,10 @@ fn answer_wrongly(tab: BrowserTab) {
 
 test "the score, the ticks and the colors outlast a reload" {
   set_time_limit(8m)
-  tab = open_chamber()
-  tab.click("Freeze")
-  trace_muon(tab)
+  tab = open_frozen()
+  trace_opening(tab, :muon)
   tab.click("Muon")
-  trace_alpha(tab)
+  trace_opening(tab, :alpha)
   tab.click("Proton")
   reload(tab)
   expect shown(tab) == Shown { score: "1 of 2 right", named: ["Muon"] }
@@ -51,11 +49,10 @@ test "the score, the ticks and the colors outlast a reload" {
 
 test "new answers add to the score, about a shower's muon or the opening's again" {
   set_time_limit(8m)
-  tab = open_chamber()
-  tab.click("Freeze")
-  trace_muon(tab)
+  tab = open_frozen()
+  trace_opening(tab, :muon)
   tab.click("Muon")
-  trace_alpha(tab)
+  trace_opening(tab, :alpha)
   tab.click("Proton")
   reload(tab)
 
@@ -71,16 +68,15 @@ test "new answers add to the score, about a shower's muon or the opening's again
   }
 
   tab.click("Freeze")
-  trace_muon(tab)
+  trace_opening(tab, :muon)
   tab.click("Muon")
   expect shown(tab) == Shown { score: "3 of 4 right", named: ["Muon"] }
 }
 
 test "the bench still says what a source gives off" {
   set_time_limit(8m)
-  tab = open_chamber()
-  tab.click("Freeze")
-  drag(tab, [(280, 146), (256, 155), (236, 148), (223, 125), (232, 104)])
+  tab = open_frozen()
+  trace_opening(tab, :positron)
   tab.click("Positron")
   reload(tab)
   expect tab.texts(css("svg text", showing: "gives off"))
@@ -120,7 +116,7 @@ const all_four = """
   """
 
 test "all four experiments are celebrated in the panel after a reload, with no notice" {
-  tab = test_tabs.open_blank_tab()
+  tab = open_blank_tab()
   tab.store(:tab, "progress", all_four)
   tab.visit("/")
   expect shown(tab)
@@ -155,12 +151,12 @@ test "with storage full she still scores, and is told just once" {
   tab = open_chamber()
   tab.set_storage_full(true)
   tab.click("Freeze")
-  trace_muon(tab)
+  trace_opening(tab, :muon)
   tab.click("Muon")
   expect notices(tab) is [only] and only.contains("won't save your progress")
 
   skip(tab, 10s)
-  trace_alpha(tab)
+  trace_opening(tab, :alpha)
   tab.click("Alpha")
   expect shown(tab) == Shown { score: "2 of 2 right", named: ["Muon", "Alpha"] }
   expect notices(tab).is_empty()
@@ -215,7 +211,7 @@ test "if what was saved can't be read, she starts from nothing, and is saved aga
 }
 
 test "an experiment that was saved four times is still only one" {
-  tab = test_tabs.open_blank_tab()
+  tab = open_blank_tab()
   repeated = List.filled(4, `"stop_an_alpha"`).join(",")
   tab.store(:tab, "progress", `{"answers":[],"done":[` + repeated + "]}")
   tab.visit("/")

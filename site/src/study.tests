@@ -1,33 +1,27 @@
-import test_tabs { BrowserTab, css }
-import ./visitor { drag, open_chamber, skip }
-
-with test_tabs
-
-fn open_frozen() -> BrowserTab {
-  tab = open_chamber()
-  tab.click("Freeze")
-  tab
+import test_tabs { BrowserTab, css, open_tab }
+import ./visitor {
+  amounts, drag, open_chamber, open_frozen, point_at, skip, slide, touch, trace_opening,
 }
 
-fn trace_proton(tab: BrowserTab) { drag(tab, [(170, 60), (200, 40), (235, 26), (270, 20)]) }
+with test_tabs
 
 test "a frozen frame holds still until the chamber resumes" {
   set_time_limit(3m)
   tab = open_frozen()
-  amounts = tab.texts(css(".ledger dd"))
+  before = amounts(tab)
   skip(tab, 500ms)
-  expect tab.is_visible("Trace a trail") and tab.texts(css(".ledger dd")) == amounts
+  expect tab.is_visible("Trace a trail") and amounts(tab) == before
 
   tab.click("Resume")
   skip(tab, 500ms)
-  expect not tab.is_visible("Trace a trail") and tab.texts(css(".ledger dd")) != amounts
+  expect not tab.is_visible("Trace a trail") and amounts(tab) != before
 }
 
 // The proton went 110 mm, and its radius at full magnet was 162 mm when it was halfway.
 test "a traced trail's figures are shown" {
   set_time_limit(3m)
   tab = open_frozen()
-  trace_proton(tab)
+  trace_opening(tab, :proton)
   [length, radius, turning] = tab.texts(css(".figures dd")) else panic("there should be three")
   expect length.cut(' ') is (number, some("mm, end to end")) and number.to_int() is some(105..=111)
   expect radius.cut(' ').0.to_int() is some(150..=170)
@@ -37,7 +31,7 @@ test "a traced trail's figures are shown" {
 test "turning the magnet ends a frozen frame" {
   set_time_limit(3m)
   tab = open_frozen()
-  trace_proton(tab)
+  trace_opening(tab, :proton)
   tab.type("Magnet", "-50")
   expect tab.is_visible("Freeze") and tab.count(css(".figures")) == 0
 }
@@ -45,7 +39,7 @@ test "turning the magnet ends a frozen frame" {
 test "a right answer is scored, and ticked in the guide" {
   set_time_limit(3m)
   tab = open_frozen()
-  drag(tab, [(90, 150), (136, 150)])
+  trace_opening(tab, :alpha)
   expect tab.texts(css(".choices button")).size == 3 and not tab.is_visible("gives off alphas")
   tab.click("Alpha")
   expect tab.is_visible("Yes, an alpha") and tab.is_visible("1 of 1 right")
@@ -55,12 +49,12 @@ test "a right answer is scored, and ticked in the guide" {
 test "a wrong answer is explained, and can't be taken back by tracing again" {
   set_time_limit(3m)
   tab = open_frozen()
-  trace_proton(tab)
+  trace_opening(tab, :proton)
   tab.click("Alpha")
   expect tab.is_visible("No, it was a proton")
   expect tab.is_visible("It's too long for an alpha, which stops within 55 mm.")
 
-  trace_proton(tab)
+  trace_opening(tab, :proton)
   expect tab.count(css(".choices button")) == 0 and tab.count(css(".named")) == 0
   expect tab.is_visible("0 of 1 right")
 }
@@ -103,7 +97,7 @@ test "a short trace has only a length, and says why, but a trail that was answer
   expect tab.is_visible("Not enough to go on")
   expect tab.has_text(css(".quiz"), "Too little of the trail shows in one piece.")
 
-  trace_proton(tab)
+  trace_opening(tab, :proton)
   tab.click("Proton")
   drag(tab, [(200, 40), (209, 36)])
   expect tab.texts(css(".figures dd")) == [length, radius, turning]
@@ -127,7 +121,7 @@ test "Quiz me freezes the frame, and asks about its trails until none is left" {
 }
 
 test "the guide gives the figures that the quiz goes by" {
-  tab = test_tabs.open_tab("/")
+  tab = open_tab("/")
   expect tab.texts(css(".guide .charge"))
     == ["negative", "positive", "negative", "positive", "positive"]
   expect tab.texts(css(".guide small")) == [
@@ -144,7 +138,7 @@ test "the guide gives the figures that the quiz goes by" {
 }
 
 test "keys freeze, resume, ask and call a shower" {
-  tab = test_tabs.open_tab("/")
+  tab = open_tab("/")
   tab.press("f")
   expect tab.is_visible("Trace a trail")
   tab.press("f")
@@ -156,23 +150,23 @@ test "keys freeze, resume, ask and call a shower" {
 }
 
 test "keys still work once the slider has the focus" {
-  tab = test_tabs.open_tab("/")
+  tab = open_tab("/")
   tab.press_in("Magnet", "f")
   expect tab.is_visible("Trace a trail")
 }
 
 test "no order of clicks makes the page panic" {
   set_time_limit(3m)
-  test_tabs.open_tab("/").run_random_steps(40)
+  open_tab("/").run_random_steps(40)
 }
 
 test "a finger that was already resting on an empty part of the bench doesn't spoil a trace" {
   set_time_limit(3m)
-  (tab, canvas) = (open_frozen(), css("canvas"))
-  tab.finger_down(canvas, 420, 470, finger: 1)
-  tab.finger_down(canvas, 208, 328, finger: 2)
+  tab = open_frozen()
+  touch(tab, 1, 196, 221)
+  touch(tab, 2, 90, 150)
   tab.finger_up(finger: 1)
-  tab.finger_move(canvas, 300, 328, finger: 2)
+  slide(tab, 2, 136, 150)
   tab.finger_up(finger: 2)
   expect tab.has_text(css(".figures"), "end to end")
 }
@@ -180,16 +174,16 @@ test "a finger that was already resting on an empty part of the bench doesn't sp
 test "Quiz me takes over from a stroke that's under way" {
   set_time_limit(3m)
   tab = open_frozen()
-  visitor.point_at(tab, 10, 170)
+  point_at(tab, 10, 170)
   tab.pointer_down()
   tab.press("q")
-  visitor.point_at(tab, 12, 170)
+  point_at(tab, 12, 170)
   tab.pointer_up()
   expect tab.is_visible("What made it?")
 }
 
 test "holding F down freezes the frame, and leaves it frozen" {
-  tab = test_tabs.open_tab("/")
+  tab = open_tab("/")
   tab.key_down("f")
   tab.key_repeat("f")
   tab.key_up("f")
@@ -198,7 +192,7 @@ test "holding F down freezes the frame, and leaves it frozen" {
 
 fn open_with_muon_named() -> BrowserTab {
   tab = open_frozen()
-  drag(tab, [(131, 3), (180, 160)])
+  trace_opening(tab, :muon)
   tab.click("Muon")
   expect has_just_muon_named(tab)
   tab
@@ -218,7 +212,7 @@ test "a shower leaves the score and the named kinds as they were" {
 // No claim stops a handler from putting back an earlier Visit, or calling `first_visit` again.
 test "no button, key, slider or pointer changes the score or the named kinds" {
   set_time_limit(5m)
-  (tab, canvas) = (open_with_muon_named(), css("canvas"))
+  tab = open_with_muon_named()
   for button in ["Quiz me", "Resume", "Freeze", "Resume", "Quiz me", "Shower"] {
     tab.click(button)
     expect has_just_muon_named(tab)
@@ -252,7 +246,7 @@ test "no button, key, slider or pointer changes the score or the named kinds" {
     }
   }
 
-  tab.finger_down(canvas, 208, 328)
+  touch(tab, 1, 90, 150)
   tab.cancel_touch()
   expect has_just_muon_named(tab)
 }

@@ -3,7 +3,7 @@ import test_tabs { BrowserTab, css, open_blank_tab, wait }
 import ./kinds { Kind, Millimeters }
 import ./reading { Reading }
 
-// In this window a millimeter is two pixels, and the gas begins 28 pixels from each edge.
+// In this window a millimeter is two pixels.
 pub fn open_chamber() -> BrowserTab {
   tab = open_blank_tab()
   tab.add_gpu()
@@ -14,13 +14,25 @@ pub fn open_chamber() -> BrowserTab {
   tab
 }
 
+pub fn open_frozen() -> BrowserTab {
+  tab = open_chamber()
+  tab.click("Freeze")
+  tab
+}
+
 pub fn reload(tab: BrowserTab) {
   tab.reload()
   tab.set_gpu_drawing(false)
   wait(17ms)
 }
 
-fn pixels(millimeters: F64) -> F64 { millimeters * 2.0 + 28.0 }
+// The picture shows 328 by 262 millimeters in any window, and has (150, 117) at its middle. This
+// doesn't ask the page's own camera, so that a slip in that can't move both.
+fn pixels(tab: BrowserTab, x: F64, y: F64) -> (F64, F64) {
+  picture = tab.bounding_box(css("canvas"))
+  scale = min(picture.width / 328.0, picture.height / 262.0)
+  (picture.width / 2.0 + (x - 150.0) * scale, picture.height / 2.0 + (y - 117.0) * scale)
+}
 
 // Lets time pass at a low frame rate, which is quicker.
 pub fn skip(tab: BrowserTab, time: Duration) {
@@ -40,7 +52,8 @@ pub fn redraw(tab: BrowserTab) {
 pub data Color { r: Int, g: Int, b: Int }
 
 pub fn color(tab: BrowserTab, x: F64, y: F64) -> Color {
-  seen = tab.color_at(css("canvas"), pixels(x), pixels(y))
+  (across, down) = pixels(tab, x, y)
+  seen = tab.color_at(css("canvas"), across, down)
   Color { r: seen.r, g: seen.g, b: seen.b }
 }
 
@@ -51,7 +64,8 @@ pub fn brightest(tab: BrowserTab, x: F64, top: Int, bottom: Int) -> Color {
 }
 
 pub fn point_at(tab: BrowserTab, x: F64, y: F64) {
-  tab.point_at(css("canvas"), pixels(x), pixels(y))
+  (across, down) = pixels(tab, x, y)
+  tab.point_at(css("canvas"), across, down)
 }
 
 // Presses at the first place, moves through the rest, and lets go.
@@ -64,18 +78,36 @@ pub fn drag(tab: BrowserTab, places: [(F64, F64)]) {
   tab.pointer_up()
 }
 
+pub fn tap(tab: BrowserTab, x: F64, y: F64) { drag(tab, [(x, y)]) }
+
+// A stroke along each of the five trails that the page opens with.
+pub table opening_stroke(kind: Kind) -> List<(F64, F64)> {
+  :electron => [(30, 108), (56, 114), (85, 103), (101, 76)]
+  :positron => [(280, 146), (256, 155), (236, 148), (223, 125), (232, 104)]
+  :muon     => [(131, 3), (180, 160)]
+  :proton   => [(170, 60), (200, 40), (235, 26), (270, 20)]
+  :alpha    => [(90, 150), (136, 150)]
+}
+
+pub fn trace_opening(tab: BrowserTab, kind: Kind) { drag(tab, opening_stroke(kind)) }
+
 pub fn touch(tab: BrowserTab, finger: Int, x: F64, y: F64) {
-  tab.finger_down(css("canvas"), pixels(x), pixels(y), finger: finger)
+  (across, down) = pixels(tab, x, y)
+  tab.finger_down(css("canvas"), across, down, finger: finger)
 }
 
 pub fn slide(tab: BrowserTab, finger: Int, x: F64, y: F64) {
-  tab.finger_move(css("canvas"), pixels(x), pixels(y), finger: finger)
+  (across, down) = pixels(tab, x, y)
+  tab.finger_move(css("canvas"), across, down, finger: finger)
 }
 
 // Whether every match is wholly inside a window of this height.
 pub fn is_in_view(tab: BrowserTab, target: Str, height: Int) -> Bool {
   tab.bounding_boxes(target).all(box => box.y >= 0 and box.y + box.height <= F64(height))
 }
+
+// The vapor, the droplets, the pool and their sum, as the page shows them.
+pub fn amounts(tab: BrowserTab) -> List<Text> { tab.texts(css(".ledger dd")) }
 
 fn first_number(words: Str) -> Millimeters {
   words.words().list().filter_map(word => Millimeters.of(try word.to_int()))[0]

@@ -1,6 +1,6 @@
 import random
 import test_tabs { BrowserTab, css, open_tab, wait }
-import ../visitor { is_in_view, open_chamber, point_at, right_answer }
+import ../visitor { is_in_view, open_chamber, point_at, right_answer, tap }
 
 with test_tabs
 
@@ -49,14 +49,6 @@ test "a trace by hand scrolls nothing until the pen is lifted, and then shows it
 
 const windows = [(1354, 786), (1026, 524), (640, 360), (1024, 1366), (390, 800), (320, 568)]
 
-// Takes a place in the chamber's millimeters.
-fn point_in_any_window(tab: BrowserTab, x: F64, y: F64) {
-  picture = tab.bounding_box(css("canvas"))
-  scale = min(picture.width / 328.0, picture.height / 262.0)
-  (across, down) = ((x - 150.0) * scale, (y - 117.0) * scale)
-  tab.point_at(css("canvas"), picture.width / 2.0 + across, picture.height / 2.0 + down)
-}
-
 // Where the page is scrolled to, and so where the top of the panel is.
 fn panel_top(tab: BrowserTab) -> F64 { top_of(tab, "h1") }
 
@@ -78,7 +70,7 @@ fn expect_figures_in_view(tab: BrowserTab, height: Int, was_at: F64) {
 fn expect_still_stroke(tab: BrowserTab, depth: F64) {
   var canvas_top = 0.0, heading_top = 0.0, last_top = 0.0
   for step, y in [176.0, (176.0 + depth) / 2.0, depth] {
-    point_in_any_window(tab, 130.0 + y * 0.31, y)
+    point_at(tab, 130.0 + y * 0.31, y)
     if step == 0 {
       (canvas_top, heading_top) = (top_of(tab, "canvas"), panel_top(tab))
       last_top = top_of(tab, ".experiments")
@@ -174,19 +166,13 @@ test "on a phone, three presses of Quiz me give one notice, which covers nothing
   expect tab.count(notice()) == 0
 }
 
-// A tap on empty vapor clears the ink, and a press on the bench's lead resumes.
-fn tap_picture(tab: BrowserTab, x: F64, y: F64) {
-  point_in_any_window(tab, x, y)
-  tab.pointer_down()
-  tab.pointer_up()
-}
-
 test "in any window, however it's scrolled, there's one notice in view, which covers nothing" {
   set_time_limit(5m)
   (width, height) = each(windows)
   tab = open_with_all_answered(width, height)
   for has_verdict in [true, false] {
-    if not has_verdict { tap_picture(tab, 10, 170) }
+    // A tap on empty vapor clears the ink.
+    if not has_verdict { tap(tab, 10, 170) }
     for distance in [0.0, 2000.0, -2000.0] {
       tab.scroll_by(css(".notebook"), 0, distance)
       tab.press("q")
@@ -215,8 +201,8 @@ test "the notice goes however she resumes, and doesn't come back with the next f
     match way {
       "f" => tab.press("f")
       "Magnet" => tab.type("Magnet", "50")
-      "knob" => tap_picture(tab, 30, 215)
-      "bench" => tap_picture(tab, 112, 236)
+      "knob" => tap(tab, 30, 215)
+      "bench" => tap(tab, 112, 236)
       else => tab.click(way)
     }
 
