@@ -1,5 +1,5 @@
 import test_tabs { BrowserTab, css, open_tab }
-import ./visitor {
+import ./helpers/visitor {
   Color, amounts, brightest, color, drag, open_chamber, open_frozen, point_at, redraw, skip, tap,
   trace_opening,
 }

@@ -1,8 +1,8 @@
 import shading { vec2 }
 import ./bench { Metal }
 import ./droplet { Droplet }
+import ./helpers/setups { chamber_with, fast_muon, send, wait_ticks }
 import ./kinds { Kind }
-import ./setups { chamber_with, fast_muon, send, wait_ticks }
 
 const alpha = Particle { kind: :alpha, at: vec2(100, 52), heading: vec2(1, 0), range: 40 }
 

@@ -1,10 +1,10 @@
 import shading { Vec2, vec2 }
 import ./chamber { Chamber }
-import ./particle { Particle }
-import ./setups {
+import ./helpers/setups {
   chamber_with, falling_alpha, falling_electron, fast_muon, lay, middle, send, spine_after,
   wait_ticks, whole,
 }
+import ./particle { Particle }
 import ./views/wording
 
 fn plate_line(spine: Spine) -> Text { wording.plates(whole(spine).clues) }

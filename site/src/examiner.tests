@@ -1,10 +1,10 @@
 import shading { direction, vec2 }
 import ./chamber { Chamber }
+import ./helpers/setups { chamber_with, empty_chamber, fast_muon, spine_after, wait_ticks, whole }
 import ./particle { Particle }
 import ./photo { Knot }
 import ./reading { Reading }
 import ./scorecard { Answer }
-import ./setups { chamber_with, empty_chamber, fast_muon, spine_after, wait_ticks, whole }
 import ./tracing { Tracing }
 import ./trail { Trail }
 import ./views/wording

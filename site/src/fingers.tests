@@ -1,6 +1,6 @@
 // Two fingers on the page at once.
 import test_tabs { BrowserTab, css }
-import ./visitor { color, open_chamber, open_frozen, redraw, right_answer, slide, touch }
+import ./helpers/visitor { color, open_chamber, open_frozen, redraw, right_answer, slide, touch }
 
 with test_tabs
 
@@ -101,4 +101,15 @@ test "a finger that lands short of a trail is already tracing, so a second doesn
   slide(tab, 1, 136, 150)
   tab.finger_up(finger: 1)
   expect right_answer(tab) == :alpha
+}
+
+test "a finger that was already resting on an empty part of the bench doesn't spoil a trace" {
+  set_time_limit(3m)
+  tab = open_frozen()
+  touch(tab, 1, 196, 221)
+  touch(tab, 2, 90, 150)
+  tab.finger_up(finger: 1)
+  slide(tab, 2, 136, 150)
+  tab.finger_up(finger: 2)
+  expect tab.has_text(css(".figures"), "end to end")
 }

@@ -5,9 +5,9 @@ import ./bench { Metal }
 import ./chamber { Chamber }
 import ./dice { any_direction, between, scatter }
 import ./gas
+import ./helpers/setups { chamber_with, lay, middle, send, spine_after, wait_ticks }
 import ./kinds { Kind }
 import ./rays
-import ./setups { chamber_with, lay, middle, send, spine_after, wait_ticks }
 import ./trail { Trail }
 
 const muon = Particle { kind: :muon, at: vec2(150, 70), heading: vec2(0, 1), range: 90_000 }

@@ -2,11 +2,11 @@ import random
 import shading { direction, vec2 }
 import ./arrivals
 import ./bench { Metal, Piece }
+import ./helpers/setups { empty_chamber, lay, send, spine_after, wait_ticks, whole }
 import ./kinds { Kind }
 import ./particle { Particle }
 import ./quiz
 import ./reading { Field }
-import ./setups { empty_chamber, lay, send, spine_after, wait_ticks, whole }
 
 const proton = Particle { kind: :proton, at: vec2(100, 52), heading: vec2(1, 0), range: 100 }
 

@@ -1,5 +1,5 @@
 import test_tabs { BrowserTab, css, open_blank_tab, open_tab }
-import ./visitor {
+import ./helpers/visitor {
   brightest, color, drag, open_chamber, open_frozen, redraw, reload, right_answer, skip,
   trace_opening,
 }

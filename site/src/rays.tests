@@ -1,4 +1,4 @@
-import ./setups { chamber_with, middle }
+import ./helpers/setups { chamber_with, middle }
 
 fn pairs_from_200_gammas(bench: Bench) -> List<List<Particle>> {
   var rng = random.new(1), pairs = List<List<Particle>>()

@@ -1,10 +1,10 @@
 import shading { vec2 }
 import ./examiner
+import ./helpers/setups { chamber_with, fast_muon, lay, middle, spine_after, whole }
+import ./helpers/staged { Bends, anderson, crossing_copper }
 import ./particle { Particle }
 import ./photo { Measurement }
 import ./ruler
-import ./setups { chamber_with, fast_muon, lay, middle, spine_after, whole }
-import ./staged { Bends, anderson, crossing_copper }
 import ./views/wording
 
 fn figures(found: Measurement) -> (Int, Int)? {

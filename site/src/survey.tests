@@ -9,11 +9,11 @@ import ./chamber { Chamber }
 import ./dice { any_direction }
 import ./droplet { seconds_in }
 import ./examiner
+import ./helpers/setups { drawn_chamber, empty_chamber, lay, spine_after }
 import ./kinds { Kind }
 import ./particle { Particle }
 import ./photo { Measurement }
 import ./reading { Reading }
-import ./setups { drawn_chamber, empty_chamber, lay, spine_after }
 
 data Sighting { kind: Kind, seconds_old: F32, reading: Reading, makes_question: Bool }
 

@@ -2,7 +2,7 @@ import random { Rng }
 import shading { vec2 }
 import ./chamber { Chamber }
 import ./dice { any_direction, between }
-import ./setups
+import ./helpers/setups
 
 fn trace_opening(stroke: [Vec2]) -> Measurement? {
   spines = photo.spines_in(Chamber.opening(1))

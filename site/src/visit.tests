@@ -1,11 +1,11 @@
 import math { pi }
 import shading { direction, vec2 }
 import ./bench { Bench }
-import ./particle { Particle }
-import ./portraits
-import ./setups {
+import ./helpers/setups {
   chamber_with, falling_alpha, falling_electron, fast_muon, middle, send, wait_ticks,
 }
+import ./particle { Particle }
+import ./portraits
 import ./views/wording
 
 const finger = 1

@@ -1,9 +1,9 @@
 import shading { vec2 }
 import ../chamber { Chamber }
+import ../helpers/setups { whole }
+import ../helpers/staged
 import ../kinds { Kind }
 import ../photo
-import ../setups { whole }
-import ../staged
 
 fn opening_proton() -> Measurement { whole(photo.spines_in(Chamber.opening(1))[3]) }
 

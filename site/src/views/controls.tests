@@ -1,6 +1,8 @@
 import test_tabs { css, open_tab, wait }
 
-test "a key that's held down does nothing more than its first press did" with test_tabs {
+with test_tabs
+
+test "a key that's held down does nothing more than its first press did" {
   (key, is_quiz_over) = (each(commands.map(command => command.keys)), each(false, true))
   tab = open_tab("/")
   if is_quiz_over {
@@ -22,4 +24,30 @@ test "a key that's held down does nothing more than its first press did" with te
     tab.key_repeat(key)
     expect tab.screen() == pressed
   }
+}
+
+test "keys freeze, resume, ask and call a shower" {
+  tab = open_tab("/")
+  tab.press("f")
+  expect tab.is_visible("Trace a trail")
+  tab.press("f")
+  expect tab.is_visible("Something just passed through")
+  tab.press("q")
+  expect tab.is_visible("What made it?")
+  tab.press("s")
+  expect tab.is_visible("Freeze") and tab.is_disabled("Shower")
+}
+
+test "keys still work once the slider has the focus" {
+  tab = open_tab("/")
+  tab.press_in("Magnet", "f")
+  expect tab.is_visible("Trace a trail")
+}
+
+test "holding F down freezes the frame, and leaves it frozen" {
+  tab = open_tab("/")
+  tab.key_down("f")
+  tab.key_repeat("f")
+  tab.key_up("f")
+  expect tab.is_visible("Trace a trail")
 }

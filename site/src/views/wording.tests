@@ -5,11 +5,11 @@ import ../bench { Metal }
 import ../chamber { Chamber }
 import ../clues { Crossing }
 import ../dice { scatter }
+import ../helpers/setups { lay, send }
 import ../photo
 import ../portraits { story_of }
 import ../quiz
 import ../reading { Bend, Curl }
-import ../setups { lay, send }
 
 const spiral = Reading {
   length: 300,

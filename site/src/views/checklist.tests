@@ -1,5 +1,5 @@
 import test_tabs { BrowserTab, css, open_tab }
-import ./visitor {
+import ../helpers/visitor {
   Color, amounts, color, drag, is_in_view, open_chamber, redraw, reload, right_answer, skip, tap,
 }
 

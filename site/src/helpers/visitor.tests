@@ -1,7 +1,7 @@
 // Helpers for the page's tests, which take places in the chamber's millimeters.
 import test_tabs { BrowserTab, css, open_blank_tab, wait }
-import ./kinds { Kind, Millimeters }
-import ./reading { Reading }
+import ../kinds { Kind, Millimeters }
+import ../reading { Reading }
 
 // In this window a millimeter is two pixels.
 pub fn open_chamber() -> BrowserTab {

@@ -1,13 +1,13 @@
 // Chambers as a visitor might leave them, for the tests that need real trails.
 import random { Rng }
 import shading { Vec2, vec2 }
-import ./bench { Tool }
-import ./chamber { Chamber }
-import ./dice { any_direction, between }
-import ./particle { Particle }
-import ./photo { Measurement, Spine }
-import ./rays
-import ./reading { Field }
+import ../bench { Tool }
+import ../chamber { Chamber }
+import ../dice { any_direction, between }
+import ../particle { Particle }
+import ../photo { Measurement, Spine }
+import ../rays
+import ../reading { Field }
 
 pub const middle = vec2(150, 90)
 

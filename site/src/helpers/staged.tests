@@ -1,11 +1,11 @@
 // A trail with exact bends on the two sides of a plate, which no real one has.
 import shading { Vec2, direction, vec2 }
-import ./history { Entry, History, Passage }
-import ./particle { Particle }
-import ./photo { Knot, Spine }
-import ./reading { Field }
+import ../history { Entry, History, Passage }
+import ../particle { Particle }
+import ../photo { Knot, Spine }
+import ../reading { Field }
+import ../trail { Trail }
 import ./setups { chamber_with, middle }
-import ./trail { Trail }
 
 // `before` and `after` are radii at full magnet, which are positive for clockwise. It's a positron
 // going down, unless it `is_mirrored` from top to bottom into an electron going up.

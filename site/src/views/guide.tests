@@ -1,0 +1,20 @@
+import test_tabs { css, open_tab }
+
+with test_tabs
+
+test "the guide gives the figures that the quiz goes by" {
+  tab = open_tab("/")
+  expect tab.texts(css(".guide .charge"))
+    == ["negative", "positive", "negative", "positive", "positive"]
+  expect tab.texts(css(".guide small")) == [
+    "Length varies · radius up to 80 mm",
+    "Length varies · radius up to 80 mm",
+    "Length 90+ mm · radius 85+ mm",
+    "Length 70–140 mm · radius 100–250 mm",
+    "Length 25–55 mm · radius 280+ mm",
+  ]
+
+  expect tab.count(css(".guide .remark")) == 1
+  expect tab.texts(css(".guide .kind-muon .remark"))
+    == ["Most cross almost straight. A slow one bends like a proton."]
+}
