@@ -1,7 +1,7 @@
 import test_tabs { BrowserTab, css, open_tab }
 import ./helpers/visitor {
-  Color, amounts, brightest, color, drag, open_chamber, open_frozen, point_at, redraw, skip, tap,
-  trace_opening,
+  Color, amounts, brightest, color, drag, in_droplets, open_chamber, open_frozen, point_at, redraw,
+  skip, tap, trace_opening,
 }
 
 with test_tabs
@@ -85,14 +85,20 @@ test "a plate is dragged into the box, turned, and put back" {
 
 fn is_copper(seen: Color) -> Bool { seen.r > 130 and seen.r > seen.b * 2 }
 
-test "a source is dragged into the box" {
+test "a source is dragged into the box, and goes back to the bench if it's let go over the pool" {
   set_time_limit(8m)
   tab = open_chamber()
   drag(tab, [(243, 208), (200, 80)])
   redraw(tab)
-  paint = color(tab, 200, 77.5)
-  expect paint.r > 200 and paint.b < 100 and color(tab, 243, 205.5).r < 40
+  expect is_americium(color(tab, 200, 77.5)) and color(tab, 243, 205.5).r < 40
+
+  drag(tab, [(200, 80), (200, 186)])
+  redraw(tab)
+  expect is_americium(color(tab, 243, 205.5))
+  expect not is_americium(color(tab, 200, 77.5)) and not is_americium(color(tab, 200, 183.5))
 }
+
+fn is_americium(seen: Color) -> Bool { seen.r > 200 and seen.b < 100 }
 
 test "a frozen frame is drawn as a print, and a traced trail is inked" {
   set_time_limit(8m)
@@ -116,10 +122,6 @@ test "a shower fills the box with droplets" {
   tab.click("Shower")
   skip(tab, 500ms)
   expect in_droplets(tab) > before + 15_000 and tab.is_disabled("Shower")
-}
-
-fn in_droplets(tab: BrowserTab) -> Int {
-  tab.texts(css(".droplets dd"))[0].replace(",", "").to_int() else panic("it isn't a number")
 }
 
 test "pressing the glass makes fog, which leaves a dark patch" {

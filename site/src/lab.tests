@@ -1,5 +1,7 @@
 import test_tabs { BrowserTab, css, open_tab }
-import ./helpers/visitor { amounts, drag, open_frozen, skip, touch, trace_opening }
+import ./helpers/visitor {
+  amounts, drag, open_chamber, open_frozen, point_at, skip, tap, touch, trace_opening,
+}
 
 with test_tabs
 
@@ -87,4 +89,40 @@ test "no button, key, slider or pointer changes the score or the named kinds" {
   touch(tab, 1, 90, 150)
   tab.cancel_touch()
   expect has_just_muon_named(tab)
+}
+
+// A test can't see the cursor, so this goes by the two classes from which style.css sets it.
+fn cursor_at(tab: BrowserTab, x: F64, y: F64) -> Str {
+  point_at(tab, x, y)
+  if tab.is_visible(css("canvas.grab")) { return "hand" }
+  if tab.is_visible(css("canvas.frozen")) { "crosshair" } else { "arrow" }
+}
+
+test "the cursor is a hand over what she can take, and a crosshair over a plate in a frozen frame" {
+  set_time_limit(3m)
+  tab = open_chamber()
+  drag(tab, [(112, 222), (150, 100)])
+  knob_lead_and_americium = [(24.0, 221.0), (112.0, 236.0), (243.0, 208.0)]
+  for (over_copper, over_vapor) in [("hand", "arrow"), ("crosshair", "crosshair")] {
+    expect cursor_at(tab, 150, 100) == over_copper
+    for (x, y) in knob_lead_and_americium {
+      expect cursor_at(tab, 10, 170) == over_vapor and cursor_at(tab, x, y) == "hand"
+    }
+
+    tab.press("f")
+  }
+}
+
+test "a tap on the empty bench leaves a question alone, and one on the pool clears the trace" {
+  set_time_limit(3m)
+  tab = open_frozen()
+  trace_opening(tab, :muon)
+  asked = tab.texts(css(".notebook"))
+  tap(tab, 196, 236)
+  expect tab.is_visible("What made it?") and tab.texts(css(".notebook")) == asked
+  expect tab.is_visible("Resume")
+
+  tap(tab, 10, 185)
+  expect tab.is_visible("Trace a trail") and tab.count(css(".figures")) == 0
+  expect tab.is_visible("Resume")
 }

@@ -109,6 +109,10 @@ pub fn is_in_view(tab: BrowserTab, target: Str, height: Int) -> Bool {
 // The vapor, the droplets, the pool and their sum, as the page shows them.
 pub fn amounts(tab: BrowserTab) -> List<Text> { tab.texts(css(".ledger dd")) }
 
+pub fn in_droplets(tab: BrowserTab) -> Int {
+  tab.texts(css(".droplets dd"))[0].replace(",", "").to_int() else panic("it isn't a number")
+}
+
 fn first_number(words: Str) -> Millimeters {
   words.words().list().filter_map(word => Millimeters.of(try word.to_int()))[0]
 }

@@ -1,4 +1,5 @@
 import test_tabs { css, open_tab, wait }
+import ../helpers/visitor { amounts, in_droplets, open_chamber, skip }
 
 with test_tabs
 
@@ -50,4 +51,23 @@ test "holding F down freezes the frame, and leaves it frozen" {
   tab.key_repeat("f")
   tab.key_up("f")
   expect tab.is_visible("Trace a trail")
+}
+
+test "S does nothing to a frozen frame until the last shower's wait is over, and then resumes" {
+  set_time_limit(3m)
+  tab = open_chamber()
+  tab.press("s")
+  skip(tab, 900ms)
+  tab.press("f")
+  (before, droplets) = (amounts(tab), in_droplets(tab))
+  tab.press("s")
+  expect tab.is_visible("Resume") and tab.is_disabled("Shower") and amounts(tab) == before
+
+  skip(tab, 3s)
+  expect tab.is_visible("Resume") and tab.is_enabled("Shower") and amounts(tab) == before
+
+  tab.press("s")
+  skip(tab, 500ms)
+  expect tab.is_visible("Freeze") and tab.is_disabled("Shower")
+  expect in_droplets(tab) > droplets + 15_000
 }

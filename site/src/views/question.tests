@@ -1,5 +1,6 @@
 import test_tabs { css }
 import ../helpers/visitor { drag, open_chamber, open_frozen, point_at, skip, trace_opening }
+import ../kinds { Kind }
 
 with test_tabs
 
@@ -72,4 +73,46 @@ test "Quiz me takes over from a stroke that's under way" {
   point_at(tab, 12, 170)
   tab.pointer_up()
   expect tab.is_visible("What made it?")
+}
+
+test "a right answer hears its kind's story" {
+  set_time_limit(3m)
+  tab = open_frozen()
+  stories = [
+    (Kind.muon, "A cosmic ray made it high in the air, and it came straight through the roof."),
+    (Kind.alpha, "It's a helium nucleus, so heavy and slow that a few centimeters of air stop it."),
+    (
+      Kind.positron,
+      "It's antimatter. Carl Anderson found it in 1932, with a cloud chamber and a lead plate.",
+    ),
+    (Kind.electron, "It's so light that the magnet winds it up, and every atom nudges it."),
+    (
+      Kind.proton,
+      "It's the nucleus of a hydrogen atom, knocked out of the vapor by an unseen neutron.",
+    ),
+  ]
+
+  for (kind, story) in stories {
+    trace_opening(tab, kind)
+    tab.click(kind.title)
+    expect tab.texts(css(".quiz p")) == [story]
+  }
+
+  expect tab.is_visible("5 of 5 right")
+}
+
+test "a short, straight part of the muon could be anything, and a longer one can't be an electron" {
+  set_time_limit(3m)
+  tab = open_frozen()
+  drag(tab, [(150, 66), (157, 88)])
+  expect tab.is_visible("It looks straight with the magnet at 80%.")
+  expect tab.is_visible("Not enough to go on")
+  expect tab.is_visible(
+    "Any kind could have left this much. Trace more of it, or try a longer trail."
+  )
+
+  drag(tab, [(150, 66), (164, 112)])
+  tab.click("Electron")
+  expect tab.is_visible("No, it was a muon") and tab.is_visible("0 of 1 right")
+  expect tab.is_visible("It's too straight for an electron, whose radius is at most 80 mm.")
 }
