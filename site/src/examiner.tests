@@ -48,7 +48,8 @@ test "a tight coil has a measured radius, and makes a question" {
   }
 }
 
-test "a coil that plainly tightens isn't said to be as tight at one end as at the other" {
+// Its halves are measured here, so a hint that said they were alike would be false.
+test "a small coil that plainly tightens is only told what a turning takes" {
   var tightening = 0
   for seed in 0..100 {
     chamber = empty_chamber(field: 90, seed: seed)
@@ -59,7 +60,8 @@ test "a coil that plainly tightens isn't said to be as tight at one end as at th
     if outer < inner * 2 { continue }
 
     tightening += 1
-    expect not wording.turning_hint(whole(spine).reading).contains("Neither end")
+    hint = wording.turning_hint(whole(spine).reading)
+    expect hint == "That takes a wide curl that clearly tightens."
   }
 
   expect tightening >= 10

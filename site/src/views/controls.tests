@@ -25,6 +25,9 @@ test "a key that's held down does nothing more than its first press did" {
     tab.key_repeat(key)
     expect tab.screen() == pressed
   }
+
+  tab.key_up(key)
+  expect tab.screen() == pressed
 }
 
 test "keys freeze, resume, ask and call a shower" {
@@ -42,14 +45,6 @@ test "keys freeze, resume, ask and call a shower" {
 test "keys still work once the slider has the focus" {
   tab = open_tab("/")
   tab.press_in("Magnet", "f")
-  expect tab.is_visible("Trace a trail")
-}
-
-test "holding F down freezes the frame, and leaves it frozen" {
-  tab = open_tab("/")
-  tab.key_down("f")
-  tab.key_repeat("f")
-  tab.key_up("f")
   expect tab.is_visible("Trace a trail")
 }
 
