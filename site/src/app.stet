@@ -37,6 +37,14 @@ claim never uses Storage.set except [lab.save]
 
 const tick_ms = 1000.0 / F64(ticks_per_second)
 
+// At 60 frames a second, a frame and a tick are as long as each other. Without a head start, each
+// frame would end just as a tick falls due, and jitter would give some no tick and others two.
+const head_start_ms = tick_ms / 4.0
+
+// A hidden tab gets no frames, so a frame makes up for at most six ticks. That keeps full speed
+// down to ten frames a second, and leaves the head start over after a longer gap.
+const most_unspent_ms = 6.0 * tick_ms + head_start_ms
+
 var screen: HTMLCanvasElement? = none
 var has_gpu: Bool? = none
 
@@ -56,13 +64,11 @@ task find_gpu {
 task play {
   run while @has_gpu == true and @screen is some(canvas)
 
-  var last_frame = await Window.next_frame(), unspent = tick_ms / 4.0
+  var last_frame = await Window.next_frame(), unspent = head_start_ms
   var stillness: F32 = 0
   loop {
     now = await Window.next_frame()
-
-    // Ticks are all the same length. A hidden tab gets no frames, so the gap is limited.
-    unspent = min(unspent + now - last_frame, 6.25 * tick_ms)
+    unspent = min(unspent + now - last_frame, most_unspent_ms)
     last_frame = now
     while unspent >= tick_ms {
       lab.tick()

@@ -125,8 +125,12 @@ pub fn Visit.guess(edit self, kind: Kind) {
 
 // ## The pointer
 
+// A stroke may begin in the pool, since it can find a trail that runs down to there from 7 mm away.
+// This stops short of the bench, whose top plate can be taken from about 19 mm under the gas.
+const pen_floor = gas.height + 10
+
 fn Visit.grip_at(self, at: Vec2) -> Grip? {
-  if @study.is_frozen() and at.y < gas.height + 10 { return :pen }
+  if @study.is_frozen() and at.y < pen_floor { return :pen }
   if dial.is_under(at) { return :knob }
   if @chamber.bench.grab(at) is some((tool, hold)) { return :piece(tool, hold) }
   if gas.contains(at) { :glass(at) } else { none }
