@@ -73,7 +73,7 @@ fn typical_range(edit rng: Rng, kind: Kind) -> F32 {
 // The particles that the sources in the box give off in one tick.
 pub fn from_sources(edit rng: Rng, bench: Bench) -> List<Particle> {
   var particles = List<Particle>()
-  for piece in bench.pieces {
+  for piece in bench.sources {
     :source(isotope) = piece.tool else continue
     if not piece.is_in_box() or not rng.chance(isotope.rate / ticks_per_second) { continue }
 

@@ -68,18 +68,17 @@ fn distance_to_slab(offset: Vec2, metal: Metal) -> F32 {
   (offset.abs() - vec2(half_length, metal.thickness / 2)).max(Vec2.zero()).length()
 }
 
-// A plate as it lay at some moment. Once it has been moved or turned, it's never equal to this
-// again, even if it's put back.
+// A plate as it lay at some moment. `moves` counts how often it had been moved or turned, so after
+// the next move it's never equal to this again, even if it's put back.
 pub data Plate { metal: Metal, piece: Piece, moves: Int }
 
 // A plate's long faces, as it lies on the bench.
 pub type Face = upper | lower
 
-fn is_in_slab(offset: Vec2, metal: Metal) -> Bool {
-  offset.x.abs() <= half_length and -metal.thickness <= offset.y * 2 < metal.thickness
+pub fn Plate.holds(self, place: Vec2) -> Bool {
+  offset = @piece.local(place)
+  offset.x.abs() <= half_length and -@metal.thickness <= offset.y * 2 < @metal.thickness
 }
-
-pub fn Plate.holds(self, place: Vec2) -> Bool { is_in_slab(@piece.local(place), @metal) }
 
 // Its rings don't count.
 pub fn Plate.distance_to(self, place: Vec2) -> F32 { distance_to_slab(@piece.local(place), @metal) }
@@ -94,62 +93,12 @@ pub fn Plate.face_toward(self, place: Vec2) -> Face? {
   if @piece.local(place).x.abs() > half_length { none } else { @side_of(place) }
 }
 
-// A piece that's held by its middle slides, and one that's held by an end turns. `side` is 1 or -1.
-pub type Hold = middle(offset: Vec2) | end(side: F32)
-
-const reach = 8
-
-// `moves` counts how often each tool has been moved or turned.
-pub type Bench { pub readonly pieces: List<Piece>, moves: Map<Tool, Int> = Map() }
-
-pub fn Bench.new() -> Bench { Bench { pieces: tools.map(at_home) } }
-
-// The plate that a place is inside, if there is one.
-pub fn Bench.metal_at(self, place: Vec2) -> Metal? {
-  for piece in reverse @pieces {
-    :plate(metal) = piece.tool else continue
-    if is_in_slab(piece.local(place), metal) { return metal }
-  }
-
-  none
-}
-
-// All the plates as they now lie, whether or not they're in the box.
-pub fn Bench.plates(self) -> List<Plate> {
-  @pieces.filter_map(piece => {
-    :plate(metal) = piece.tool else return none
-    Plate { metal, piece, moves: @moves.get(piece.tool) else 0 }
-  })
-}
-
-// Whether a plate has been left alone since it lay like this.
-pub fn Bench.still_has(self, plate: Plate) -> Bool {
-  @pieces.has(plate.piece) and (@moves.get(plate.piece.tool) else 0) == plate.moves
-}
-
-// Where plates overlap, this is the one on top.
-pub fn Bench.plate_at(self, place: Vec2) -> Plate? {
-  @plates().last_where(plate => plate.holds(place))
-}
-
-// Whether a plate or a source is in front of a place.
-pub fn Bench.hides(self, place: Vec2) -> Bool {
-  @metal_at(place) is not none
-    or @pieces.any(
-      piece => piece.tool is :source(_) and piece.local(place).length() < source_radius
-    )
-}
-
-pub fn Bench.plates_in_box(self) -> List<Piece> {
-  @pieces.filter(piece => piece.tool is :plate(_) and piece.is_in_box())
-}
-
 // Mist is caught this near to the middle line of a plate, which even the thinnest plate covers.
 const half_core = 0.3
 
 // How much of a short, straight move is made before this plate catches it, if it does.
-pub fn Piece.catches(self, from: Vec2, to: Vec2) -> F32? {
-  (start, end) = (@local(from), @local(to))
+pub fn Plate.catches(self, from: Vec2, to: Vec2) -> F32? {
+  (start, end) = (@piece.local(from), @piece.local(to))
   side: F32 = if start.y < 0 { -1 } else { 1 }
   (gap_before, gap_after) = (start.y * side - half_core, end.y * side - half_core)
   if gap_after > 0 { return none }
@@ -159,9 +108,44 @@ pub fn Piece.catches(self, from: Vec2, to: Vec2) -> F32? {
   share
 }
 
-// What a press at this place takes hold of. Where pieces overlap, the last one is on top.
+// A piece that's held by its middle slides, and one that's held by an end turns. `side` is 1 or -1.
+pub type Hold = middle(offset: Vec2) | end(side: F32)
+
+const reach = 8
+
+// The plates and sources as they now lie, whether or not they're in the box. Where they overlap,
+// later ones are on top, and sources are on top of plates.
+pub type Bench { pub readonly plates: List<Plate>, pub readonly sources: List<Piece> }
+
+pub fn Bench.new() -> Bench {
+  Bench {
+    plates: Metal.all.map(metal => Plate { metal, piece: at_home(:plate(metal)), moves: 0 }),
+    sources: Isotope.all.map(isotope => at_home(:source(isotope))),
+  }
+}
+
+// All of them, from the bottom to the top.
+pub fn Bench.pieces(self) -> List<Piece> { @plates.map(plate => plate.piece) + @sources }
+
+pub fn Bench.plates_in_box(self) -> List<Plate> { @plates.filter(plate => plate.piece.is_in_box()) }
+
+// The top plate that a place is inside, if there is one.
+pub fn Bench.plate_at(self, place: Vec2) -> Plate? {
+  @plates.last_where(plate => plate.holds(place))
+}
+
+// Whether a plate has been left alone since it lay like this.
+pub fn Bench.still_has(self, plate: Plate) -> Bool { @plates.has(plate) }
+
+// Whether a plate or a source is in front of a place.
+pub fn Bench.hides(self, place: Vec2) -> Bool {
+  @plates.any(plate => plate.holds(place))
+    or @sources.any(source => source.local(place).length() < source_radius)
+}
+
+// What a press at this place takes hold of. Where pieces overlap, that's the one on top.
 pub fn Bench.grab(self, place: Vec2) -> (Tool, Hold)? {
-  piece = try @pieces.reversed().min_by(other => other.distance_to(place))
+  piece = try @pieces().reversed().min_by(other => other.distance_to(place))
   if piece.distance_to(place) > reach { return none }
 
   along = piece.local(place).x
@@ -169,22 +153,32 @@ pub fn Bench.grab(self, place: Vec2) -> (Tool, Hold)? {
   (piece.tool, if is_by_end { :end(sign(along)) } else { :middle(piece.at - place) })
 }
 
-pub fn Bench.drag(edit self, tool: Tool, hold: Hold, to: Vec2) {
-  for edit piece in @pieces {
-    if piece.tool != tool { continue }
-    before = (piece.at, piece.heading)
-    match hold {
-      :middle(offset) => piece.at = to + offset
-      :end(side) => piece.heading = ((to - piece.at) * side).normalize() else piece.heading
-    }
+fn Piece.dragged(self, hold: Hold, to: Vec2) -> Piece {
+  match hold {
+    :middle(offset) => Piece { ..self, at: to + offset }
+    :end(side) => Piece { ..self, heading: ((to - @at) * side).normalize() else @heading }
+  }
+}
 
-    if (piece.at, piece.heading) != before { @moves.get_or_insert(tool, 0) += 1 }
+pub fn Bench.drag(edit self, tool: Tool, hold: Hold, to: Vec2) {
+  for edit plate in @plates {
+    if plate.piece.tool != tool { continue }
+    piece = plate.piece.dragged(hold, to)
+    if piece != plate.piece { plate.moves += 1 }
+    plate.piece = piece
+  }
+
+  for edit source in @sources {
+    if source.tool == tool { source = source.dragged(hold, to) }
   }
 }
 
 // Puts whatever has been left outside the box back in its place on the bench.
 pub fn Bench.tidy(edit self) {
-  for edit piece in @pieces {
-    if not piece.is_in_box() { piece = at_home(piece.tool) }
-  }
+  for edit plate in @plates { plate.piece = plate.piece.tidied() }
+  for edit source in @sources { source = source.tidied() }
+}
+
+fn Piece.tidied(self) -> Piece {
+  if @is_in_box() { self } else { at_home(@tool) }
 }

@@ -1,5 +1,6 @@
-import random
+import random { Rng }
 import ./dice
+import ./helpers/setups { top_metal }
 
 fn carry(edit bench: Bench, from: Vec2, to: Vec2) {
   (tool, hold) = bench.grab(from) else panic("there's nothing there")
@@ -10,18 +11,18 @@ fn carry(edit bench: Bench, from: Vec2, to: Vec2) {
 test "a plate slides by its middle and turns by its end" {
   var bench = Bench()
   carry(edit bench, vec2(122, 236), vec2(160, 90))
-  expect bench.metal_at(vec2(100, 92)) == :lead
-  expect bench.metal_at(vec2(100, 94)) is none and bench.metal_at(vec2(97, 90)) is none
+  expect bench.plate_at(vec2(100, 92))?.metal == :lead
+  expect bench.plate_at(vec2(100, 94)) is none and bench.plate_at(vec2(97, 90)) is none
 
   carry(edit bench, vec2(99, 90), vec2(150, 10))
-  expect bench.metal_at(vec2(150, 140)) == :lead and bench.metal_at(vec2(100, 92)) is none
+  expect bench.plate_at(vec2(150, 140))?.metal == :lead and bench.plate_at(vec2(100, 92)) is none
 }
 
 test "a plate that's let go outside the box goes back to the bench" {
   var bench = Bench()
   carry(edit bench, vec2(112, 222), vec2(150, 90))
   carry(edit bench, vec2(150, 90), vec2(900, -50))
-  expect bench.pieces == Bench().pieces
+  expect bench.pieces() == Bench().pieces()
 }
 
 test "a plate that has been moved is never the same again, but one that's only held is" {
@@ -35,7 +36,7 @@ test "a plate that has been moved is never the same again, but one that's only h
   (away, back) = each((vec2(150, 89), vec2(150, 89)), (vec2(900, 0), vec2(112, 236)))
   carry(edit bench, vec2(150, 90), away)
   carry(edit bench, back, vec2(150, 90))
-  expect bench.pieces.has(lead.piece) and not bench.still_has(lead)
+  expect bench.pieces().has(lead.piece) and not bench.still_has(lead)
 }
 
 test "a press far from everything holds nothing" { expect Bench().grab(vec2(150, 90)) is none }
@@ -70,19 +71,21 @@ fn is_drawn_at(piece: Piece, place: Vec2) -> Bool {
     or rings.any(ring => (place - ring).length() < 2.55)
 }
 
+fn tossed(tool: Tool, edit rng: Rng) -> Piece {
+  at = vec2(150, 90) + dice.scatter(edit rng) * 20
+  Piece { tool, at, heading: dice.any_direction(edit rng) }
+}
+
 test "in any heap of tools, a press on one takes the one that's drawn last there" (seed: u16) {
   var rng = random.new(seed)
-  bench = Bench {
-    pieces: tools.map(tool => Piece {
-      tool,
-      at: vec2(150, 90) + dice.scatter(edit rng) * 20,
-      heading: dice.any_direction(edit rng),
-    }),
-  }
+  var bench = Bench()
+  for edit plate in bench.plates { plate.piece = tossed(plate.piece.tool, edit rng) }
+  for edit source in bench.sources { source = tossed(source.tool, edit rng) }
 
   for _ in 0..500 {
     place = vec2(150, 90) + dice.scatter(edit rng) * 30
-    top = bench.pieces.last_where(piece => is_drawn_at(piece, place)) else continue
+    expect bench.plate_at(place)?.metal == top_metal(bench, place)
+    top = bench.pieces().last_where(piece => is_drawn_at(piece, place)) else continue
     expect bench.grab(place)?.0 == top.tool
   }
 }

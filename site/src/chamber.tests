@@ -153,7 +153,7 @@ fn goes_through(plate: bench.Piece, from: Vec2, to: Vec2) -> Bool {
 test "no droplet that shows goes through a plate, however the plates are laid" (seed: u16) {
   set_time_limit(2m)
   chamber = setups.drawn_chamber(seed)
-  plates = chamber.bench.pieces.filter(piece => piece.tool is :plate(_) and piece.is_in_box())
+  plates = chamber.bench.pieces().filter(piece => piece.tool is :plate(_) and piece.is_in_box())
   for droplet in chamber.mist.alcohol.droplets.chunks(10).map(ten => ten[0]) {
     for now in droplet.born + 6..droplet.gone by 6 {
       if droplet.brightness(now) < 0.15 { break }

@@ -141,7 +141,7 @@ test "a loop through a plate and back doesn't count if nothing shows on the far 
 
 fn expect_points_on_both_sides(chamber: Chamber) {
   for found in photo.spines_in(chamber).filter_map(spine => spine.measure_all()) {
-    for plate in chamber.bench.plates().filter(one => found.clues.through().has(one.metal)) {
+    for plate in chamber.bench.plates.filter(one => found.clues.through().has(one.metal)) {
       across = found.knots.map(knot => plate.piece.heading.cross(knot.at - plate.piece.at))
       expect across.any(y => y < 0) and across.any(y => y >= 0)
     }
@@ -171,7 +171,7 @@ test "in drawn set-ups, what goes through a plate made droplets on both sides, a
 
   expect_points_on_both_sides(chamber)
   for found in photo.spines_in(chamber).filter_map(spine => spine.measure_all()) {
-    for plate in chamber.bench.plates().filter(one => found.clues.through().has(one.metal)) {
+    for plate in chamber.bench.plates.filter(one => found.clues.through().has(one.metal)) {
       formed = origins.get(found.trail.id) else panic("it has no droplets")
       across = formed.map(place => plate.piece.heading.cross(place - plate.piece.at))
       expect across.any(y => y < 0) and across.any(y => y > 0)

@@ -1,7 +1,7 @@
 // One droplet of mist. The time alone says where it is and how bright, so the shaders that draw it
 // and the ruler that measures it agree.
 import shading { Vec2, cos, sin, smoothstep, vec2 }
-import ./bench { Piece }
+import ./bench { Plate }
 import ./gas { Spot }
 import ./kinds { Kind }
 
@@ -63,7 +63,7 @@ pub fn Droplet.landing_after(self, drop: F32) -> Droplet {
 const straight_ticks = 30
 
 // The same droplet, but gone by the time that it sinks or drifts onto one of these plates.
-pub fn Droplet.landing_on(self, plates: [Piece]) -> Droplet {
+pub fn Droplet.landing_on(self, plates: [Plate]) -> Droplet {
   if plates.is_empty() { return self }
   var from = @origin.place()
   for now in @born..@gone by straight_ticks {

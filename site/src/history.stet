@@ -40,7 +40,7 @@ pub fn History.note_stride(edit self, from: Vec2, particle: Particle, along: F32
   }
 
   @inside.retain(entry => entry.plate.holds(to))
-  for plate in bench.plates() {
+  for plate in bench.plates {
     if plate.holds(to) and not plate.holds(from) and plate.face_toward(from) is some(face) {
       @inside.push(Entry { plate, face, along })
     }

@@ -5,7 +5,7 @@ import ./bench { Metal }
 import ./chamber { Chamber }
 import ./dice { any_direction, between, scatter }
 import ./gas
-import ./helpers/setups { chamber_with, lay, middle, send, spine_after, wait_ticks }
+import ./helpers/setups { chamber_with, lay, middle, send, spine_after, top_metal, wait_ticks }
 import ./kinds { Kind }
 import ./rays
 import ./trail { Trail }
@@ -93,7 +93,8 @@ test "wherever the plates lie, a particle began in the top one that it started i
       }
 
       chamber.admit(particle)
-      (around, recorded) = (chamber.bench.metal_at(particle.at), chamber.trails[0].history.began_in)
+      (around, recorded) =
+        (top_metal(chamber.bench, particle.at), chamber.trails[0].history.began_in)
       expect recorded?.metal == if is_from_sky { none } else { around }
       if is_from_sky and around is not none { entered_by_plate += 1 }
       if recorded is not none { began += 1 }
@@ -112,7 +113,7 @@ fn path_of(start: Particle, bench: Bench, luck: Rng) -> List<Vec2> {
   while not moving.has_stopped() {
     path.push(moving.at)
     if not gas.contains(moving.at) { break }
-    if bench.metal_at(moving.at) is some(metal) { moving.plow(metal.density, edit rng) }
+    if top_metal(bench, moving.at) is some(metal) { moving.plow(metal.density, edit rng) }
     moving.advance(edit rng)
     _ = moving.offspring(edit rng)
   }
@@ -161,13 +162,13 @@ test "among any heap of plates, a history has just the passages and the stop of 
     var grown = Trail { id: 1, particle: start, born: 0 }
     for _ in 0..300 { _ = grown.grow(edit mist, chamber.bench, edit rng) }
 
-    for plate in chamber.bench.plates() {
+    for plate in chamber.bench.plates {
       expect grown.history.passages.count(passage => passage.entry.plate == plate)
         == count_passages(spell(path, plate))
     }
 
     stopper = if grown.particle.has_stopped() {
-      chamber.bench.metal_at(path[path.size - 1])
+      top_metal(chamber.bench, path[path.size - 1])
     } else {
       none
     }

@@ -164,7 +164,7 @@ fn across(plate: Piece, place: Vec2) -> F32? {
 }
 
 fn is_in_plain_view(place: Vec2, bench: Bench) -> Bool {
-  0 <= place.x < 300 and 0 <= place.y < 180 and bench.pieces.all(piece => match piece.tool {
+  0 <= place.x < 300 and 0 <= place.y < 180 and bench.pieces().all(piece => match piece.tool {
     :source(_) => (place - piece.at).length() >= 4.5
     :plate(metal) =>
       not (-metal.thickness / 2 <= (across(piece, place) else 99) < metal.thickness / 2)
@@ -205,7 +205,7 @@ test "each point of a trail's line is the middle of the droplets that can be see
 
 fn expect_no_ink_across_plates(chamber: Chamber) {
   for (from, to) in spines_in(chamber).flat_map(spine => segments(spine.knots)) {
-    for plate in chamber.bench.pieces.filter(piece => piece.tool is :plate(_)) {
+    for plate in chamber.bench.pieces().filter(piece => piece.tool is :plate(_)) {
       expect (across(plate, from) else 0) * (across(plate, to) else 0) >= 0
     }
   }

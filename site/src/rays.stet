@@ -28,10 +28,10 @@ fn gamma(edit rng: Rng, heading: Vec2, bench: Bench) -> List<Particle> {
     at = start + heading * F32(distance)
     if not gas.contains(at) { break }
 
-    plate = bench.metal_at(at)
+    plate = bench.plate_at(at)
     if has_split and plate is none { return pair(edit rng, at, heading, made_in) }
-    if rng.chance((plate?.density else 0.1) / 250) and not has_split {
-      (has_split, made_in) = (true, bench.plate_at(at))
+    if rng.chance((plate?.metal.density else 0.1) / 250) and not has_split {
+      (has_split, made_in) = (true, plate)
     }
   }
 

@@ -33,10 +33,10 @@ pub fn Trail.grow(edit self, edit mist: Mist, bench: Bench, edit rng: Rng) -> Li
   for _ in 0..strides_per_tick(@particle.kind) {
     if @particle.has_stopped() or not gas.contains(@particle.at) { break }
 
-    plate = bench.metal_at(@particle.at)
-    if plate is not none or gas.is_at_wall(@particle.at) { @is_cut = true }
-    match plate {
-      some(metal) => @particle.plow(metal.density, edit rng)
+    inside = bench.plate_at(@particle.at)
+    if inside is not none or gas.is_at_wall(@particle.at) { @is_cut = true }
+    match inside {
+      some(plate) => @particle.plow(plate.metal.density, edit rng)
       none => mist.follow(bench, @particle, @id, @length)
     }
 

@@ -2,7 +2,7 @@ import math { pi }
 import shading { direction, vec2 }
 import ./bench { Bench }
 import ./helpers/setups {
-  chamber_with, falling_alpha, falling_electron, fast_muon, middle, send, wait_ticks,
+  chamber_with, falling_alpha, falling_electron, fast_muon, middle, send, top_metal, wait_ticks,
 }
 import ./particle { Particle }
 import ./portraits
@@ -44,11 +44,11 @@ test "freezing lets go of a plate, which goes home if it was outside the box" {
   var visit = Visit(1)
   visit.press(finger, vec2(112, 222))
   visit.move(finger, vec2(-10, 90))
-  expect visit.chamber.bench.pieces != Bench().pieces
+  expect visit.chamber.bench.pieces() != Bench().pieces()
 
   visit.toggle_freeze()
   visit.move(finger, vec2(150, 90))
-  expect visit.chamber.bench.pieces == Bench().pieces and visit.study.is_frozen()
+  expect visit.chamber.bench.pieces() == Bench().pieces() and visit.study.is_frozen()
 }
 
 test "in a frozen frame a plate in the box is traced over, and one on the bench resumes" {
@@ -281,7 +281,7 @@ test "in 100 showers on lead that reaches the lid, nothing from the sky is said 
       entering = from_sky.first_where(trail => trail.id == spine.trail.id) else continue
       found = spine.measure_all() else continue
       expect found.clues.began_in is none and found.clues.made_in is none
-      if chamber.bench.metal_at(entering.particle.at) == :lead { traced_from_lead += 1 }
+      if top_metal(chamber.bench, entering.particle.at) == :lead { traced_from_lead += 1 }
     }
   }
 

@@ -28,7 +28,7 @@ pub fn draw_tools(edit pass: RenderPass, bench: Bench, look: Look) {
     (pixel, piece) => black.with_alpha(look.cover(outline(piece, pixel.position_2d()) - 0.9) * 0.8),
   )
   pass.draw_quads(
-    gpu.Buffer.of(bench.pieces),
+    gpu.Buffer.of(bench.pieces()),
     :alpha,
     quad_of,
     (pixel, piece) => shade(piece, pixel.position_2d(), look),

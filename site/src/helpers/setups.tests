@@ -1,7 +1,7 @@
 // Chambers as a visitor might leave them, for the tests that need real trails.
 import random { Rng }
 import shading { Vec2, vec2 }
-import ../bench { Tool }
+import ../bench { Bench, Metal, Tool }
 import ../chamber { Chamber }
 import ../dice { any_direction, between }
 import ../particle { Particle }
@@ -33,6 +33,19 @@ pub fn chamber_with(
   var chamber = empty_chamber(field: field, seed: seed)
   lay(edit chamber, tool, at, heading: heading)
   chamber
+}
+
+// The metal of the top plate that a place is inside. This is for models, which mustn't rely on the
+// bench's own search.
+pub fn top_metal(bench: Bench, place: Vec2) -> Metal? {
+  var top: Metal? = none
+  for piece in bench.pieces() {
+    :plate(metal) = piece.tool else continue
+    (along, across) = (piece.heading.dot(place - piece.at), piece.heading.cross(place - piece.at))
+    if along.abs() <= 52 and -metal.thickness / 2 <= across < metal.thickness / 2 { top = metal }
+  }
+
+  top
 }
 
 // ## Sending particles in

@@ -5,7 +5,7 @@ import ../bench { Metal }
 import ../chamber { Chamber }
 import ../clues { Crossing }
 import ../dice { scatter }
-import ../helpers/setups { lay, send }
+import ../helpers/setups { lay, send, top_metal }
 import ../photo
 import ../portraits { story_of }
 import ../quiz
@@ -201,7 +201,7 @@ test "whatever part of a stray is traced, and though its plate has moved, a verd
     // It starts just inside a face or just outside, since an alpha that's deep in lead stays there.
     at = stray.at - stray.heading * metal.thickness / 2 + scatter(edit rng) * 0.4
     lay(edit chamber, :plate(metal), at, heading: vec2(-stray.heading.y, stray.heading.x))
-    around = chamber.bench.metal_at(stray.at)
+    around = top_metal(chamber.bench, stray.at)
     origin: Str = if kind == :muon { "sky" } else { around?.name else "vapor" }
 
     send(edit chamber, [stray])
