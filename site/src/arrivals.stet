@@ -14,7 +14,7 @@ import ./reading { Field }
 pub const opening: List<Particle> = [
   Particle { kind: :electron, at: vec2(30, 106), heading: vec2(0.87, 0.5), range: 480 },
   Particle { kind: :positron, at: vec2(280, 146), heading: vec2(-0.8, 0.6), range: 400 },
-  Particle { kind: :muon, at: vec2(130, 0), heading: vec2(0.28, 0.96), range: 9000 },
+  Particle { kind: :muon, at: vec2(130, 0), heading: vec2(0.28, 0.96), range: 9000, origin: :sky },
   Particle { kind: :proton, at: vec2(170, 58), heading: vec2(0.8, -0.6), range: 110 },
   Particle { kind: :alpha, at: vec2(90, 148), heading: vec2(1, 0), range: 46 },
 ]
@@ -47,7 +47,7 @@ pub fn stray(edit rng: Rng, kind: Kind, field: Field) -> Particle {
   x = between(edit rng, 25, gas.width - 25)
   if kind == :muon {
     heading = direction(pi / 2 + between(edit rng, -0.7, 0.7))
-    return Particle { kind, at: vec2(x, 0), heading, range }
+    return Particle { kind, at: vec2(x, 0), heading, range, origin: :sky }
   }
 
   // Those near a wall are aimed to run or curl away from it, which keeps their trails in the box.

@@ -4,7 +4,6 @@ import shading { Vec2 }
 import ./arrivals
 import ./bench { Bench }
 import ./droplet { Tick, ticks_per_second }
-import ./history { History }
 import ./mist { Mist }
 import ./particle { Particle }
 import ./rays
@@ -37,12 +36,8 @@ pub fn Chamber.opening(seed: Int) -> Chamber {
 
 pub fn Chamber.admit(edit self, particle: Particle) {
   @last_trail_id += 1
-  @trails.push(Trail {
-    id: @last_trail_id,
-    particle: Particle { ..particle, field: @field },
-    born: @mist.now,
-    history: History(particle, @bench),
-  })
+  arrived = particle.arriving(@field, @bench)
+  @trails.push(Trail { id: @last_trail_id, particle: arrived, born: @mist.now })
 }
 
 pub fn Chamber.tick(edit self) {

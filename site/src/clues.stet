@@ -1,5 +1,5 @@
-// What the traced part of a trail shows of the plates. The particle's history says what happened,
-// and the trail's knots say whether it can be seen.
+// What the traced part of a trail shows of the plates. The particle's origin and history say what
+// happened, and the trail's knots say whether it can be seen.
 import ./bench { Bench, Metal, Plate }
 import ./history { Passage }
 import ./photo { Knot, Spine, stretch_length }
@@ -47,12 +47,15 @@ pub fn clues_in(spine: Spine, first: Size, last: Int) -> Clues {
   }
 
   if first == 0 {
-    found.made_in = metal_beside(spine.knots[first], spine.trail.particle.made_in, bench)
-    found.began_in = metal_beside(spine.knots[first], history.began_in, bench)
+    match spine.trail.particle.origin {
+      :gamma_ray_in(plate) => found.made_in = metal_beside(spine.knots[first], plate, bench)
+      :plate(plate) => found.began_in = metal_beside(spine.knots[first], plate, bench)
+      :sky | :vapor => {}
+    }
   }
 
-  if last == spine.knots.size - 1 {
-    found.stopped_in = metal_beside(spine.knots[last], history.stopped_in, bench)
+  if last == spine.knots.size - 1 and history.stopped_in is some(plate) {
+    found.stopped_in = metal_beside(spine.knots[last], plate, bench)
   }
 
   found
@@ -60,8 +63,7 @@ pub fn clues_in(spine: Spine, first: Size, last: Int) -> Clues {
 
 fn is_at(knot: Knot, plate: Plate) -> Bool { plate.distance_to(knot.at) <= nearness }
 
-fn metal_beside(end: Knot, met: Plate?, bench: Bench) -> Metal? {
-  plate = try met
+fn metal_beside(end: Knot, plate: Plate, bench: Bench) -> Metal? {
   if bench.still_has(plate) and is_at(end, plate) { plate.metal } else { none }
 }
 
@@ -130,11 +132,15 @@ pub spec fn Clues.are_true_to(self, spine: Spine, first: Int, last: Int) -> Bool
   each_counts_once =
     @crossings.size == history.passages.count(passage => is_shown(passage, knots, bench))
 
+  origin = spine.trail.particle.origin
+  made_in = if origin is :gamma_ray_in(plate) { some(plate) } else { none }
+  began_in = if origin is :plate(plate) { some(plate) } else { none }
+
   none_is_made_up
     and none_is_missing
     and each_counts_once
-    and @made_in == end_shown(first == 0, spine.knots[first], spine.trail.particle.made_in, bench)
-    and @began_in == end_shown(first == 0, spine.knots[first], history.began_in, bench)
+    and @made_in == end_shown(first == 0, spine.knots[first], made_in, bench)
+    and @began_in == end_shown(first == 0, spine.knots[first], began_in, bench)
     and @stopped_in
       == end_shown(last == spine.knots.size - 1, spine.knots[last], history.stopped_in, bench)
 }

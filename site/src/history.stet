@@ -1,4 +1,5 @@
-// What really passed between one particle and the plates, whether or not its trail shows it.
+// The plates that one particle really went through or stopped in, whether or not its trail shows
+// it.
 import shading { Vec2 }
 import ./bench { Bench, Face, Plate }
 import ./particle { Particle }
@@ -11,16 +12,9 @@ pub data Passage { entry: Entry, left: F32 }
 
 // `inside` has its entries into the plates that it's still in, since those can overlap.
 pub data History {
-  began_in: Plate? = none,
   inside: List<Entry> = [],
   passages: List<Passage> = [],
   stopped_in: Plate? = none,
-}
-
-// Takes the particle as it first appears. One that's at the lid has come in from above, so it
-// didn't begin in a plate that reaches there.
-pub fn History.new(particle: Particle, bench: Bench) -> History {
-  History { began_in: if particle.at.y > 0 { bench.plate_at(particle.at) } else { none } }
 }
 
 // Takes the particle as it is after a stride, when it has gone `along` millimeters.

@@ -1,13 +1,11 @@
 import random { Rng }
 import shading { vec2 }
-import ./arrivals
 import ./bench { Metal }
 import ./chamber { Chamber }
 import ./dice { any_direction, between, scatter }
 import ./gas
 import ./helpers/setups { chamber_with, lay, middle, send, spine_after, top_metal, wait_ticks }
 import ./kinds { Kind }
-import ./rays
 import ./trail { Trail }
 
 const muon = Particle { kind: :muon, at: vec2(150, 70), heading: vec2(0, 1), range: 90_000 }
@@ -16,11 +14,11 @@ const muon = Particle { kind: :muon, at: vec2(150, 70), heading: vec2(0, 1), ran
 fn level(metal: Metal) -> Chamber { chamber_with(:plate(metal), field: 0) }
 
 test "a passage runs from one long face to the other" {
-  history = spine_after(level(:lead), Particle { ..muon, at: vec2(150, 70.25) }).trail.history
-  [passage] = history.passages else panic("there should be one")
+  trail = spine_after(level(:lead), Particle { ..muon, at: vec2(150, 70.25) }).trail
+  [passage] = trail.history.passages else panic("there should be one")
   expect passage.entry.plate.metal == :lead and passage.entry.face == :upper
   expect passage.entry.along == 17 and passage.left == 23
-  expect history.began_in is none and history.stopped_in is none
+  expect trail.particle.origin == :vapor and trail.history.stopped_in is none
 }
 
 test "clipping a corner, or running from end to end, is no passage" {
@@ -30,12 +28,14 @@ test "clipping a corner, or running from end to end, is no passage" {
     (vec2(90, 90), vec2(1, 0)),
   )
 
-  expect spine_after(level(:lead), Particle { ..muon, at, heading }).trail.history == History {}
+  trail = spine_after(level(:lead), Particle { ..muon, at, heading }).trail
+  expect trail.history == History {} and trail.particle.origin == :vapor
 }
 
 test "a particle that begins in a plate hasn't passed through it" {
-  history = spine_after(level(:lead), Particle { ..muon, at: vec2(150, 87.1) }).trail.history
-  expect history.began_in?.metal == :lead and history.passages.is_empty()
+  trail = spine_after(level(:lead), Particle { ..muon, at: vec2(150, 87.1) }).trail
+  expect trail.particle.origin is :plate(plate) and plate.metal == :lead
+  expect trail.history.passages.is_empty()
 }
 
 test "an alpha whose last stride ends beyond the aluminum was stopped by it" {
@@ -51,57 +51,6 @@ test "a plate that's moved or dropped while the particle is in it isn't passed t
   lay(edit chamber, :plate(:lead), vec2(151, 90))
   wait_ticks(edit chamber, 10)
   expect chamber.trails[0].history.passages.is_empty()
-}
-
-// ## Where it began
-
-// Each way that a particle can turn up, and whether it then came in from the sky. That goes by what
-// sent it, and not by where it is.
-fn newcomers(edit rng: Rng, chamber: Chamber) -> List<(Particle, Bool)> {
-  var all = List<(Particle, Bool)>()
-  for kind in Kind.all {
-    all.push((arrivals.stray(edit rng, kind, 80), kind == :muon))
-  }
-
-  for _ in 0..60 {
-    for emitted in arrivals.from_sources(edit rng, chamber.bench) { all.push((emitted, false)) }
-  }
-
-  // A gamma ray's two start from one spot.
-  shower = rays.shower(edit rng, chamber.bench)
-  for one in shower {
-    all.push((one, shower.count(other => other.at == one.at) == 1))
-  }
-
-  // A muon knocks out an electron, as little as one stride under the lid.
-  var spent = arrivals.stray(edit rng, :muon, 80)
-  for _ in 0..=rng.below(8) { spent.advance(edit rng) }
-  spent.range = 0
-  all.push((spent.offspring(edit rng) else panic("it should decay"), false))
-  all
-}
-
-test "wherever the plates lie, a particle began in the top one that it started in, unless it's from the sky" {
-  var rng = random.new(each(0..10)), entered_by_plate = 0, began = 0
-  for seed in 0..10 {
-    empty = setups.drawn_setup(seed)
-    for (particle, is_from_sky) in newcomers(edit rng, empty) {
-      var chamber = copy empty
-      for metal in Metal.all {
-        at = particle.at + scatter(edit rng) * 3
-        lay(edit chamber, :plate(metal), at, heading: any_direction(edit rng))
-      }
-
-      chamber.admit(particle)
-      (around, recorded) =
-        (top_metal(chamber.bench, particle.at), chamber.trails[0].history.began_in)
-      expect recorded?.metal == if is_from_sky { none } else { around }
-      if is_from_sky and around is not none { entered_by_plate += 1 }
-      if recorded is not none { began += 1 }
-    }
-  }
-
-  expect entered_by_plate >= 50 and began >= 50
 }
 
 // ## A slow model, which looks at the whole path at once

@@ -2,7 +2,7 @@
 // character in a box this small, and aren't those of real air.
 import random { Rng }
 import shading { Vec2, direction, exp }
-import ./bench { Plate }
+import ./bench { Bench, Plate }
 import ./dice
 import ./kinds { Kind }
 import ./reading { Field }
@@ -10,16 +10,28 @@ import ./reading { Field }
 // A particle moves this many millimeters at a time.
 pub const stride: F32 = 0.5
 
+// Where a particle came from: in through the lid, out of the vapor or a source, from inside a
+// plate, or from a gamma ray that split in a plate.
+pub type Origin = sky | vapor | plate(Plate) | gamma_ray_in(Plate)
+
 // `range` is how much farther it could go through the gas, which stands for its energy. A real one
-// crosses in an instant, so it keeps the `field` that it met on arrival. If a gamma ray made it in
-// a plate, that's `made_in`.
+// crosses in an instant, so it keeps the `field` that it met on arrival.
 pub data Particle {
   kind: Kind,
   at: Vec2,
   heading: Vec2,
   range: F32,
   field: Field = 0,
-  made_in: Plate? = none,
+  origin: Origin = :vapor,
+}
+
+// The same particle, as it turns up in a box that has this field and these plates. What would have
+// come out of the vapor begins in any plate that's there. One from the sky doesn't, even if a plate
+// reaches the lid.
+pub fn Particle.arriving(self, field: Field, bench: Bench) -> Particle {
+  var arrived = Particle { ..self, field }
+  if @origin == :vapor and bench.plate_at(@at) is some(plate) { arrived.origin = :plate(plate) }
+  arrived
 }
 
 // The radius of its bend with the magnet at full strength, which tightens as it slows.
@@ -76,5 +88,5 @@ pub fn Particle.plow(edit self, density: F32, edit rng: Rng) {
 pub fn Particle.offspring(self, edit rng: Rng) -> Particle? {
   if @kind != :muon or not (@has_stopped() or rng.chance(0.003)) { return none }
   range = dice.between(edit rng, 15, 70) + (if @has_stopped() { 350 } else { 0 })
-  Particle { ..self, kind: :electron, heading: dice.any_direction(edit rng), range }
+  Particle { kind: :electron, at: @at, heading: dice.any_direction(edit rng), range }
 }

@@ -31,7 +31,7 @@ pub table remark_on(kind: Kind) -> Str? {
 // This goes by where the particle really began, so it's true whatever the trace shows. It names no
 // plate, since only the Plate line's sentences do that.
 pub fn story_of(trail: Trail) -> Str {
-  story(trail.particle.kind, trail.history.began_in is not none)
+  story(trail.particle.kind, trail.particle.origin is :plate(_))
 }
 
 table story(kind: Kind, began_in_plate: Bool) -> Str {

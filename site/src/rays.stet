@@ -2,12 +2,12 @@
 import math { pi }
 import random { Rng }
 import shading { Vec2, direction, vec2 }
-import ./bench { Bench, Plate }
+import ./bench { Bench }
 import ./dice { between }
 import ./droplet { ticks_per_second }
 import ./gas
 import ./kinds { Kind }
-import ./particle { Particle }
+import ./particle { Origin, Particle }
 
 // What the sky sends in one tick: a gamma ray each second or so, and a shower once a minute.
 pub fn from_sky(edit rng: Rng, bench: Bench) -> List<Particle> {
@@ -23,26 +23,28 @@ fn on_lid(edit rng: Rng) -> Vec2 { vec2(between(edit rng, 15, gas.width - 15), 0
 // and a positron, which is far likelier in metal than in gas.
 fn gamma(edit rng: Rng, heading: Vec2, bench: Bench) -> List<Particle> {
   start = on_lid(edit rng)
-  var has_split = false, made_in: Plate? = none
+
+  // Once it has split, the pair starts at the next place that's clear of the plates.
+  var split: Origin? = none
   for distance in 0..gas.height * 2 {
     at = start + heading * F32(distance)
     if not gas.contains(at) { break }
 
-    plate = bench.plate_at(at)
-    if has_split and plate is none { return pair(edit rng, at, heading, made_in) }
-    if rng.chance((plate?.metal.density else 0.1) / 250) and not has_split {
-      (has_split, made_in) = (true, plate)
+    inside = bench.plate_at(at)
+    if inside is none and split is some(origin) { return pair(edit rng, at, heading, origin) }
+    if rng.chance((inside?.metal.density else 0.1) / 250) and split is none {
+      split = if inside is some(plate) { :gamma_ray_in(plate) } else { :vapor }
     }
   }
 
   []
 }
 
-fn pair(edit rng: Rng, at: Vec2, heading: Vec2, made_in: Plate?) -> List<Particle> {
+fn pair(edit rng: Rng, at: Vec2, heading: Vec2, origin: Origin) -> List<Particle> {
   (range, share) = (between(edit rng, 400, 800), between(edit rng, 0.35, 0.65))
   [
-    Particle { kind: :electron, at, heading, range: range * share, made_in },
-    Particle { kind: :positron, at, heading, range: range * (1 - share), made_in },
+    Particle { kind: :electron, at, heading, range: range * share, origin },
+    Particle { kind: :positron, at, heading, range: range * (1 - share), origin },
   ]
 }
 
@@ -56,7 +58,7 @@ pub fn shower(edit rng: Rng, bench: Bench) -> List<Particle> {
     (kind, at) = (shower_kinds[k % shower_kinds.size], on_lid(edit rng))
     heading = (at - collision).normalize_or_zero()
     range = between(edit rng, 500, 900) * (if kind == :muon { 12 } else { 1 })
-    particles.push(Particle { kind, at, heading, range })
+    particles.push(Particle { kind, at, heading, range, origin: :sky })
     particles.append(gamma(edit rng, heading, bench))
   }
 

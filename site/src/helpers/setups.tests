@@ -99,7 +99,13 @@ pub fn drawn_chamber(seed: Int) -> Chamber {
 
 // ## Particles that meet a level plate in the middle of the box
 
-pub const fast_muon = Particle { kind: :muon, at: vec2(150, 0), heading: vec2(0, 1), range: 9000 }
+pub const fast_muon = Particle {
+  kind: :muon,
+  at: vec2(150, 0),
+  heading: vec2(0, 1),
+  range: 9000,
+  origin: :sky,
+}
 
 pub fn falling_alpha(height: F32) -> Particle {
   Particle { kind: :alpha, at: middle - vec2(0, height), heading: vec2(0, 1), range: 46 }
@@ -118,7 +124,7 @@ pub fn pair_from_plate(chamber: Chamber, seed: Int) -> List<Particle> {
   var rng = random.new(seed)
   loop {
     made = rays.from_sky(edit rng, chamber.bench)
-    if made.size == 2 and made[0].made_in is not none { return made }
+    if made.size == 2 and made[0].origin is :gamma_ray_in(_) { return made }
   }
 }
 
