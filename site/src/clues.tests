@@ -4,6 +4,7 @@ import ./helpers/setups {
   chamber_with, falling_alpha, falling_electron, fast_muon, lay, middle, send, spine_after,
   wait_ticks, whole,
 }
+import ./measurement { measure_all }
 import ./particle { Particle }
 import ./views/wording
 
@@ -88,14 +89,14 @@ test "both of a gamma ray's pair end at the lead that it was made in" {
   var chamber = chamber_with(:plate(:lead))
   send(edit chamber, setups.escaping_pair())
   for spine in photo.spines_in(chamber) {
-    expect spine.measure_all()?.clues == Clues { made_in: :lead }
+    expect measure_all(spine)?.clues == Clues { made_in: :lead }
     expect plate_line(spine) == "Ends at lead"
   }
 }
 
 test "one that curls back into that lead ends at it twice, which is listed once" {
   spine = spine_after(chamber_with(:plate(:lead)), setups.returning_pair()[0])
-  expect spine.measure_all()?.clues == Clues { made_in: :lead, stopped_in: :lead }
+  expect measure_all(spine)?.clues == Clues { made_in: :lead, stopped_in: :lead }
   expect plate_line(spine) == "Ends at lead"
 }
 
@@ -117,7 +118,7 @@ test "an alpha that clips a corner of the lead, or drifts round its end, never g
   chamber.admit(Particle { kind: :alpha, at, heading, range: 50 })
   for _ in 0..45 {
     wait_ticks(edit chamber, 10)
-    found = photo.spines_in(chamber)[0].measure_all() else continue
+    found = measure_all(photo.spines_in(chamber)[0]) else continue
     expect found.clues.through().is_empty()
     heights = found.knots.map(knot => knot.at.y)
     if heights.any(y => y < 87) and heights.any(y => y > 93) { was_on_both_sides = true }
@@ -134,13 +135,13 @@ test "a loop through a plate and back doesn't count if nothing shows on the far 
     range: 300,
   })
 
-  expect spine.measure_all() is some(found) and found.clues.crossings.size >= 2
+  expect measure_all(spine) is some(found) and found.clues.crossings.size >= 2
   above = Spine { ..spine, knots: spine.knots.filter(knot => knot.at.y < 90) }
-  expect above.measure_all()?.clues.through().is_empty() == true
+  expect measure_all(above)?.clues.through().is_empty() == true
 }
 
 fn expect_points_on_both_sides(chamber: Chamber) {
-  for found in photo.spines_in(chamber).filter_map(spine => spine.measure_all()) {
+  for found in photo.spines_in(chamber).filter_map(spine => measure_all(spine)) {
     for plate in chamber.bench.plates.filter(one => found.clues.through().has(one.metal)) {
       across = found.knots.map(knot => plate.piece.heading.cross(knot.at - plate.piece.at))
       expect across.any(y => y < 0) and across.any(y => y >= 0)
@@ -170,7 +171,7 @@ test "in drawn set-ups, what goes through a plate made droplets on both sides, a
   }
 
   expect_points_on_both_sides(chamber)
-  for found in photo.spines_in(chamber).filter_map(spine => spine.measure_all()) {
+  for found in photo.spines_in(chamber).filter_map(spine => measure_all(spine)) {
     for plate in chamber.bench.plates.filter(one => found.clues.through().has(one.metal)) {
       formed = origins.get(found.trail.id) else panic("it has no droplets")
       across = formed.map(place => plate.piece.heading.cross(place - plate.piece.at))

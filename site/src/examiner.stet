@@ -1,7 +1,9 @@
 // Chooses among the questions that the quiz allows.
 import random
+import ./breaks
 import ./kinds { Kind }
-import ./photo { Measurement, Spine }
+import ./measurement { Measurement, measure_all }
+import ./photo { Spine }
 import ./quiz { Question }
 import ./scorecard { Scorecard }
 import ./trail { Trail }
@@ -17,7 +19,7 @@ table lookalike_of(kind: Kind) -> Kind {
 pub fn question_about(measurement: Measurement) -> Question? {
   claim if result is some(question) { question.reading == measurement.reading }
   claim if result is some(question) { question.maker == measurement.trail.particle.kind }
-  claim if result is not none { photo.show_15_mm_in_one_piece(measurement.knots) }
+  claim if result is not none { breaks.show_15_mm_in_one_piece(measurement.knots) }
   claim (result is not none) == makes_question(measurement)
 
   maker = measurement.trail.particle.kind
@@ -38,19 +40,19 @@ fn wrong_answers(maker: Kind, trail: u32) -> List<Kind> {
 // Picks the newest trail that makes a question and hasn't been answered, favoring kinds that the
 // visitor has yet to name.
 pub fn pick(spines: [Spine], card: Scorecard) -> Measurement? {
-  claim if result is some(picked) { photo.show_15_mm_in_one_piece(picked.knots) }
+  claim if result is some(picked) { breaks.show_15_mm_in_one_piece(picked.knots) }
   claim if result is some(picked) { picked.is_from(spines) }
   claim if result is some(picked) {
     makes_question(picked) and not card.answers.has(picked.trail.id)
   }
 
   claim if result is some(picked) {
-    any spine in spines { identical(spine.measure_all(), some(picked)) }
+    any spine in spines { identical(measure_all(spine), some(picked)) }
   }
 
   // If any trail would do, it picks one, and passes over none that should come first.
   claim every spine in spines {
-    if spine.measure_all() is some(other)
+    if measure_all(spine) is some(other)
         and makes_question(other)
         and not card.answers.has(other.trail.id) {
       result is some(picked) and not comes_before(other.trail, picked.trail, card.named())
@@ -58,16 +60,16 @@ pub fn pick(spines: [Spine], card: Scorecard) -> Measurement? {
   }
 
   named = card.named()
-  measured = spines.filter_map(spine => spine.measure_all())
+  measured = spines.filter_map(spine => measure_all(spine))
   prove every spine in spines {
-    if spine.measure_all() is some(found) {
+    if measure_all(spine) is some(found) {
       any one in measured { identical(one, found) }
     }
   }
 
   // Without this step, the proof that it picks one of the spines takes a long search.
   prove every found in measured {
-    any spine in spines { identical(spine.measure_all(), some(found)) }
+    any spine in spines { identical(measure_all(spine), some(found)) }
   }
 
   open = measured.filter(
@@ -84,7 +86,7 @@ pub fn pick(spines: [Spine], card: Scorecard) -> Measurement? {
 
 // Enough of it shows, and its reading fits its own entry in the guide, and rules out another.
 pub spec fn makes_question(found: Measurement) -> Bool {
-  photo.show_a_bend(found.knots)
+  breaks.show_a_bend(found.knots)
     and found.reading.fits(found.trail.particle.kind)
     and any kind: Kind { found.reading.objection_to(kind) is not none }
 }

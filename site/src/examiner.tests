@@ -1,6 +1,7 @@
 import shading { direction, vec2 }
 import ./chamber { Chamber }
 import ./helpers/setups { chamber_with, empty_chamber, fast_muon, spine_after, wait_ticks, whole }
+import ./measurement { measure }
 import ./particle { Particle }
 import ./photo { Knot }
 import ./reading { Reading }
@@ -55,8 +56,8 @@ test "a small coil that plainly tightens is only told what a turning takes" {
     chamber = empty_chamber(field: 90, seed: seed)
     spine = spine_after(chamber, Particle { ..slow_electron, range: 65 }, ticks: 30)
     size = spine.knots.size
-    some(:radius(outer)) = spine.measure(0, size / 2)?.reading.bend else continue
-    some(:radius(inner)) = spine.measure(size / 2, size - 1)?.reading.bend else continue
+    some(:radius(outer)) = measure(spine, 0, size / 2)?.reading.bend else continue
+    some(:radius(inner)) = measure(spine, size / 2, size - 1)?.reading.bend else continue
     if outer < inner * 2 { continue }
 
     tightening += 1
@@ -87,7 +88,7 @@ test "a trail that has all but faded makes no question" {
   for seed in 0..10 {
     var chamber = Chamber.opening(seed)
     wait_ticks(edit chamber, 330)
-    for found in photo.spines_in(chamber).filter_map(spine => spine.measure_all()) {
+    for found in photo.spines_in(chamber).filter_map(spine => measure_all(spine)) {
       if found.reading.length < 15 { expect_too_little(found) }
     }
   }
@@ -163,7 +164,7 @@ test "however a trail is broken and traced, it takes 15 mm in one piece" (runs: 
   spine = coil_showing(stretches, 3)
   for last, end in spine.knots {
     for first, start in spine.knots[..last] {
-      found = spine.measure(first, last) else continue
+      found = measure(spine, first, last) else continue
 
       // Six knots in a row are 15 mm from first to last.
       traced = stretches[start.stretch..end.stretch + 1].map(shows => if shows { "#" } else { " " })
@@ -178,7 +179,7 @@ test "however a trail is broken and traced, it takes 15 mm in one piece" (runs: 
 
 test "exactly 15 mm is enough, by hand or by Quiz me, and 14.9 mm isn't" {
   exact = coil_showing([true; 6], 3)
-  expect exact.measure_all() is some(found) and question_about(found) is not none
+  expect measure_all(exact) is some(found) and question_about(found) is not none
   expect pick([exact], Scorecard()) is not none
 
   short = coil_showing([true; 6], 2.98)
@@ -195,10 +196,10 @@ test "neighboring specks that have drifted far apart aren't a long piece" {
 test "even the thinnest plate is a break in a trail" {
   chamber = chamber_with(:plate(:aluminum), at: vec2(150, each(59, 60, 61)))
   spine = spine_after(chamber, fast_muon, ticks: 12)
-  across = spine.measure(16, 23) else panic("it doesn't show")
+  across = measure(spine, 16, 23) else panic("it doesn't show")
   expect across.reading.length >= 15
   expect_too_little(across)
-  expect spine.measure(16, 28) is some(beyond) and wording.radius(beyond.reading) != "unknown"
+  expect measure(spine, 16, 28) is some(beyond) and wording.radius(beyond.reading) != "unknown"
 }
 
 // The answers that are listed for a reading of the trail with this id, if it makes a question.

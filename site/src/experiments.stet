@@ -1,5 +1,5 @@
 // The four experiments, and the evidence for them that the visitor has traced.
-import ./photo { Measurement }
+import ./measurement { Measurement }
 import ./scorecard { Scorecard }
 
 pub type Experiment = stop_an_alpha | pierce_the_lead | andersons_photograph | matter_from_light

@@ -1,6 +1,7 @@
 // Finds which way a particle was going, as Anderson did: a plate slows it, so its trail is tighter
 // on the side where it came out.
 import shading { Vec2 }
+import ./breaks
 import ./clues { Crossing }
 import ./photo { Knot }
 import ./reading { Curl, Field }
@@ -33,7 +34,7 @@ pub fn sides_of(knots: [Knot], crossings: [Crossing], field: Field) -> Sides? {
 
 // This is none unless the side has a measured radius.
 pub fn side_of(knots: [Knot], field: Field) -> Side? {
-  arc = try photo.arc_through(knots)
+  arc = try breaks.arc_through(knots)
   :radius(radius) = arc.bend() else return none
   Side { radius: reading.at_full_field(radius, field), curl: arc.curl() }
 }

@@ -2,8 +2,8 @@ import shading { vec2 }
 import ./examiner
 import ./helpers/setups { chamber_with, fast_muon, lay, middle, spine_after, whole }
 import ./helpers/staged { Bends, anderson, crossing_copper }
+import ./measurement { Measurement, measure }
 import ./particle { Particle }
-import ./photo { Measurement }
 import ./ruler
 import ./views/wording
 
@@ -74,8 +74,8 @@ test "there are no figures with the magnet at 19%, and there are at 20%" {
 test "there are no figures if either side has under 15 mm in one piece" {
   spine = crossing_copper(Bends { ..anderson, before: 12, after: 8 })
   (after, last) = (whole(spine).clues.crossings[0].after, spine.knots.size - 1)
-  expect spine.measure(after - 7, after + 6)?.sides is not none
-  for short in [spine.measure(after - 5, last), spine.measure(0, after + 4)] {
+  expect measure(spine, after - 7, after + 6)?.sides is not none
+  for short in [measure(spine, after - 5, last), measure(spine, 0, after + 4)] {
     expect short is some(found) and found.clues.through() == [:copper] and found.sides is none
   }
 }
@@ -90,10 +90,10 @@ test "each side of a real trail is as if traced alone, and a second crossing end
   positron = Particle { kind: :positron, at: vec2(165, 65), heading: vec2(0.7, 0.7), range: 380 }
   spine = spine_after(chamber_with(:plate(:aluminum)), positron)
   [down, up, ..] = whole(spine).clues.crossings else panic("it should come back")
-  expect spine.measure(0, up.after)?.sides is none
+  expect measure(spine, 0, up.after)?.sides is none
 
-  radii = [spine.measure(0, down.after - 1), spine.measure(down.after, up.after - 1)].filter_map(
+  radii = [measure(spine, 0, down.after - 1), measure(spine, down.after, up.after - 1)].filter_map(
     alone => alone?.reading.full_field_radius()
   )
-  expect spine.measure(0, up.after - 1) is some(once) and figures(once) == (radii[0], radii[1])
+  expect measure(spine, 0, up.after - 1) is some(once) and figures(once) == (radii[0], radii[1])
 }

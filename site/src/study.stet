@@ -1,10 +1,12 @@
 // What the visitor makes of a frozen frame: what she traces, what she's asked, and her score.
 import shading { Vec2 }
+import ./breaks
 import ./chamber { Chamber }
 import ./examiner
 import ./experiments { Evidence, Experiment, is_evidence }
 import ./kinds { Kind }
-import ./photo { Measurement, Spine }
+import ./measurement { Measurement }
+import ./photo { Spine }
 import ./progress { Progress }
 import ./quiz { Question }
 import ./scorecard { Answer, Scorecard }
@@ -115,7 +117,7 @@ pub fn Study.question(self) -> Question? {
       and not @card.answers.has(found.trail.id))
   claim if result is some(asked) {
     @measured is some(found)
-      and photo.show_15_mm_in_one_piece(found.knots)
+      and breaks.show_15_mm_in_one_piece(found.knots)
       and asked.reading == found.reading
       and asked.maker == found.trail.particle.kind
   }

@@ -11,8 +11,9 @@ import ./droplet { seconds_in }
 import ./examiner
 import ./helpers/setups { drawn_chamber, empty_chamber, lay, spine_after }
 import ./kinds { Kind }
+import ./measurement { Measurement, measure_all }
 import ./particle { Particle }
-import ./photo { Measurement }
+import ./photo
 import ./reading { Reading }
 
 data Sighting { kind: Kind, seconds_old: F32, reading: Reading, makes_question: Bool }
@@ -31,7 +32,7 @@ fn survey() -> List<Sighting> {
   var sightings = List<Sighting>()
   for seed in 0..400 {
     chamber = drawn_chamber(seed)
-    for found in photo.spines_in(chamber).filter_map(spine => spine.measure_all()) {
+    for found in photo.spines_in(chamber).filter_map(spine => measure_all(spine)) {
       if chamber.field.abs() < 20 or found.reading.bend == :unknown { continue }
       sightings.push(sighting_of(found, chamber))
     }
@@ -138,7 +139,7 @@ test "an arrow seldom points backwards, even on an old trail, and then makes no 
   var all = List<Sighting>(), backward = List<Sighting>()
   for seed in 0..600 {
     chamber = chamber_for_arrows(seed)
-    for found in photo.spines_in(chamber).filter_map(spine => spine.measure_all()) {
+    for found in photo.spines_in(chamber).filter_map(spine => measure_all(spine)) {
       arrow = found.sides?.arrow else continue
       all.push(sighting_of(found, chamber))
 
@@ -169,7 +170,7 @@ test "with the box empty, 19 in 20 fresh trails make a question, however the mag
 
     spine = spine_after(empty_chamber(field: field, seed: sent), particle, ticks: 80)
     sent += 1
-    found = spine.measure_all() else continue
+    found = measure_all(spine) else continue
     if examiner.question_about(found) is not none { asked += 1 }
   }
 
@@ -189,7 +190,7 @@ test "the field guide describes the fresh trails of each kind, however slow or f
     for particle in alike {
       seed += 1
       spine = spine_after(empty_chamber(field: field, seed: seed), particle)
-      found = spine.measure_all() else continue
+      found = measure_all(spine) else continue
       if found.reading.fits(kind) { fitting += 1 }
     }
 
@@ -216,7 +217,7 @@ test "with the box empty, nine in ten slow muons make a question at 80%, and few
 
     sent += 1
     spine = spine_after(empty_chamber(field: field, seed: sent), particle)
-    found = spine.measure_all() else continue
+    found = measure_all(spine) else continue
     if examiner.question_about(found) is not none { asked += 1 }
   }
 

@@ -1,6 +1,7 @@
 // Works out which trail the visitor is tracing, and how much of it she has covered.
 import shading { Vec2 }
-import ./photo { Knot, Measurement, Spine }
+import ./measurement { Measurement, measure }
+import ./photo { Knot, Spine }
 
 // A stroke counts as on a trail within this many millimeters.
 const tolerance = 7
@@ -67,7 +68,8 @@ pub fn Tracing.measure(self, spines: [Spine]) -> Measurement? {
   (position, contact) = try @contacts.map((key, value) => (key, value)).max_by(pair => pair.1.score)
   spine = spines[position]
   (knots, first, last) = (spine.knots, contact.first, contact.last)
-  spine.measure(
+  measure(
+    spine,
     if are_all_near(knots[..first], knots[first]) { 0 } else { first },
     if are_all_near(knots[last..], knots[last]) { knots.size - 1 } else { last },
   )

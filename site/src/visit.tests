@@ -4,6 +4,7 @@ import ./bench { Bench }
 import ./helpers/setups {
   chamber_with, falling_alpha, falling_electron, fast_muon, middle, send, top_metal, wait_ticks,
 }
+import ./measurement { Measurement, measure_all }
 import ./particle { Particle }
 import ./portraits
 import ./views/wording
@@ -106,9 +107,7 @@ fn trace_trail(edit visit: Visit, kind: Kind, floor: F32 = 180) {
   visit.release(finger)
 }
 
-fn traced(visit: Visit) -> photo.Measurement {
-  visit.study.measured else panic("nothing is traced")
-}
+fn traced(visit: Visit) -> Measurement { visit.study.measured else panic("nothing is traced") }
 
 fn plate_line(visit: Visit) -> Text { wording.plates(traced(visit).clues) }
 
@@ -279,7 +278,7 @@ test "in 100 showers on lead that reaches the lid, nothing from the sky is said 
     wait_ticks(edit chamber, 60)
     for spine in photo.spines_in(chamber) {
       entering = from_sky.first_where(trail => trail.id == spine.trail.id) else continue
-      found = spine.measure_all() else continue
+      found = measure_all(spine) else continue
       expect found.clues.began_in is none and found.clues.made_in is none
       if top_metal(chamber.bench, entering.particle.at) == :lead { traced_from_lead += 1 }
     }

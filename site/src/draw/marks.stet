@@ -3,8 +3,9 @@ import gpu
 import graphics { RenderPass }
 import math { tau }
 import shading { Quad, Rgba, Vec2, direction, exp, modulo, rgb, white, saturate }
+import ../breaks { segments }
 import ../gas
-import ../photo { Measurement, segments }
+import ../measurement { Measurement }
 import ../portraits { color_of }
 import ../ruler { Arc }
 import ../sides { Arrow }

@@ -3,6 +3,7 @@ import ../chamber { Chamber }
 import ../helpers/setups { whole }
 import ../helpers/staged
 import ../kinds { Kind }
+import ../measurement { measure, measure_all }
 import ../photo
 
 fn opening_proton() -> Measurement { whole(photo.spines_in(Chamber.opening(1))[3]) }
@@ -14,7 +15,7 @@ test "the dashed circle lies along the trail that it measures" {
 }
 
 test "a scrap is inked, but has no circle or points to suggest a radius" {
-  scrap = photo.spines_in(Chamber.opening(1))[0].measure(40, 43) else panic("it doesn't show")
+  scrap = measure(photo.spines_in(Chamber.opening(1))[0], 40, 43) else panic("it doesn't show")
   marks = of_measurement(scrap)
   expect marks.count(mark => mark.color == ink.opaque()) == 3
   expect marks.all(mark => mark.color.rgb() != construction)
@@ -34,7 +35,7 @@ test "the ink on a trail doesn't depend on what made it" {
 
 test "an arrow crosses the plate, and has its head on the tighter side" {
   is_mirrored = each(false, true)
-  found = staged.crossing_copper(staged.Bends { ..staged.anderson, is_mirrored }).measure_all()
+  found = measure_all(staged.crossing_copper(staged.Bends { ..staged.anderson, is_mirrored }))
   lines = of_arrow(found?.sides?.arrow else panic("it has none"))
   expect lines.all(line => line.to == lines[0].to and (line.to.x - 150).abs() < 1)
   expect (lines[0].to.y < 90) == is_mirrored

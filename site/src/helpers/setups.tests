@@ -4,8 +4,9 @@ import shading { Vec2, vec2 }
 import ../bench { Bench, Metal, Tool }
 import ../chamber { Chamber }
 import ../dice { any_direction, between }
+import ../measurement { Measurement, measure_all }
 import ../particle { Particle }
-import ../photo { Measurement, Spine }
+import ../photo { Spine }
 import ../rays
 import ../reading { Field }
 
@@ -69,7 +70,7 @@ pub fn spine_after(take chamber: Chamber, particle: Particle, ticks: Int = 60) -
   photo.spines_in(chamber)[0]
 }
 
-pub fn whole(spine: Spine) -> Measurement { spine.measure_all() else panic("it doesn't show") }
+pub fn whole(spine: Spine) -> Measurement { measure_all(spine) else panic("it doesn't show") }
 
 // ## Drawn at random
 

@@ -1,6 +1,6 @@
 // What to do next, and what has been measured.
 import ../lab
-import ../photo { Measurement }
+import ../measurement { Measurement }
 import ./checklist
 import ./question { Quiz }
 import ./scrolling

@@ -1,6 +1,6 @@
 // The question about a traced trail, and then its answer.
 import ../lab
-import ../photo { Measurement }
+import ../measurement { Measurement }
 import ../portraits { story_of }
 import ../quiz { Question }
 import ../scorecard { Answer }

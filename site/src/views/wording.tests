@@ -6,6 +6,7 @@ import ../chamber { Chamber }
 import ../clues { Crossing }
 import ../dice { scatter }
 import ../helpers/setups { lay, send, top_metal }
+import ../measurement { measure }
 import ../photo
 import ../portraits { story_of }
 import ../quiz
@@ -208,7 +209,7 @@ test "whatever part of a stray is traced, and though its plate has moved, a verd
     if rng.chance(0.3) { lay(edit chamber, :plate(metal), at + 1) }
     spine = photo.spines_in(chamber)[0]
     for first in [0, 3] {
-      found = spine.measure(first, spine.knots.size - 1) else continue
+      found = measure(spine, first, spine.knots.size - 1) else continue
       told = plate_story(found.clues, Answer { guess: kind, maker: kind })
       words = "{told.join(" ")} {story_of(found.trail)}"
       expect origins_in(words).all(given => given == origin)
