@@ -46,7 +46,6 @@ pub fn is_whole(knots: [Knot], trail: Trail) -> Bool {
 // The arc by which these knots are measured, if enough of them shows in one piece.
 pub fn arc_through(knots: [Knot]) -> Arc? {
   claim (result is not none) == show_a_bend(knots)
-  claim result is none or show_15_mm_in_one_piece(knots)
   claim if result is some(arc) and ruler.winding(places_of(knots)) >= pi {
     arc.bend() is :radius(_)
   }
@@ -55,8 +54,10 @@ pub fn arc_through(knots: [Knot]) -> Arc? {
 }
 
 fn has_long_piece(knots: [Knot]) -> Bool {
-  claim if result { show_15_mm_in_one_piece(knots) }
   claim result == show_a_bend(knots)
+
+  // This follows from the claim above. The proof that a Measurement takes 15 mm needs it as a step.
+  claim if result { show_15_mm_in_one_piece(knots) }
 
   if knots.is_empty() { return false }
   var first = 0

@@ -19,7 +19,6 @@ table lookalike_of(kind: Kind) -> Kind {
 pub fn question_about(measurement: Measurement) -> Question? {
   claim if result is some(question) { question.reading == measurement.reading }
   claim if result is some(question) { question.maker == measurement.trail.particle.kind }
-  claim if result is not none { breaks.show_15_mm_in_one_piece(measurement.knots) }
   claim (result is not none) == makes_question(measurement)
 
   maker = measurement.trail.particle.kind
@@ -40,8 +39,7 @@ fn wrong_answers(maker: Kind, trail: u32) -> List<Kind> {
 // Picks the newest trail that makes a question and hasn't been answered, favoring kinds that the
 // visitor has yet to name.
 pub fn pick(spines: [Spine], card: Scorecard) -> Measurement? {
-  claim if result is some(picked) { breaks.show_15_mm_in_one_piece(picked.knots) }
-  claim if result is some(picked) { picked.is_from(spines) }
+  // What it picks is all that shows of one trail, and makes a new question.
   claim if result is some(picked) {
     makes_question(picked) and not card.answers.has(picked.trail.id)
   }

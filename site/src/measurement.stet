@@ -17,11 +17,10 @@ pub type Measurement {
   pub readonly clues: Clues,
   pub readonly sides: Sides?,
 }
-  // What winds through half a circle is never called straight.
-  claim if ruler.winding(places_of(@knots)) >= pi { @reading.bend is not :wider_than(_) }
   // Specks and scraps have no radius, and no turning.
   claim show_15_mm_in_one_piece(@knots) or (@reading.bend == :unknown and @reading.curl is none)
-  // But 15 mm in one piece is enough, and then a coil has a measured radius.
+  // But 15 mm in one piece is enough, and then a coil has a measured radius. So what winds through
+  // half a circle is never called straight.
   claim (@reading.bend != :unknown) == show_a_bend(@knots)
   claim if show_a_bend(@knots) and ruler.winding(places_of(@knots)) >= pi {
     @reading.bend is :radius(_)
