@@ -12,20 +12,20 @@ import ./progress { Progress }
 import ./reading { Field }
 import ./study { Study }
 
-// What the pointer has hold of.
 type Grip = knob | piece(Tool, Hold) | pen | glass(Vec2)
 
-// `holder` is the id of the pointer whose press was last heeded, and any `grip` is that one's.
+// The one pointer that has hold of something, by its id, and what that is.
+data Hand { pointer: Int, grip: Grip }
+
 pub type Visit {
   pub readonly chamber: Chamber,
   pub readonly study: Study = Study(progress.nothing),
-  grip: Grip? = none,
-  holder: Int = 0,
+  hand: Hand? = none,
 }
   // The frame that she measures is the chamber that she sees, and she can hold only the pen over
   // it.
   claim if @study.frame is some(spines) { photo.are_all_that_shows(spines, @chamber) }
-  claim if @study.is_frozen() { @grip is none | some(:pen) }
+  claim if @study.is_frozen() { @hand?.grip is none | some(:pen) }
   // A frozen frame doesn't change.
   claim every pub method {
     if old @study.is_frozen() and @study.is_frozen() {
@@ -35,8 +35,8 @@ pub type Visit {
   claim every pub method except [toggle_freeze, set_field, call_shower, press] {
     if old @study.is_frozen() { @study.is_frozen() }
   }
-  // A pointer can only take over by pressing.
-  claim every pub method except [press] { @holder == old @holder }
+  // A pointer can only take hold by pressing.
+  claim every pub method except [press] { @hand is none or @hand?.pointer == (old @hand)?.pointer }
   // Only a guess changes the score.
   claim every pub method except [guess] { identical(@study.card, old @study.card) }
   claim every pub method { @study.has_only_gathered(old @study) }
@@ -81,7 +81,7 @@ pub proof fn reload_changes_no_progress(was: Study, seed: Int) {
 pub fn Visit.tick(edit self) {
   if @study.is_frozen() { return }
   @chamber.tick()
-  if @grip is some(:glass(at)) { @chamber.chill(at) }
+  if @hand?.grip is some(:glass(at)) { @chamber.chill(at) }
 }
 
 // A frozen frame is a photograph, so changing the apparatus sets the chamber running again.
@@ -98,7 +98,7 @@ pub fn Visit.call_shower(edit self) {
 pub fn Visit.toggle_freeze(edit self) {
   claim @study.is_frozen() != old @study.is_frozen()
 
-  @release(@holder)
+  @let_go()
   if @study.is_frozen() { @study.thaw() } else { @study.freeze(@chamber) }
 }
 
@@ -136,10 +136,10 @@ fn Visit.grip_at(self, at: Vec2) -> Grip? {
   if gas.contains(at) { :glass(at) } else { none }
 }
 
-pub fn Visit.is_holding(self) -> Bool { @grip is not none }
+pub fn Visit.is_holding(self) -> Bool { @hand is not none }
 
 // Setting the magnet some other way would end her trace, or fight her for the knob.
-pub fn Visit.needs_magnet_left_alone(self) -> Bool { @grip is some(:pen | :knob) }
+pub fn Visit.needs_magnet_left_alone(self) -> Bool { @hand?.grip is some(:pen | :knob) }
 
 pub fn Visit.can_grab_at(self, at: Vec2) -> Bool { @grip_at(at) is some(:knob | :piece(_, _)) }
 
@@ -147,15 +147,14 @@ pub fn Visit.press(edit self, pointer: Int, at: Vec2) {
   claim if old @study.is_frozen() and gas.contains(at) { @study.is_frozen() }
 
   // While one pointer has hold of something, another's press does nothing. Any other press counts.
-  claim if old @grip is not none and pointer != old @holder {
+  claim if old @hand is some(earlier) and earlier.pointer != pointer {
     identical(self, old self)
   } else {
-    @holder == pointer and (@grip is not none or not gas.contains(at))
+    @hand?.pointer == pointer or (@hand is none and not gas.contains(at))
   }
 
-  if @is_holding() and pointer != @holder { return }
-  @release(@holder)
-  @holder = pointer
+  if @hand is some(hand) and hand.pointer != pointer { return }
+  @let_go()
   grip = @grip_at(at) else return
   match grip {
     :knob => @set_field(dial.field_toward(at))
@@ -164,28 +163,31 @@ pub fn Visit.press(edit self, pointer: Int, at: Vec2) {
     :glass(_) => @chamber.chill(at)
   }
 
-  @grip = grip
+  @hand = Hand { pointer, grip }
 }
 
 pub fn Visit.move(edit self, pointer: Int, to: Vec2) {
-  claim pointer == old @holder or identical(self, old self)
+  claim (old @hand)?.pointer == pointer or identical(self, old self)
 
-  if pointer != @holder { return }
-  match @grip {
-    none => return
-    some(:knob) => @set_field(dial.drag(@chamber.field, to))
-    some(:piece(tool, hold)) => @chamber.bench.drag(tool, hold, to)
-    some(:pen) => @study.trace_to(to)
-    some(:glass(_)) => @grip = :glass(to)
+  hand = @hand else return
+  if hand.pointer != pointer { return }
+  match hand.grip {
+    :knob => @set_field(dial.drag(@chamber.field, to))
+    :piece(tool, hold) => @chamber.bench.drag(tool, hold, to)
+    :pen => @study.trace_to(to)
+    :glass(_) => @hand = Hand { pointer, grip: :glass(to) }
   }
 }
 
-// The bench was tidied as the frame was frozen.
 pub fn Visit.release(edit self, pointer: Int) {
-  claim if pointer == old @holder { @grip is none } else { identical(self, old self) }
+  claim if (old @hand)?.pointer == pointer { @hand is none } else { identical(self, old self) }
 
-  if pointer != @holder { return }
-  @grip = none
+  if @hand?.pointer == pointer { @let_go() }
+}
+
+// A frozen frame's bench was tidied as it was frozen.
+fn Visit.let_go(edit self) {
+  @hand = none
   if not @study.is_frozen() { @chamber.bench.tidy() }
   @study.end_trace()
 }
