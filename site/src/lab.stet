@@ -39,7 +39,7 @@ pub live pen = @visit.study.pen
 pub live measured = @visit.study.measured
 pub live question = @visit.study.question()
 pub live answer = @visit.study.answer()
-pub live misses = @visit.study.misses
+pub live has_nothing_to_ask = @visit.study.has_nothing_to_ask
 pub live card = @visit.study.card
 pub live named = @card.named()
 pub live done = @visit.study.experiments_done()
@@ -103,7 +103,7 @@ pub fn set_field(wanted: Field) { @visit.set_field(wanted) }
 pub fn toggle_freeze() { @visit.toggle_freeze() }
 
 pub fn quiz_me() {
-  _ = @visit.quiz_me()
+  @visit.quiz_me()
   @showings += 1
 }
 

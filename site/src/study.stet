@@ -13,13 +13,13 @@ import ./scorecard { Answer, Scorecard }
 import ./tracing { Tracing }
 
 // `frame` has the frozen trails, or none while the chamber runs. `pen` is the stroke that's under
-// way. `misses` counts the times that Quiz me has had nothing to ask, since she last froze the
-// frame or began a stroke. `carried` has the experiments that were done before a reload.
+// way. Quiz me `has_nothing_to_ask` from when it finds no question until she resumes
+// or begins a stroke. `carried` has the experiments that were done before a reload.
 pub type Study {
   pub readonly frame: List<Spine>? = none,
   pub readonly pen: Tracing? = none,
   pub readonly measured: Measurement? = none,
-  pub readonly misses: Int = 0,
+  pub readonly has_nothing_to_ask: Bool = false,
   pub readonly card: Scorecard,
   evidence: Evidence = Evidence(),
   carried: List<Experiment>,
@@ -27,7 +27,7 @@ pub type Study {
   // What's measured is always part of a trail in this frame, and never of an earlier one.
   claim if @measured is some(found) { @frame is some(spines) and found.is_from(spines) }
   // Quiz me's notice is gone once the chamber resumes.
-  claim if @misses > 0 { @frame is not none }
+  claim if @has_nothing_to_ask { @frame is not none }
   claim every pub method except [freeze, thaw] { identical(@frame, old @frame) }
   claim every pub method except [guess] { identical(@card, old @card) }
   claim every pub method { identical(@carried, old @carried) }
@@ -58,10 +58,12 @@ pub fn Study.freeze(edit self, chamber: Chamber) {
   @frame = photo.spines_in(chamber)
 }
 
-pub fn Study.thaw(edit self) { (@frame, @pen, @measured, @misses) = (none, none, none, 0) }
+pub fn Study.thaw(edit self) {
+  (@frame, @pen, @measured, @has_nothing_to_ask) = (none, none, none, false)
+}
 
 pub fn Study.begin_trace(edit self, at: Vec2) {
-  (@pen, @misses) = (Tracing(), 0)
+  (@pen, @has_nothing_to_ask) = (Tracing(), false)
   @trace_to(at)
 }
 
@@ -79,22 +81,20 @@ pub fn Study.end_trace(edit self) {
 }
 
 // Traces a trail for the visitor. If no whole trail makes a new question, she keeps what she had
-// traced. Returns whether she now has a question.
-pub fn Study.pick_trail(edit self) -> Bool {
-  claim result == (@question() is not none)
+// traced.
+pub fn Study.pick_trail(edit self) {
+  claim @has_nothing_to_ask == (@is_frozen() and @question() is none)
   claim @has_picked(old self)
-  claim if old @question() is not none { result }
+  claim if old @question() is not none { @question() is not none }
 
   @end_trace()
-  spines = @frame else return false
+  spines = @frame else return
   if examiner.pick(spines, @card) is some(picked) {
     @evidence.note(picked)
     @measured = picked
   }
 
-  has_question = @question() is not none
-  @misses = if has_question { 0 } else { @misses + 1 }
-  has_question
+  @has_nothing_to_ask = @question() is none
 }
 
 // If the examiner has a trail to ask about, that's the question. If not, the ink stays as it was.

@@ -102,12 +102,12 @@ pub fn Visit.toggle_freeze(edit self) {
   if @study.is_frozen() { @study.thaw() } else { @study.freeze(@chamber) }
 }
 
-// Returns whether she now has a question.
-pub fn Visit.quiz_me(edit self) -> Bool {
-  claim result == (@study.question() is not none)
+pub fn Visit.quiz_me(edit self) {
+  // She's left with a question, or else with the notice that there's none.
+  claim @study.has_nothing_to_ask == (@study.question() is none)
 
   // Asking for a question never costs her the one that she had.
-  claim if old @study.question() is not none { result }
+  claim if old @study.question() is not none { @study.question() is not none }
   claim @study.is_frozen() and @study.has_picked(old @study)
 
   if not @study.is_frozen() { @toggle_freeze() }

@@ -19,7 +19,7 @@ fn stroke(edit visit: Visit, from: Vec2, to: Vec2) {
 
 test "an answer that isn't listed isn't scored, and leaves the question open" {
   var visit = Visit(1)
-  expect visit.quiz_me()
+  visit.quiz_me()
   listed = visit.study.question()?.choices() else panic("nothing was asked")
 
   kind = each(Kind.all)
@@ -67,13 +67,15 @@ test "in a frozen frame a plate in the box is traced over, and one on the bench 
 test "Quiz me doesn't take away a question about part of a trail, when it has none of its own" {
   var visit = Visit(0)
   for _ in 0..270 { visit.tick() }
-  while visit.quiz_me() {
-    visit.guess(visit.study.question()?.maker else panic("it didn't ask"))
+  loop {
+    visit.quiz_me()
+    visit.guess(visit.study.question()?.maker else break)
   }
 
   stroke(edit visit, vec2(202, 87), vec2(208, 51))
   asked = visit.study.question() else panic("the stroke made no question")
-  expect visit.quiz_me() and visit.study.question() == asked
+  visit.quiz_me()
+  expect visit.study.question() == asked and not visit.study.has_nothing_to_ask
 }
 
 // ## Plates and experiments
@@ -223,7 +225,8 @@ test "a positron with its arrow is Anderson's photograph, and its mirror image i
 
   var visit =
     frozen_after(chamber_with(:plate(:copper)), [Particle { kind, at: start, heading, range: 420 }])
-  expect visit.quiz_me() and plate_line(visit).starts_with("Through copper")
+  visit.quiz_me()
+  expect visit.study.question() is not none and plate_line(visit).starts_with("Through copper")
   expect traced(visit).sides?.arrow is some(arrow) and (arrow.to.y > 90) == (kind == :positron)
   expect done(visit).is_empty()
 
@@ -321,7 +324,7 @@ test "a proton that began in the aluminum is said to, and didn't come out of the
 fn reloaded(visit: Visit) -> Visit { Visit(2, kept: visit.study.progress()) }
 
 fn asked_about(edit visit: Visit) -> Kind {
-  expect visit.quiz_me()
+  visit.quiz_me()
   visit.study.question()?.maker else panic("it didn't ask")
 }
 

@@ -2,6 +2,7 @@
 import icons { Icon }
 import widgets/shortcuts { Command, Listener }
 import ../lab
+import ./notice
 
 type Action = freeze | quiz | shower
 
@@ -13,12 +14,17 @@ const commands: List<Command<Action>> = [
 
 var listener = Listener()
 
+fn quiz_me() {
+  lab.quiz_me()
+  notice.say_again()
+}
+
 pub fn press_key(event: KeyEvent) {
   if event.repeat { return }
   chosen = @listener.press(event, commands) else return
   match chosen {
     :freeze => lab.toggle_freeze()
-    :quiz => lab.quiz_me()
+    :quiz => quiz_me()
     :shower => lab.call_shower()
   }
 }
@@ -34,7 +40,7 @@ pub view Controls() {
       <Icon name={if lab.is_frozen { icons.play } else { icons.snowflake }}/>
       if lab.is_frozen { "Resume" } else { "Freeze" }
     </button>
-    <button data-tip="Have a trail traced for you" data-tip-keys="Q" on.click={lab.quiz_me()}>
+    <button data-tip="Have a trail traced for you" data-tip-keys="Q" on.click={quiz_me()}>
       <Icon name={icons.search}/>
       "Quiz me"
     </button>

@@ -4,7 +4,3 @@ dt { color: var(--muted-foreground); }
 dd { margin: 0; color: #ffcb70; font-variant-numeric: tabular-nums; }
 small { display: block; color: var(--muted-foreground); font-size: 0.72rem; }
 ul { margin: 0; padding-left: 1.1rem; color: var(--muted-foreground); }
-
-/* A screen reader has to know of this before the notice comes, so it's never hidden. */
-.status-line:empty { position: absolute; }
-.notebook .notice { padding-left: 0.6rem; border-left: 3px solid #6cc4ee; color: inherit; }

@@ -2,6 +2,7 @@
 import ../lab
 import ../measurement { Measurement }
 import ./checklist
+import ./notice { Notice }
 import ./question { Quiz }
 import ./scrolling
 import ./wording
@@ -45,14 +46,7 @@ pub view Notebook() {
         </li>
       </ul>
     }
-    <div class="status-line" role="status">
-      // The key draws it afresh for each press, so that a screen reader says it again.
-      if lab.misses > 0 {
-        <p id="notice" class="notice" key={lab.misses}>
-          "No trail that's left in this frame makes a fair question as a whole. Trace part of one, or resume and catch some more."
-        </p>
-      }
-    </div>
+    <Notice/>
   </section>
 }
 
