@@ -20,7 +20,7 @@ import ./views/labels { Labels }
 import ./views/ledger { Ledger }
 import ./views/notebook { Notebook }
 import ./views/question
-import ./views/scrolling
+import ./views/scrolling { Landmark }
 import ./visit { Visit }
 
 // No part of the page sets a question or keeps a score of its own.
@@ -107,14 +107,12 @@ fn place_of(event: PointerEvent) -> Vec2 {
 }
 
 fn press(event: PointerEvent) {
-  if event.button != 0 { return }
-  scrolling.note_press()
-  lab.press(event.id, place_of(event))
+  if event.button == 0 { lab.press(event.id, place_of(event)) }
 }
 
 view Page() {
   <main class="dark" on.keydown={controls.press_key(event)}>
-    <div id="picture" class="stage">
+    <div id={Landmark.picture.name} class="stage">
       <canvas
         role="img"
         aria-label="A cloud chamber, in which passing particles leave trails of mist."
@@ -132,7 +130,7 @@ view Page() {
       }
     </div>
     <aside>
-      <h1 id="title">"Trails in the Cloud Chamber"</h1>
+      <h1 id={Landmark.title.name}>"Trails in the Cloud Chamber"</h1>
       <Controls/>
       <Notebook/>
       <Guide/>

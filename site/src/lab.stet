@@ -29,9 +29,6 @@ pub var tally = @visit.chamber.mist.alcohol.tally()
 // Whether the pointer is over something that it could take hold of.
 pub var can_grab = false
 
-// This counts the times that the notebook has had something to show her, even the same thing again.
-pub var showings = 0
-
 pub live field = @visit.chamber.field
 pub live is_frozen = @visit.study.is_frozen()
 pub live needs_magnet_left_alone = @visit.needs_magnet_left_alone()
@@ -102,10 +99,7 @@ pub fn set_field(wanted: Field) { @visit.set_field(wanted) }
 
 pub fn toggle_freeze() { @visit.toggle_freeze() }
 
-pub fn quiz_me() {
-  @visit.quiz_me()
-  @showings += 1
-}
+pub fn quiz_me() { @visit.quiz_me() }
 
 pub fn guess(kind: Kind) { @visit.guess(kind) }
 
@@ -123,8 +117,4 @@ pub fn move(pointer: Int, to: Vec2) {
   if @visit.is_holding() { @visit.move(pointer, to) } else { @can_grab = @visit.can_grab_at(to) }
 }
 
-pub fn release(pointer: Int) {
-  was_tracing = @pen is not none
-  @visit.release(pointer)
-  if was_tracing and @pen is none { @showings += 1 }
-}
+pub fn release(pointer: Int) { @visit.release(pointer) }

@@ -3,6 +3,7 @@ import icons { Icon }
 import widgets/shortcuts { Command, Listener }
 import ../lab
 import ./notice
+import ./scrolling
 
 type Action = freeze | quiz | shower
 
@@ -17,6 +18,7 @@ var listener = Listener()
 fn quiz_me() {
   lab.quiz_me()
   notice.say_again()
+  scrolling.show_notebook()
 }
 
 pub fn press_key(event: KeyEvent) {

@@ -4,24 +4,15 @@ import ../measurement { Measurement }
 import ./checklist
 import ./notice { Notice }
 import ./question { Quiz }
-import ./scrolling
+import ./scrolling { Landmark }
 import ./wording
 
 pub view Notebook() {
-  live least_height = if lab.pen is none { 0.0 } else { scrolling.height_at_press }
-
-  task bring_into_view {
-    restart on lab.showings
-
-    await next_draw()
-    scrolling.show_notebook()
-  }
-
   <section
-    id="notebook"
+    id={Landmark.notebook.name}
     class="notebook"
     aria-label="Notebook"
-    style.min-height="{@least_height}px"
+    style.min-height="{scrolling.least_notebook_height}px"
   >
     if lab.measured is some(measurement) {
       <Figures measurement={measurement}/>
@@ -53,7 +44,7 @@ pub view Notebook() {
 view Figures(measurement: Measurement) {
   (reading, plates) = (measurement.reading, wording.plates(measurement.clues))
 
-  <dl id="figures" class="figures">
+  <dl id={Landmark.figures.name} class="figures">
     <dt>"Length"</dt>
     <dd>{wording.length(reading)}</dd>
     <dt>"Radius"</dt>

@@ -4,10 +4,11 @@ import ../measurement { Measurement }
 import ../portraits { story_of }
 import ../quiz { Question }
 import ../scorecard { Answer }
+import ./scrolling { Landmark }
 import ./wording
 
 pub view Quiz(measurement: Measurement) {
-  <div id="quiz" class="quiz" aria-live="polite" tabindex="-1">
+  <div id={Landmark.quiz.name} class="quiz" aria-live="polite" tabindex="-1">
     if lab.answer is some(answer) {
       <Verdict answer={answer} measurement={measurement}/>
     } else if lab.question is some(question) {
