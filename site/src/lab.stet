@@ -4,7 +4,6 @@ import storage
 import widgets/toasts
 import ./experiments { Experiment }
 import ./kinds { Kind }
-import ./portraits { title_of }
 import ./progress
 import ./reading { Field }
 import ./visit { Visit }
@@ -40,6 +39,7 @@ pub live has_nothing_to_ask = @visit.study.has_nothing_to_ask
 pub live card = @visit.study.card
 pub live named = @card.named()
 pub live done = @visit.study.experiments_done()
+pub live done_before_reload = @visit.study.carried
 pub live are_all_done = @done.size == Experiment.all.size
 
 var has_warned = false
@@ -55,15 +55,11 @@ task save {
   }
 }
 
-// What she did before a reload was announced then.
-var announced = @done
-
 // Back can bring out a page that the browser had put away, after she has earned more on a later one
 // in the same tab. It then opens as a reload would, or its next save would wipe that out.
 fn catch_up() {
   if @saved.found is none { return }
   @visit = first_visit()
-  @announced = @done
 }
 
 // The slot also looks by itself when Back brings the page out, but no test can make that happen.
@@ -71,21 +67,6 @@ task look_on_return {
   loop {
     await Window.wait_for(["visibilitychange"])
     @saved.read_again()
-  }
-}
-
-// An answer or a trace may finish an experiment, whichever comes last.
-task announce {
-  restart on @done
-
-  news = @done.filter(experiment => not @announced.has(experiment))
-  @announced = @done
-  for experiment in news {
-    toasts.show("Experiment done: {title_of(experiment)}", kind: :success)
-  }
-
-  if @are_all_done and not news.is_empty() {
-    toasts.show("That's all four experiments. Congratulations!", kind: :success, duration: 10s)
   }
 }
 

@@ -1,7 +1,5 @@
 // How each kind is presented: its color, a sketch of its trail as an SVG path, and a line about it.
-// Each experiment has a title and a hint.
 import shading { Rgb, rgb }
-import ./experiments { Experiment }
 import ./kinds { Kind }
 import ./trail { Trail }
 
@@ -41,18 +39,4 @@ table story(kind: Kind, began_in_plate: Bool) -> Str {
   :proton   | false => "It's the nucleus of a hydrogen atom, knocked out of the vapor by an unseen neutron."
   :proton   | true  => "It's the nucleus of a hydrogen atom, knocked loose by an unseen neutron."
   :alpha    | _     => "It's a helium nucleus, so heavy and slow that a few centimeters of air stop it."
-}
-
-pub table title_of(experiment: Experiment) -> Str {
-  :stop_an_alpha        => "Stop an alpha"
-  :pierce_the_lead      => "Pierce the lead"
-  :andersons_photograph => "Anderson's photograph"
-  :matter_from_light    => "Matter from light"
-}
-
-pub table hint_for(experiment: Experiment) -> Str {
-  :stop_an_alpha        => "Leave about 40 mm between americium and a plate, since shorter trails seldom make a question."
-  :pierce_the_lead      => "Lay the lead level, call a shower, and find a muon that goes right through."
-  :andersons_photograph => "Find a positron that crosses a plate once and gets an arrow. Try a shower on copper near the lid, with a strong magnet."
-  :matter_from_light    => "Call a shower on the lead, and trace one of a pair that springs from its underside."
 }

@@ -22,7 +22,7 @@ pub type Study {
   pub readonly has_nothing_to_ask: Bool = false,
   pub readonly card: Scorecard,
   evidence: Evidence = Evidence(),
-  carried: List<Experiment>,
+  pub readonly carried: List<Experiment>,
 }
   // What's measured is always part of a trail in this frame, and never of an earlier one.
   claim if @measured is some(found) { @frame is some(spines) and found.is_from(spines) }

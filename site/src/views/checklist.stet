@@ -1,9 +1,41 @@
-// The experiments, with a tick for each that's done. Nothing here depends on the trail that's
-// traced.
+// The experiments as she sees them: listed with their hints, and ticked and announced as each is
+// done. Nothing here depends on the trail that's traced.
 import icons { Icon }
+import widgets/toasts
 import ../experiments { Experiment }
 import ../lab
-import ../portraits { hint_for, title_of }
+
+table title_of(experiment: Experiment) -> Str {
+  :stop_an_alpha        => "Stop an alpha"
+  :pierce_the_lead      => "Pierce the lead"
+  :andersons_photograph => "Anderson's photograph"
+  :matter_from_light    => "Matter from light"
+}
+
+table hint_for(experiment: Experiment) -> Str {
+  :stop_an_alpha        => "Leave about 40 mm between americium and a plate, since shorter trails seldom make a question."
+  :pierce_the_lead      => "Lay the lead level, call a shower, and find a muon that goes right through."
+  :andersons_photograph => "Find a positron that crosses a plate once and gets an arrow. Try a shower on copper near the lid, with a strong magnet."
+  :matter_from_light    => "Call a shower on the lead, and trace one of a pair that springs from its underside."
+}
+
+var announced = List<Experiment>()
+
+// An answer or a trace may finish an experiment, whichever comes last. What she did before a reload
+// was announced then.
+task announce {
+  restart on lab.done
+
+  news = lab.done.filter(one => not @announced.has(one) and not lab.done_before_reload.has(one))
+  @announced = lab.done
+  for experiment in news {
+    toasts.show("Experiment done: {title_of(experiment)}", kind: :success)
+  }
+
+  if lab.are_all_done and not news.is_empty() {
+    toasts.show("That's all four experiments. Congratulations!", kind: :success, duration: 10s)
+  }
+}
 
 // The focus goes too, so that a screen reader follows.
 pub fn bring_into_view() {
