@@ -1,26 +1,14 @@
-// The page's state. Its rules are in visit.stet.
+// The page's state. Its rules are in visit.stet, and saving.stet keeps what outlasts a reload.
 import shading { Vec2 }
-import storage
-import widgets/toasts
 import ./experiments { Experiment }
 import ./kinds { Kind }
-import ./progress
 import ./reading { Field }
+import ./saving
 import ./visit { Visit }
 
-live saved = storage.slot(
-  "progress",
-  progress.nothing,
-  area: :tab,
-  shows_notice: false,
-  on.outside_change: catch_up(),
-)
+live saved = saving.saved_progress(on.outdated: @visit = first_visit())
 
 pub var visit = first_visit()
-
-// A claim in app.stet lets only this make a Visit. Calling it again would wipe whatever the
-// browser wouldn't save.
-fn first_visit() -> Visit { Visit(Random.below(1_000_000_000), kept: @saved.value) }
 
 // This is counted four times a second, since figures that change on every frame can't be read.
 pub var tally = @visit.chamber.mist.alcohol.tally()
@@ -42,32 +30,14 @@ pub live done = @visit.study.experiments_done()
 pub live done_before_reload = @visit.study.carried
 pub live are_all_done = @done.size == Experiment.all.size
 
-var has_warned = false
+// A claim in app.stet lets only this make a Visit. Calling it again would wipe whatever the
+// browser wouldn't save.
+fn first_visit() -> Visit { Visit(Random.below(1_000_000_000), kept: @saved.kept) }
 
 task save {
   restart on @card, @done
 
-  earned = @visit.study.progress()
-  if earned != @saved.value { @saved.set(earned) }
-  if @saved.has_failed and not @has_warned {
-    @has_warned = true
-    toasts.show("This browser won't save your progress, so a reload may lose it.", kind: :warning)
-  }
-}
-
-// Back can bring out a page that the browser had put away, after she has earned more on a later one
-// in the same tab. It then opens as a reload would, or its next save would wipe that out.
-fn catch_up() {
-  if @saved.found is none { return }
-  @visit = first_visit()
-}
-
-// The slot also looks by itself when Back brings the page out, but no test can make that happen.
-task look_on_return {
-  loop {
-    await Window.wait_for(["visibilitychange"])
-    @saved.read_again()
-  }
+  @saved.keep(@visit.study.progress())
 }
 
 pub fn tick() {
