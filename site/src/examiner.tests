@@ -8,6 +8,7 @@ import ./reading { Reading }
 import ./scorecard { Answer }
 import ./tracing { Tracing }
 import ./trail { Trail }
+import ./views/verdict
 import ./views/wording
 
 test "each of the opening's trails is offered once" {
@@ -218,7 +219,7 @@ test "Muon isn't listed against a proton, since a slow one can leave the same tr
 
 // What's said to someone who chooses this kind.
 fn reason_against(kind: Kind, reading: Reading) -> Text? {
-  reading.objection_to(kind).map(reason => wording.objection(reason, kind))
+  reading.objection_to(kind).map(reason => verdict.objection(reason, kind))
 }
 
 test "Proton is listed against a slow muon only if its turning shows" {

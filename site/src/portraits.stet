@@ -1,7 +1,6 @@
-// How each kind is presented: its color, a sketch of its trail as an SVG path, and a line about it.
+// How each kind is presented: its color, a sketch of its trail as an SVG path, and any remark.
 import shading { Rgb, rgb }
 import ./kinds { Kind }
-import ./trail { Trail }
 
 // style.css has the same colors, for text.
 pub table color_of(kind: Kind) -> Rgb {
@@ -24,19 +23,4 @@ pub table sketch_of(kind: Kind) -> Literal {
 pub table remark_on(kind: Kind) -> Str? {
   :muon => "Most cross almost straight. A slow one bends like a proton."
   else  => none
-}
-
-// This goes by where the particle really began, so it's true whatever the trace shows. It names no
-// plate, since only the Plate line's sentences do that.
-pub fn story_of(trail: Trail) -> Str {
-  story(trail.particle.kind, trail.particle.origin is :plate(_))
-}
-
-table story(kind: Kind, began_in_plate: Bool) -> Str {
-  :electron | _     => "It's so light that the magnet winds it up, and every atom nudges it."
-  :positron | _     => "It's antimatter. Carl Anderson found it in 1932, with a cloud chamber and a lead plate."
-  :muon     | _     => "A cosmic ray made it high in the air, and it came straight through the roof."
-  :proton   | false => "It's the nucleus of a hydrogen atom, knocked out of the vapor by an unseen neutron."
-  :proton   | true  => "It's the nucleus of a hydrogen atom, knocked loose by an unseen neutron."
-  :alpha    | _     => "It's a helium nucleus, so heavy and slow that a few centimeters of air stop it."
 }

@@ -6,7 +6,7 @@ import ./helpers/setups {
 }
 import ./measurement { Measurement, measure_all }
 import ./particle { Particle }
-import ./portraits
+import ./views/verdict { plate_story, story_of }
 import ./views/wording
 
 const finger = 1
@@ -113,8 +113,8 @@ fn traced(visit: Visit) -> Measurement { visit.study.measured else panic("nothin
 
 fn plate_line(visit: Visit) -> Text { wording.plates(traced(visit).clues) }
 
-fn verdict(visit: Visit) -> List<Text> {
-  wording.plate_story(traced(visit).clues, visit.study.answer() else panic("it isn't answered"))
+fn told(visit: Visit) -> List<Text> {
+  plate_story(traced(visit).clues, visit.study.answer() else panic("it isn't answered"))
 }
 
 fn done(visit: Visit) -> List<Experiment> { visit.study.experiments_done() }
@@ -170,7 +170,7 @@ test "a muon that was called a proton hears of the lead, and never ticks anythin
   var visit = frozen_after(chamber_with(:plate(:lead)), [fast_muon])
   trace_trail(edit visit, :muon)
   visit.guess(:proton)
-  expect verdict(visit) == ["The lead would have stopped a proton."]
+  expect told(visit) == ["The lead would have stopped a proton."]
 
   trace_trail(edit visit, :muon)
   visit.guess(:muon)
@@ -201,7 +201,7 @@ test "an alpha from 40 mm above the aluminum is stopped by it, and one from 20 m
   var far = with_alpha_from(40), near = with_alpha_from(20)
   expect plate_line(far) == "Ends at aluminum" and traced(far).reading.length is 33..=37
   far.guess(:alpha)
-  expect verdict(far) == ["The aluminum stopped it."] and done(far) == [:stop_an_alpha]
+  expect told(far) == ["The aluminum stopped it."] and done(far) == [:stop_an_alpha]
 
   expect plate_line(near) == "Ends at aluminum" and near.study.question() is none
   near.guess(:alpha)
@@ -213,7 +213,7 @@ test "an alpha that began in a plate ends at it too, but wasn't stopped" {
   var visit = frozen_after(chamber, [Particle { ..falling_alpha(-0.5), range: 55 }])
   trace_trail(edit visit, :alpha)
   visit.guess(:alpha)
-  expect plate_line(visit) == "Ends at aluminum" and verdict(visit) == ["It began in the aluminum."]
+  expect plate_line(visit) == "Ends at aluminum" and told(visit) == ["It began in the aluminum."]
   expect done(visit).is_empty() and score(visit) == (1, 1)
 }
 
@@ -242,7 +242,7 @@ test "either of a pair from the lead is matter from light" {
   expect plate_line(visit) == "Ends at lead" and done(visit).is_empty()
 
   visit.guess(kind)
-  expect verdict(visit) == ["A gamma ray made it in the lead."]
+  expect told(visit) == ["A gamma ray made it in the lead."]
   expect done(visit) == [:matter_from_light]
 }
 
@@ -250,7 +250,7 @@ test "an electron that the lead stopped has the same Plate line, and ticks nothi
   var visit = frozen_after(chamber_with(:plate(:lead)), [falling_electron])
   trace_trail(edit visit, :electron)
   visit.guess(:electron)
-  expect plate_line(visit) == "Ends at lead" and verdict(visit) == ["The lead stopped it."]
+  expect plate_line(visit) == "Ends at lead" and told(visit) == ["The lead stopped it."]
   expect done(visit).is_empty() and score(visit) == (1, 1)
 }
 
@@ -263,7 +263,7 @@ test "a muon from the sky has no Plate line at lead that reaches the lid, and go
     expect visit.study.question() is not none and plate_line(visit) == line
 
     visit.guess(:muon)
-    expect verdict(visit).is_empty()
+    expect told(visit).is_empty()
   }
 }
 
@@ -298,7 +298,7 @@ test "a pair that's made in lead at the lid is still matter from light" {
   expect plate_line(visit) == "Ends at lead"
 
   visit.guess(kind)
-  expect verdict(visit).first() == "A gamma ray made it in the lead."
+  expect told(visit).first() == "A gamma ray made it in the lead."
   expect done(visit) == [:matter_from_light]
 }
 
@@ -315,8 +315,8 @@ test "a proton that began in the aluminum is said to, and didn't come out of the
   expect plate_line(visit) == "Ends at aluminum"
 
   visit.guess(:proton)
-  expect verdict(visit) == ["It began in the aluminum."]
-  expect not portraits.story_of(traced(visit).trail).contains("vapor")
+  expect told(visit) == ["It began in the aluminum."]
+  expect not story_of(traced(visit).trail.particle).contains("vapor")
 }
 
 // ## Carrying on

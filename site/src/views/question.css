@@ -1,5 +1,3 @@
 .quiz { display: grid; gap: 0.4rem; padding-top: 0.6rem; border-top: 1px solid #263040; outline: 0; }
-.verdict { color: var(--kind); }
-.objection, .plate-story { color: inherit; }
 .choices { display: flex; gap: 0.4rem; }
 .choices button { flex: 1; }

@@ -1,10 +1,9 @@
 // The question about a traced trail, and then its answer.
 import ../lab
 import ../measurement { Measurement }
-import ../portraits { story_of }
 import ../quiz { Question }
-import ../scorecard { Answer }
 import ./scrolling { Landmark }
+import ./verdict { Verdict }
 import ./wording
 
 pub view Quiz(measurement: Measurement) {
@@ -27,17 +26,4 @@ view Choices(question: Question) {
       <button on.click={lab.guess(kind)}>{kind.title}</button>
     }
   </div>
-}
-
-view Verdict(answer: Answer, measurement: Measurement) {
-  (maker, told) = (answer.maker, wording.plate_story(measurement.clues, answer))
-
-  <h2 class="verdict kind-{maker.name}">
-    "{if answer.is_right() { "Yes," } else { "No, it was" }} {wording.one(maker)}"
-  </h2>
-  if not answer.is_right() and measurement.reading.objection_to(answer.guess) is some(objection) {
-    <p class="objection">{wording.objection(objection, answer.guess)}</p>
-  }
-  if not told.is_empty() { <p class="plate-story">{told.join(" ")}</p> }
-  <p>{story_of(measurement.trail)}</p>
 }

@@ -1,9 +1,7 @@
 // Puts readings into words.
-import ../bench { always_stops }
 import ../clues { Clues }
 import ../kinds { Kind, boundless }
-import ../reading { Field, Objection, Reading, curl_of_positive }
-import ../scorecard { Answer }
+import ../reading { Field, Reading, curl_of_positive }
 import ../sides { Sides }
 
 const too_little = "Too little of the trail shows in one piece."
@@ -69,8 +67,6 @@ pub fn both_sides(found: Sides) -> Text {
   "{radii} The plate slowed it, so the arrow points to the tighter side."
 }
 
-pub fn one(kind: Kind) -> Text { "{kind.article} {kind.name}" }
-
 // A range in the field guide.
 pub fn span(least: Int, most: Int) -> Text {
   match (least, most) {
@@ -79,30 +75,6 @@ pub fn span(least: Int, most: Int) -> Text {
     (_, kinds.boundless) => "{least}+ mm"
     else => "{least}–{most} mm"
   }
-}
-
-pub fn objection(reason: Objection, kind: Kind) -> Text {
-  match reason {
-    :too_long => "It's too long for {one(kind)}, which stops within {kind.longest} mm."
-    :too_short => "It's too short for {one(kind)}, which goes at least {kind.shortest} mm."
-    :too_straight => "It's too straight for {one(kind)}, whose radius is at most {kind.widest} mm."
-    :too_bent => "It's too bent for {one(kind)}, whose radius is at least {kind.tightest} mm."
-    :curls_the_other_way => "It turns the wrong way for {one(kind)}."
-  }
-}
-
-// What the plates had to do with it, in sentences that are kept back until she has answered.
-pub fn plate_story(seen: Clues, answer: Answer) -> List<Text> {
-  var told = List<Text>()
-  barrier = seen.through().last_where(metal => always_stops(metal, answer.guess))
-  if not answer.is_right() and barrier is some(metal) {
-    told.push("The {metal.name} would have stopped {one(answer.guess)}.")
-  }
-
-  if seen.made_in is some(metal) { told.push("A gamma ray made it in the {metal.name}.") }
-  if seen.began_in is some(metal) { told.push("It began in the {metal.name}.") }
-  if seen.stopped_in is some(metal) { told.push("The {metal.name} stopped it.") }
-  told
 }
 
 // What to try when a trail makes no question.

@@ -1,0 +1,2 @@
+.verdict { color: var(--kind); }
+.objection, .plate-story { color: inherit; }
