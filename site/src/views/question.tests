@@ -4,6 +4,20 @@ import ../kinds { Kind }
 
 with test_tabs
 
+test "README.md's first trail reads as it's shown there" {
+  set_time_limit(3m)
+  tab = open_chamber()
+  skip(tab, 1s)
+  tab.press("f")
+  trace_opening(tab, :alpha)
+  [length, radius, turning] = tab.texts(css(".figures dd")) else panic("there should be three")
+  expect length == "44 mm, end to end" and radius.starts_with("over 148 mm at full magnet")
+  expect turning.starts_with("unknown") and tab.is_visible("What made it?")
+
+  tab.click("Alpha")
+  expect tab.is_visible("Yes, an alpha")
+}
+
 test "a right answer is scored, and ticked in the guide" {
   set_time_limit(3m)
   tab = open_frozen()
