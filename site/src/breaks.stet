@@ -63,6 +63,8 @@ fn has_long_piece(knots: [Knot]) -> Bool {
   var first = 0
   for last in 1..knots.size {
     invariant first == start_of_piece(knots, last - 1)
+
+    // No piece so far was long enough, or it would have returned.
     invariant every earlier in 0..last { not ends_long_piece(knots, earlier) }
     invariant every k in first..last - 1 {
       knots[k + 1].stretch == knots[k].stretch + 1 and not knots[k + 1].is_past_cover

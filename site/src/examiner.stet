@@ -59,6 +59,8 @@ pub fn pick(spines: [Spine], card: Scorecard) -> Measurement? {
 
   named = card.named()
   measured = spines.filter_map(spine => measure_all(spine))
+
+  // The proof that it passes over no trail needs this step, and the one after the filter.
   prove every spine in spines {
     if measure_all(spine) is some(found) {
       any one in measured { identical(one, found) }

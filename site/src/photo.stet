@@ -72,6 +72,7 @@ fn knots_of(droplets: [Droplet], length: F32, bench: Bench, now: Tick) -> List<K
         or any knot in knots { knot.stretch == earlier }
     }
 
+    // Each knot is strung onto the one before it as it's added.
     invariant every k in 1..knots.size {
       knots[k - 1].stretch < knots[k].stretch
         and knots[k].is_past_cover == is_hidden_between(knots[k - 1].at, knots[k].at, bench)
