@@ -1,7 +1,7 @@
 // Where particles come from.
 import math { pi }
 import random { Rng }
-import shading { Vec2, direction, vec2 }
+import shading { direction, vec2 }
 import ./bench { Bench, source_radius }
 import ./dice { any_direction, between }
 import ./droplet { ticks_per_second }

@@ -3,7 +3,7 @@ import random { Rng }
 import shading { Vec2 }
 import ./arrivals
 import ./bench { Bench }
-import ./droplet { Tick, ticks_per_second }
+import ./droplet { ticks_per_second }
 import ./mist { Mist }
 import ./particle { Particle }
 import ./rays

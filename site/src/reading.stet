@@ -1,5 +1,5 @@
 // What can be told from the visible length and bend of a trail, without knowing what made it.
-import ./kinds { Kind, Millimeters, boundless }
+import ./kinds { Kind, Millimeters }
 
 // The magnet's setting, as a percentage. A positive field points out of the picture.
 pub type Field = Int where -100 <= it <= 100

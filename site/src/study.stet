@@ -13,8 +13,8 @@ import ./scorecard { Answer, Scorecard }
 import ./tracing { Tracing }
 
 // `frame` has the frozen trails, or none while the chamber runs. `pen` is the stroke that's under
-// way. Quiz me `has_nothing_to_ask` from when it finds no question until she resumes
-// or begins a stroke. `carried` has the experiments that were done before a reload.
+// way. Quiz me `has_nothing_to_ask` from when it finds no question until she resumes or begins a
+// stroke. `carried` has the experiments that were done before a reload.
 pub type Study {
   pub readonly frame: List<Spine>? = none,
   pub readonly pen: Tracing? = none,

@@ -2,7 +2,7 @@
 import gpu
 import graphics { RenderPass }
 import shading { Quad, Rgb, fract, sin, smoothstep }
-import ../droplet { Droplet, no_trail }
+import ../droplet { Droplet }
 import ../kinds { Kind }
 import ../portraits { color_of }
 import ./paint { Look, bit_of, bump, lamplight }

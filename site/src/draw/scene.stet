@@ -3,7 +3,7 @@ import browser
 import gpu
 import graphics { Frame, RenderPass, Texture }
 import shading {
-  Camera2d, Quad, Rgb, Vec2, black, direction, gray, noise, smoothstep, sqrt, transparent, vec2,
+  Camera2d, Quad, Vec2, black, direction, gray, noise, smoothstep, sqrt, transparent, vec2,
 }
 import ../alcohol { Alcohol, exhausted, saturated }
 import ../chamber { Chamber }
